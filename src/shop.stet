@@ -1,0 +1,105 @@
+// A florist's stems, orders and accounts. The player and the rivals all keep shop by these rules.
+import ./bucket { Bucket }
+import ./market { Cart, Cents, Flower, Percent, Sale }
+import ./order { Day, Order }
+
+pub type Shop {
+  pub readonly buckets: [Bucket; 5],
+  // The open orders, with the soonest due at the front.
+  pub readonly orders: List<Order> = [],
+  pub readonly takings: Cents = 0,
+  pub readonly spent: Cents = 0,
+  pub readonly filled: Int = 0,
+  pub readonly missed: Int = 0,
+  purchases: ProofOnly<List<Sale>> = proof_only([]),
+  deliveries: ProofOnly<List<Order>> = proof_only([]),
+}
+  // Money comes in only for an order whose whole recipe has left the buckets.
+  claim @takings == @deliveries.sum(order => order.pay) and @filled == @deliveries.size
+  claim every flower: Flower {
+    @buckets[Int(flower)].sold == @deliveries.sum(order => order.bouquet.takes(flower))
+  }
+  // Stems come in only from a cart that was paid for.
+  claim @spent == @purchases.sum(sale => sale.cart.cost(sale.price))
+  claim every flower: Flower {
+    @buckets[Int(flower)].bought
+      == @purchases.sum(sale => if sale.cart.flower == flower { sale.cart.stems } else { 0 })
+  }
+
+pub fn Shop.new() -> Shop {
+  Shop { buckets: [Bucket.new(), Bucket.new(), Bucket.new(), Bucket.new(), Bucket.new()] }
+}
+
+pub fn Shop.bucket(self, flower: Flower) -> read Bucket { @buckets[Int(flower)] }
+pub fn Shop.held(self, flower: Flower) -> Size { @bucket(flower).stems.size }
+
+// How many more stems it would take to fill every open order.
+pub fn Shop.short_of(self, flower: Flower) -> Int {
+  max(@orders.sum(order => order.bouquet.takes(flower)) - @held(flower), 0)
+}
+
+pub fn Shop.receive(edit self, sale: Sale) {
+  claim @purchases == old @purchases + [sale]
+  claim @held(sale.cart.flower) == (old self).held(sale.cart.flower) + sale.cart.stems
+  claim @spent == old @spent + sale.cart.cost(sale.price) and @takings == old @takings
+
+  @buckets[Int(sale.cart.flower)].add(sale.cart.stems, sale.cart.days)
+  @spent += sale.cart.cost(sale.price)
+  @purchases = proof_only(@purchases + [sale])
+}
+
+pub fn Shop.accept(edit self, order: Order) {
+  @orders.push(order)
+  @orders.sort_by(open => open.due)
+}
+
+pub fn Shop.can_fill(self, order: Order) -> Bool {
+  claim result == every flower: Flower { order.bouquet.takes(flower) <= @held(flower) }
+
+  Flower.all.all(flower => order.bouquet.takes(flower) <= @held(flower))
+}
+
+// Makes up the order at this position and takes its pay. Returns false if any stem is lacking.
+pub fn Shop.fill(edit self, position: Size) -> Bool {
+  require position < @orders.size
+
+  spec wanted = (old @orders)[position]
+  claim result == every flower: Flower { wanted.bouquet.takes(flower) <= (old self).held(flower) }
+  claim if not result { identical(self, old self) }
+  claim if result {
+    @takings == old @takings + wanted.pay
+      and @spent == old @spent
+      and @orders == (old @orders)[..position] + (old @orders)[position + 1..]
+      and every flower: Flower {
+        @held(flower) == (old self).held(flower) - wanted.bouquet.takes(flower)
+      }
+  }
+
+  if not @can_fill(@orders[position]) { return false }
+  order = @orders.remove(position)
+  for flower in Flower.all { @buckets[Int(flower)].sell(order.bouquet.takes(flower)) }
+  @takings += order.pay
+  @filled += 1
+  @deliveries = proof_only(@deliveries + [order])
+  true
+}
+
+// What happened between one auction and the next.
+pub data Evening { filled: List<Order>, missed: List<Order>, wilted: List<(Flower, Size)> }
+
+// Fills what orders it can, soonest due first. Then the orders that were due lapse, and stems age.
+pub fn Shop.close(edit self, today: Day) -> Evening {
+  var filled = List<Order>(), position: Size = 0
+  while position < @orders.size {
+    order = @orders[position]
+    if @fill(position) { filled.push(order) } else { position += 1 }
+  }
+
+  missed = @orders.filter(order => order.due <= today)
+  @orders.retain(order => order.due > today)
+  @missed += missed.size
+
+  wilted = Flower.all.map(flower => (flower, @bucket(flower).wilting_tonight()))
+  for edit bucket in @buckets { bucket.pass_night() }
+  Evening { filled, missed, wilted: wilted.filter(((_, count)) => count > 0) }
+}

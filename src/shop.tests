@@ -1,0 +1,67 @@
+import ./market { Days, Stems }
+import ./order { Bouquet }
+
+const date = Order { bouquet: :first_date, pay: 2600, due: 1 }  // 4 daisies and 3 roses
+const apology = Order { bouquet: :apology, pay: 5000, due: 0 }  // 9 roses
+
+fn Shop.stock(edit self, flower: Flower, stems: Stems, days: Days) {
+  @receive(Sale { cart: Cart { flower, stems, days }, buyer: :you, price: 100 })
+}
+
+test "an order that's one stem short pays nothing, and takes nothing" {
+  var shop = Shop.new()
+  shop.accept(date)
+  shop.stock(:daisy, 4, 3)
+  shop.stock(:rose, 2, 3)
+  expect not shop.fill(0) and shop.takings == 0 and shop.held(:daisy) == 4
+  expect shop.short_of(:rose) == 1 and shop.short_of(:daisy) == 0
+
+  shop.stock(:rose, 5, 3)
+  expect shop.fill(0) and shop.takings == 2600 and shop.spent == 2500
+  expect shop.orders.is_empty() and shop.held(:daisy) == 0 and shop.held(:rose) == 4
+}
+
+test "stems on their last day still fill an order on its last day" {
+  var shop = Shop.new()
+  shop.accept(apology)
+  shop.stock(:rose, 10, 1)
+  expect shop.close(0) == Evening { filled: [apology], missed: [], wilted: [(:rose, 1)] }
+}
+
+test "when two orders want the same stems, the one that's due sooner gets them" {
+  var shop = Shop.new()
+  shop.accept(date)
+  shop.accept(apology)
+  shop.stock(:daisy, 4, 3)
+  shop.stock(:rose, 9, 3)
+  expect shop.close(0) == Evening { filled: [apology], missed: [], wilted: [] }
+  expect shop.close(1) == Evening { filled: [], missed: [date], wilted: [] }
+  expect shop.takings == 5000 and shop.filled == 1 and shop.missed == 1
+}
+
+test "an order that can't be filled doesn't hold up a later one" {
+  var shop = Shop.new()
+  shop.accept(apology)
+  shop.accept(date)
+  shop.stock(:daisy, 4, 3)
+  shop.stock(:rose, 8, 3)
+  expect shop.close(0) == Evening { filled: [date], missed: [apology], wilted: [] }
+}
+
+test "every order is filled, missed or still open" (
+  days: List<(List<Cart>, List<(Bouquet, Days)>)>,
+) {
+  var shop = Shop.new(), accepted = 0
+  for today, (carts, orders) in days {
+    for cart in carts { shop.stock(cart.flower, cart.stems, cart.days) }
+    for (bouquet, wait) in orders {
+      shop.accept(Order { bouquet, pay: 100, due: today + wait - 1 })
+    }
+
+    accepted += orders.size
+    evening = shop.close(today)
+    expect accepted == shop.filled + shop.missed + shop.orders.size
+    expect evening.missed.all(order => order.due == today)
+    expect shop.orders.all(order => order.due > today and not shop.can_fill(order))
+  }
+}
