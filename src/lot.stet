@@ -4,7 +4,9 @@ import ./market { Buyer, Cart, Percent, Rival, Sale, lowest_price, opening_price
 // A limit is below the opening price, so the player always has a chance to buy.
 pub type Limit = Int where lowest_price <= it < opening_price
 
-pub data Bid { rival: Rival, limit: Limit }
+// `is_aimed` says that the limit was set just to get ahead of the player.
+pub data Bid { rival: Rival, limit: Limit, is_aimed: Bool = false }
+
 pub type State = falling | sold(Buyer) | unsold
 
 pub type Lot {

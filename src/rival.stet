@@ -1,0 +1,75 @@
+// How a rival sets its limit. It's given its own shop, the cart and the public sales, and nothing
+// else: not the player's shop, the other limits or the clock.
+import ./belief { belief }
+import ./lot { Bid, Limit }
+import ./market { Cart, Flower, Percent, Rival, Sale, lowest_price, opening_price }
+import ./order { Order }
+import ./shop { Shop }
+
+// `usual` and `patient` are percentages of what a cart is worth to the rival. It goes down to the
+// patient one only if it thinks that the player will wait. `edge` is how many steps of the clock it
+// likes to be ahead of the player.
+data Temper { usual: Int, patient: Int, edge: Int }
+
+table temper(rival: Rival) -> Temper {
+  :vera => Temper { usual: 76, patient: 58, edge: 7 }
+  :piet => Temper { usual: 66, patient: 50, edge: 2 }
+  :noor => Temper { usual: 72, patient: 56, edge: 4 }
+}
+
+// What one more stem for this order is worth, as a percentage of its usual price. That's most of
+// what the order pays for it, and less while other flowers are still to be found.
+fn stem_worth(shop: Shop, order: Order, cart: Cart) -> Int {
+  completes =
+    Flower.all.all(other => other == cart.flower or order.bouquet.takes(other) <= shop.held(other))
+  confidence = if completes { 90 } else if cart.days > 1 { 70 } else { 40 }
+  order.pay / order.bouquet.usual_dollars() * confidence / 100
+}
+
+// The most that the whole cart is worth to this shop, as a price on the clock.
+fn worth(shop: Shop, cart: Cart) -> Int {
+  var in_stock: Int = shop.held(cart.flower), on_cart: Int = cart.stems, total = 0
+  for order in shop.orders {
+    from_stock = min(order.bouquet.takes(cart.flower), in_stock)
+    from_cart = min(order.bouquet.takes(cart.flower) - from_stock, on_cart)
+    in_stock -= from_stock
+    on_cart -= from_cart
+    total += from_cart * stem_worth(shop, order, cart)
+  }
+
+  // Spare stems may suit a new order, if they last.
+  (total + on_cart * (cart.days - 1) * 15) / cart.stems
+}
+
+// Steps in just ahead of where it expects the player, if the cart is worth that much to it.
+fn choose_bid(rival: Rival, value: Int, expected: Percent?) -> Bid? {
+  // A rival never pays more than a cart is worth to it, however wildly the player buys.
+  claim if result is some(bid) { bid.rival == rival and bid.limit <= value }
+
+  // A player who keeps to a habit loses each cart that's worth 7 steps more than that to a rival.
+  claim if expected is some(price) and price + 7 <= min(value, opening_price - 1) {
+    result is some(bid) and bid.limit > price
+  }
+
+  Temper { usual, patient, edge } = temper(rival)
+  ceiling = min(value, opening_price - 1)
+  if ceiling < lowest_price { return none }
+
+  if expected is some(price) and price + edge <= ceiling {
+    bargain = ceiling * patient / 100
+    return Bid { rival, limit: max(price + edge, bargain), is_aimed: price + edge >= bargain }
+  }
+
+  Bid { rival, limit: try Limit.of(ceiling * usual / 100) }
+}
+
+// Returns none if the rival sits this cart out.
+pub fn bid(rival: Rival, shop: Shop, cart: Cart, sales: [Sale]) -> Bid? {
+  claim if result is some(made) { made.rival == rival }
+
+  // A rival never buys just to spite the player.
+  claim if shop.short_of(cart.flower) == 0 { result is none }
+
+  if shop.short_of(cart.flower) == 0 { return none }
+  choose_bid(rival, worth(shop, cart), belief(rival, cart.flower, sales))
+}

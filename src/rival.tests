@@ -1,0 +1,48 @@
+const roses = Cart { flower: :rose, stems: 9, days: 2 }
+
+// The order takes 9 roses and pays twice their usual price.
+fn shop_wanting_roses() -> Shop {
+  var shop = Shop.new()
+  shop.accept(Order { bouquet: :apology, pay: 5400, due: 2 })
+  shop
+}
+
+fn limit_after(rival: Rival, prices: [Percent]) -> Limit? {
+  sales = prices.map(price => Sale { cart: roses, buyer: :you, price })
+  bid(rival, shop_wanting_roses(), roses, sales)?.limit
+}
+
+test "a rival steps in just ahead of the player's habit" {
+  expect limit_after(:vera, [140]) == 147
+  expect limit_after(:piet, [140]) == 142
+  expect limit_after(:noor, [140]) == 144
+}
+
+test "a rival dares to wait longer once it thinks that the player will" {
+  rival = each(Rival.all)
+  expect (limit_after(rival, [40]) else panic("no bid"))
+    < (limit_after(rival, []) else panic("no bid"))
+}
+
+test "a rival gives up the race against a player who pays more than the cart is worth" {
+  rival = each(Rival.all)
+  expect limit_after(rival, [180]) == limit_after(rival, [])
+}
+
+test "a cart is worth less when part of it would be spare" {
+  var shop = shop_wanting_roses()
+  expect worth(shop, roses) == 180
+  shop.receive(Sale { cart: Cart { ..roses, stems: 6 }, buyer: :rival(:vera), price: 100 })
+  expect worth(shop, roses) == (3 * 180 + 6 * 15) / 9
+}
+
+test "a cart that won't complete an order is worth less, most of all if it wilts tonight" {
+  var shop = Shop.new()
+  shop.accept(Order { bouquet: :wreath, pay: 6000, due: 2 })
+  expect worth(shop, Cart { flower: :lily, stems: 6, days: 2 }) == 140
+  expect worth(shop, Cart { flower: :lily, stems: 6, days: 1 }) == 80
+}
+
+test "a rival sits out a cart that it has no order for" {
+  expect bid(each(Rival.all), shop_wanting_roses(), Cart { ..roses, flower: :iris }, []) is none
+}
