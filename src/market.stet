@@ -35,6 +35,14 @@ pub fn Cart.cost(self, price: Percent) -> Cents {
 
 pub type Rival = vera | piet | noor
 pub type Buyer = you | rival(Rival)
+
+pub fn Buyer.seat(self) -> Size {
+  match self {
+    :you => 0
+    :rival(rival) => 1 + Int(rival)
+  }
+}
+
 pub data Sale { cart: Cart, buyer: Buyer, price: Percent }
 
 pub fn money(amount: Cents) -> Text {

@@ -1,0 +1,50 @@
+// The carts and orders that each morning brings. Each morning's carts, and each shop's orders, have
+// a random stream of their own, so nothing that one florist does can change another's luck.
+import random
+import ./market { Buyer, Cart, Days, Flower, Stems }
+import ./order { Bouquet, Day, Order }
+
+pub const carts_per_morning = 10
+pub const orders_per_shop = 4
+
+// The growers have one stream a day, and so does each of the four shops.
+const streams_per_day = 5
+
+// Every flower comes up at least once.
+pub fn carts(seed: Int, today: Day) -> List<Cart> {
+  var rng = random.stream(seed, today * streams_per_day), flowers = copy Flower.all[..]
+  while flowers.size < carts_per_morning { flowers.push(Flower.all[rng.below(Flower.all.size)]) }
+  rng.shuffle(edit flowers)
+  flowers.map(flower => Cart {
+    flower,
+    stems: Stems(rng.between(3, 10)),
+    days: Days(flower.life - rng.below(3)),
+  })
+}
+
+// The new orders for a shop that has these open. No shop has two for the same bouquet.
+pub fn orders(seed: Int, today: Day, buyer: Buyer, open: [Order]) -> List<Order> {
+  var rng = random.stream(seed, today * streams_per_day + 1 + buyer.seat())
+  wanted = Bouquet.all.filter(bouquet => open.all(order => order.bouquet != bouquet))
+  rng.sample(wanted, orders_per_shop - open.size).map(bouquet => Order {
+    bouquet,
+    pay: bouquet.usual_dollars() * rng.between(170, 220) / 100 * 100,
+    due: today + rng.between(1, 3),
+  })
+}
+
+test "every morning has ten carts, with every flower among them" (seed: Int, today: u16) {
+  morning = carts(seed, Day(today))
+  expect morning.size == 10 and Flower.all.all(flower => morning.any(cart => cart.flower == flower))
+}
+
+test "new orders fill the book, pay more than their stems usually cost, and aren't due today" (
+  seed: Int,
+  today: u16,
+  buyer: Buyer,
+) {
+  kept = orders(seed, Day(today), buyer, [])[..1]
+  book = kept + orders(seed, Day(today), buyer, kept)
+  expect Set.of(book.map(order => order.bouquet)).size == 4 and book.size == 4
+  expect book.all(order => order.pay > order.bouquet.usual_dollars() * 100 and order.due > today)
+}
