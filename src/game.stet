@@ -1,0 +1,141 @@
+// The auction from morning to morning. This module has no timers and no screen, so its caller says
+// when the clock ticks and when to move on.
+import ./lot { Bid, Lot }
+import ./market { Buyer, Cart, Rival, Sale }
+import ./order { Day }
+import ./rival
+import ./shop { Evening, Shop }
+import ./supply
+
+pub type Phase =
+  // The player looks over the day's carts and orders.
+  | morning
+  // The limits are set, but the clock hasn't started.
+  | rolling_in(Lot)
+  | bidding(Lot)
+  // The cart has been sold and paid for, or has left unsold.
+  | settled(Lot)
+  | evening(Evening)
+
+pub type Game {
+  pub readonly seed: Int,
+  pub readonly today: Day = 0,
+  pub readonly phase: Phase = :morning,
+  pub readonly player: Shop,
+  pub readonly rivals: [Shop; 3],
+  // Every sale so far, which all four florists have seen.
+  pub readonly sales: List<Sale> = [],
+  pub readonly carts: List<Cart> = [],
+  // How each of this morning's carts has ended so far. It's none for one that went unsold.
+  pub readonly results: List<Sale?> = [],
+}
+  // Until a cart is sold, its limits are the ones that follow from the rivals' own shops and the
+  // earlier sales.
+  claim match @phase {
+    :rolling_in(current) | :bidding(current) =>
+      current.state is :falling and current.bids == sealed_bids(@rivals, current.cart, @sales)
+    :morning | :settled(_) | :evening(_) => true
+  }
+  // Each florist has been charged once for each cart that it won, and for nothing else.
+  claim @player.spent == bill(@sales, :you)
+  claim every who: Rival { @rivals[Int(who)].spent == bill(@sales, :rival(who)) }
+
+spec fn bill(sales: [Sale], buyer: Buyer) -> Int {
+  sales.sum(sale => if sale.buyer == buyer { sale.cart.cost(sale.price) } else { 0 })
+}
+
+fn sealed_bids(shops: [Shop; 3], cart: Cart, sales: [Sale]) -> List<Bid> {
+  Rival.all.filter_map(who => rival.bid(who, shops[Int(who)], cart, sales))
+}
+
+pub fn Game.new(seed: Int) -> Game {
+  var game = Game { seed, player: Shop.new(), rivals: [Shop.new(), Shop.new(), Shop.new()] }
+  game.open_morning()
+  game
+}
+
+fn Game.open_morning(edit self) {
+  @phase = :morning
+  @carts = supply.carts(@seed, @today)
+  @results = []
+  for order in supply.orders(@seed, @today, :you, @player.orders) { @player.accept(order) }
+  for who in Rival.all {
+    edit shop = @rivals[Int(who)]
+    for order in supply.orders(@seed, @today, :rival(who), shop.orders) { shop.accept(order) }
+  }
+}
+
+// Moves on from any phase but the bidding, which only a sale or the lowest price can end.
+pub fn Game.advance(edit self) {
+  claim @sales == old @sales
+
+  match @phase {
+    :morning | :settled(_) => if @carts.get(@results.size) is some(cart) {
+      @phase = :rolling_in(Lot.new(cart, sealed_bids(@rivals, cart, @sales)))
+    } else {
+      @phase = :evening(@player.close(@today))
+      for edit shop in @rivals { _ = shop.close(@today) }
+    }
+    :rolling_in(current) => @phase = :bidding(current)
+    :bidding(_) => {}
+    :evening(_) => {
+      @today += 1
+      @open_morning()
+    }
+  }
+}
+
+pub fn Game.tick(edit self) {
+  claim @player.spent == old @player.spent
+
+  if @phase is :bidding(shown) {
+    var current = shown
+    current.tick()
+    if current.state is :falling { @phase = :bidding(current) } else { @settle(current) }
+  }
+}
+
+pub fn Game.buy(edit self) {
+  // While the price is falling, the player gets the cart at the price on the clock.
+  claim if (old @phase) is :bidding(shown) {
+    @sales == old @sales + [Sale { cart: shown.cart, buyer: :you, price: shown.price }]
+      and @player.held(shown.cart.flower)
+        == (old @player).held(shown.cart.flower) + shown.cart.stems
+  } else {
+    identical(self, old self)
+  }
+
+  if @phase is :bidding(shown) {
+    var current = shown
+    current.buy()
+    @settle(current)
+  }
+}
+
+pub fn Game.let_go(edit self) {
+  claim @player.spent == old @player.spent
+
+  if @phase is :rolling_in(shown) | :bidding(shown) {
+    var current = shown
+    current.let_go()
+    @settle(current)
+  }
+}
+
+fn Game.settle(edit self, take finished: Lot) {
+  outcome = finished.sale()
+  @phase = :settled(finished)
+  @results.push(outcome)
+  sale = outcome else return
+  @sales.push(sale)
+  match sale.buyer {
+    :you => @player.receive(sale)
+    :rival(who) => @rivals[Int(who)].receive(sale)
+  }
+}
+
+// Fills one of the player's orders now, without waiting for the shop to close. Returns false if
+// there's no such order, or a stem is lacking.
+pub fn Game.fill(edit self, position: Size) -> Bool {
+  position < @player.orders.size and @player.fill(position)
+}
