@@ -1,11 +1,14 @@
 // The auction from morning to morning. This module has no timers and no screen, so its caller says
 // when the clock ticks and when to move on.
+import ./accounts { Accounts, totals }
 import ./lot { Bid, Lot }
-import ./market { Buyer, Cart, Rival, Sale }
+import ./market { Buyer, Cart, Rival, Sale, buyers }
 import ./order { Day }
 import ./rival
 import ./shop { Evening, Shop }
 import ./supply
+
+pub const weekdays: List<Text> = ["Monday", "Tuesday", "Wednesday", "Thursday", "Friday"]
 
 pub type Phase =
   // The player looks over the day's carts and orders.
@@ -16,6 +19,7 @@ pub type Phase =
   // The cart has been sold and paid for, or has left unsold.
   | settled(Lot)
   | evening(Evening)
+  | week_over
 
 pub type Game {
   pub readonly seed: Int,
@@ -28,13 +32,17 @@ pub type Game {
   pub readonly carts: List<Cart> = [],
   // How each of this morning's carts has ended so far. It's none for one that went unsold.
   pub readonly results: List<Sale?> = [],
+  pub readonly weeks_won: Int = 0,
+  // Each seat's totals when this week began, and how many sales there had been.
+  on_monday: [Accounts; 4] = [Accounts {}; 4],
+  sales_before_monday: Size = 0,
 }
   // Until a cart is sold, its limits are the ones that follow from the rivals' own shops and the
   // earlier sales.
   claim match @phase {
     :rolling_in(current) | :bidding(current) =>
       current.state is :falling and current.bids == sealed_bids(@rivals, current.cart, @sales)
-    :morning | :settled(_) | :evening(_) => true
+    :morning | :settled(_) | :evening(_) | :week_over => true
   }
   // Each florist has been charged once for each cart that it won, and for nothing else.
   claim @player.spent == bill(@sales, :you)
@@ -52,6 +60,32 @@ pub fn Game.new(seed: Int) -> Game {
   var game = Game { seed, player: Shop.new(), rivals: [Shop.new(), Shop.new(), Shop.new()] }
   game.open_morning()
   game
+}
+
+pub fn Game.week(self) -> Int { @today / weekdays.size + 1 }
+pub fn Game.weekday(self) -> Str { weekdays[@today % weekdays.size] }
+
+pub fn Game.shop(self, buyer: Buyer) -> read Shop {
+  match buyer {
+    :you => @player
+    :rival(who) => @rivals[Int(who)]
+  }
+}
+
+pub fn Game.this_week(self, buyer: Buyer) -> Accounts {
+  totals(@shop(buyer)).since(@on_monday[buyer.seat()])
+}
+
+pub fn Game.sales_this_week(self) -> [Sale] { @sales[@sales_before_monday..] }
+
+// A tie isn't a win.
+pub fn Game.has_won_week(self) -> Bool {
+  Rival.all.all(who => @this_week(:rival(who)).profit() < @this_week(:you).profit())
+}
+
+fn Game.next_morning(edit self) {
+  @today += 1
+  @open_morning()
 }
 
 fn Game.open_morning(edit self) {
@@ -78,9 +112,15 @@ pub fn Game.advance(edit self) {
     }
     :rolling_in(current) => @phase = :bidding(current)
     :bidding(_) => {}
-    :evening(_) => {
-      @today += 1
-      @open_morning()
+    :evening(_) if (@today + 1) % weekdays.size == 0 => {
+      @phase = :week_over
+      if @has_won_week() { @weeks_won += 1 }
+    }
+    :evening(_) => @next_morning()
+    :week_over => {
+      for buyer in buyers { @on_monday[buyer.seat()] = totals(@shop(buyer)) }
+      @sales_before_monday = @sales.size
+      @next_morning()
     }
   }
 }

@@ -63,3 +63,40 @@ test "every stem that left the hall is in its buyer's books" (seed: Int, targets
     }
   }
 }
+
+// `choose` gives the price at which to jump in for a cart.
+fn Game.play_week(edit self, choose: fn(Game, Cart) -> Percent?) {
+  if @phase is :week_over { @advance() }
+  while @phase is not :week_over {
+    match @phase {
+      :rolling_in(current) => @play_cart(choose(self, current.cart))
+      else => @advance()
+    }
+  }
+}
+
+// Buys a cart at this price if at least half of it is needed.
+fn if_needed(game: Game, cart: Cart, price: Percent) -> Percent? {
+  if game.player.short_of(cart.flower) * 2 >= cart.stems { price } else { none }
+}
+
+test "each week's accounts cover just its own five mornings" {
+  var game = Game.new(each(1..4)), profit = 0, held = 0, wins = 0
+  for week in 1..=3 {
+    sales_before = game.sales.size
+    game.play_week((now, cart) => if_needed(now, cart, 105))
+    expect game.week() == week and game.weekday() == "Friday" and game.today == week * 5 - 1
+    expect game.sales_this_week() == game.sales[sales_before..]
+
+    books = game.this_week(:you)
+    mine = game.sales[sales_before..].filter(sale => sale.buyer is :you)
+    expect books.spent == mine.sum(sale => sale.cart.stems * sale.cart.flower.dollars * sale.price)
+    expect books.bought == mine.sum(sale => sale.cart.stems) and books.carried_in == held
+    expect books.carried_in + books.bought == books.held + books.sold + books.wilted
+    if buyers[1..].all(other => game.this_week(other).profit() < books.profit()) { wins += 1 }
+    profit += books.profit()
+    held = books.held
+  }
+
+  expect profit == game.player.takings - game.player.spent and game.weeks_won == wins
+}

@@ -36,6 +36,9 @@ pub fn Cart.cost(self, price: Percent) -> Cents {
 pub type Rival = vera | piet | noor
 pub type Buyer = you | rival(Rival)
 
+// In the order of their seats.
+pub const buyers: [Buyer; 4] = [:you, :rival(:vera), :rival(:piet), :rival(:noor)]
+
 pub fn Buyer.seat(self) -> Size {
   match self {
     :you => 0
