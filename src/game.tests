@@ -32,7 +32,7 @@ test "the shops close after the last cart, and the next morning tops up their or
 
   game.advance()
   expect game.today == 1 and game.phase is :morning and game.results.is_empty()
-  expect game.player.orders.size == 4 and game.rivals.all(shop => shop.orders.size == 4)
+  expect game.player.orders.size == 3 and game.rivals.all(shop => shop.orders.size == 3)
 }
 
 test "the rivals can't tell what the player needs" (
@@ -99,4 +99,32 @@ test "each week's accounts cover just its own five mornings" {
   }
 
   expect profit == game.player.takings - game.player.spent and game.weeks_won == wins
+}
+
+// Pays `price` for the stems that are needed and nothing for the rest, and shuns a cart that wilts
+// tonight.
+fn by_value(game: Game, cart: Cart, price: Int) -> Percent? {
+  if cart.days == 1 { return none }
+  Percent.of(price * min(game.player.short_of(cart.flower), cart.stems) / cart.stems)
+}
+
+// The profit and the wins over 60 weeks.
+fn record(choose: fn(Game, Cart) -> Percent?) -> (Int, Int) {
+  var profit = 0, wins = 0
+  for seed in 0..20 {
+    var game = Game.new(seed)
+    for _ in 0..3 { game.play_week(choose) }
+    profit += totals(game.player).profit()
+    wins += game.weeks_won
+  }
+
+  (profit, wins)
+}
+
+test "it pays to be neither hasty nor greedy, and the rivals can be beaten but not always" {
+  (careful, wins) = record((game, cart) => by_value(game, cart, 120))
+  (hasty, _) = record((game, cart) => if_needed(game, cart, 175))
+  (greedy, _) = record((game, cart) => by_value(game, cart, 50))
+  expect hasty < 0 < careful and greedy * 2 < careful
+  expect 6 <= wins <= 45
 }

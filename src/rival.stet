@@ -12,9 +12,9 @@ import ./shop { Shop }
 data Temper { usual: Int, patient: Int, edge: Int }
 
 table temper(rival: Rival) -> Temper {
-  :vera => Temper { usual: 76, patient: 58, edge: 7 }
-  :piet => Temper { usual: 66, patient: 50, edge: 2 }
-  :noor => Temper { usual: 72, patient: 56, edge: 4 }
+  :vera => Temper { usual: 66, patient: 46, edge: 7 }
+  :piet => Temper { usual: 56, patient: 40, edge: 2 }
+  :noor => Temper { usual: 62, patient: 44, edge: 4 }
 }
 
 // What one more stem for this order is worth, as a percentage of its usual price. That's most of

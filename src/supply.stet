@@ -5,7 +5,7 @@ import ./market { Buyer, Cart, Days, Flower, Stems }
 import ./order { Bouquet, Day, Order }
 
 pub const carts_per_morning = 10
-pub const orders_per_shop = 4
+pub const orders_per_shop = 3
 
 // The growers have one stream a day, and so does each of the four shops.
 const streams_per_day = 5
@@ -17,7 +17,7 @@ pub fn carts(seed: Int, today: Day) -> List<Cart> {
   rng.shuffle(edit flowers)
   flowers.map(flower => Cart {
     flower,
-    stems: Stems(rng.between(3, 10)),
+    stems: Stems(rng.between(5, 12)),
     days: Days(flower.life - rng.below(3)),
   })
 }
@@ -45,6 +45,6 @@ test "new orders fill the book, pay more than their stems usually cost, and aren
 ) {
   kept = orders(seed, Day(today), buyer, [])[..1]
   book = kept + orders(seed, Day(today), buyer, kept)
-  expect Set.of(book.map(order => order.bouquet)).size == 4 and book.size == 4
+  expect Set.of(book.map(order => order.bouquet)).size == 3 and book.size == 3
   expect book.all(order => order.pay > order.bouquet.usual_dollars() * 100 and order.due > today)
 }
