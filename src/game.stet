@@ -65,6 +65,14 @@ pub fn Game.new(seed: Int) -> Game {
 pub fn Game.week(self) -> Int { @today / weekdays.size + 1 }
 pub fn Game.weekday(self) -> Str { weekdays[@today % weekdays.size] }
 
+// The cart that's in the hall.
+pub fn Game.lot(self) -> read Lot? {
+  match @phase {
+    :rolling_in(current) | :bidding(current) | :settled(current) => current
+    :morning | :evening(_) | :week_over => none
+  }
+}
+
 pub fn Game.shop(self, buyer: Buyer) -> read Shop {
   match buyer {
     :you => @player

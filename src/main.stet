@@ -6,22 +6,27 @@ import io
 import screen_io { ScreenIo }
 import terminal
 import extra/term_ui as ui
-import ./lot { Lot }
-import ./market { Cart }
+import ./app { App }
 import ./view
 
 // An auction game: buy flowers as their price falls, before your rivals do.
-data Options is cli.Cli {}
+data Options {
+  seed: u32?,  // deal the same carts as another game with this seed
+}
+
+Options is cli.Cli { seed as "--seed N" }
 
 // How long the program has to finish after a signal such as SIGTERM.
 const time_to_stop = 5s
 
 // Takes over the terminal, runs the view until it ends, and then puts the terminal back.
-fn run_on_screen(edit app: Lot) -> ui.Ending {
+fn run_on_screen(edit app: App) -> ui.Ending {
   (ending, received) = terminal.full_screen(time_to_stop, screen => with ScreenIo = screen.io() {
-    ui.run(edit app, (edit draft, edit provider) => with ui.View = edit provider {
-      view.show(edit draft)
-    })
+    ui.run(
+      edit app,
+      ui.Options { uses_mouse: false },
+      (edit draft, edit provider) => with ui.View = edit provider { view.show(edit draft) },
+    )
   })
 
   // If a signal stopped the program, it exits by that signal once main has returned.
@@ -30,8 +35,8 @@ fn run_on_screen(edit app: Lot) -> ui.Ending {
 }
 
 fn main() -> u8 {
-  _ = cli.read<Options>("flowers") catch e { return cli.report(e) }
-  var app = Lot.new(Cart { flower: :rose, stems: 8, days: 3 }, [])
+  options = cli.read<Options>("flowers") catch e { return cli.report(e) }
+  var app = App.new(if options.seed is some(seed) { Int(seed) } else { Random.below(1_000_000) })
   ending = run_on_screen(edit app) catch e {
     return io.report(1, "flowers: can't use the terminal: {e}")
   }

@@ -1,13 +1,99 @@
 // A Session runs the view with no terminal.
 
-test "the price falls until Space is pressed" {
-  var current = Lot.new(market.Cart { flower: :rose, stems: 8, days: 3 }, [])
-  var session = ui.Session.new((80, 24)), screen = ""
-  for beat in 0..20 {
-    screen =
-      session.render((edit provider) => with ui.View = edit provider { show(edit current) }).text()
-    if beat == 10 { session.send_keys(" ") } else { session.advance(tick) }
+import ./market
+
+type Player { app: App, session: ui.Session, screen: Text = "" }
+
+fn Player.new(size: (Int, Int) = (80, 24)) -> Player {
+  var player = Player { app: App.new(1), session: ui.Session.new(size) }
+  player.look()
+  player
+}
+
+fn Player.look(edit self) {
+  edit app = @app
+  @screen =
+    @session.render((edit provider) => with ui.View = edit provider { show(edit app) }).text()
+}
+
+fn Player.press(edit self, keys: Str) {
+  @session.send_keys(keys)
+  @look()
+}
+
+fn Player.wait(edit self, beats: Int) {
+  for _ in 0..beats {
+    @session.advance(beat_time)
+    @look()
+  }
+}
+
+// Waits for the next cart's clock to start.
+fn Player.wait_for_clock(edit self) {
+  if @app.game.phase is :morning { @press("\r") }
+  while @app.game.phase is not :bidding(_) { @wait(1) }
+}
+
+fn Player.finish_morning(edit self) {
+  if @app.game.phase is :morning { @press("\r") }
+  while @app.is_running() {
+    @press("n")
+    @wait(1)
+  }
+}
+
+test "the morning waits for Enter, and shows the carts and the orders" {
+  var player = Player()
+  player.wait(200)
+  player.press(" n")
+  expect player.app.game.phase is :morning and player.screen.contains("Week 1, Monday")
+  expect player.app.game.carts.all(
+    cart => player.screen.contains("{cart.stems} {cart.flower.plural}")
+  )
+  expect player.app.game.player.orders.all(order => player.screen.contains(order.bouquet.title))
+}
+
+test "Space buys at the price on the screen, and only while it's falling" {
+  var player = Player()
+  player.press("\r ")
+  player.wait_for_clock()
+  player.wait(10)
+  cart = player.app.game.carts[0]
+  cost = market.money(cart.stems * cart.flower.dollars * 170)
+  player.press("  ")
+  expect player.app.game.sales == [market.Sale { cart, buyer: :you, price: 170 }]
+  expect player.screen.contains("Yours! {cart.stems} {cart.flower.plural} for {cost}.")
+  expect player.screen.contains("This week -{cost}")
+}
+
+test "N lets one cart go, however often it's pressed" {
+  var player = Player()
+  player.press("\r")
+  player.press(each("nnn", "N"))
+  expect player.app.game.results.size == 1 and player.app.game.player.spent == 0
+}
+
+test "an order's number delivers it, but only once it's ready" {
+  var player = Player()
+  player.press("123")
+  expect player.app.game.player.orders.size == 3
+  while not player.screen.contains("ready!") {
+    player.wait_for_clock()
+    player.press(" ")
   }
 
-  expect screen.contains("8 roses at $5.10 a stem") and screen.contains("Yours!")
+  shop = player.app.game.player
+  position = shop.orders.find_where(order => shop.can_fill(order)) else panic("one is ready")
+  player.press("{position + 1}")
+  expect player.app.game.player.takings == shop.orders[position].pay
+}
+
+test "the evening says which orders came too late" {
+  var player = Player()
+  while player.app.game.player.missed == 0 {
+    player.press("\r")
+    player.finish_morning()
+  }
+
+  expect player.screen.count("Too late") == player.app.game.player.missed
 }

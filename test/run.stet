@@ -25,11 +25,12 @@ fn main() {
     input_permit: exec.any_input(),
   }
 
-  // To pass arguments, write "{program} ARG" in place of `program`.
   :started(child) = exec.start(program, options) else panic("it didn't start")
   terminal = Exec.stream(child, :input) else panic("it has no terminal")
   var screen = tui.Pane.new(80, 24, 0)
-  wait_for(terminal, edit screen, "8 roses")
+  wait_for(terminal, edit screen, "Week 1, Monday")
+  terminal.add("\r".bytes)
+  wait_for(terminal, edit screen, "Going")
   terminal.add(" ".bytes)
   wait_for(terminal, edit screen, "Yours!")
   terminal.add("q".bytes)

@@ -1,0 +1,48 @@
+// The game as it's played in real time.
+import ./game { Game }
+
+// The price falls by one step in each beat.
+pub const beat_time = 50ms
+
+// How many beats the player gets to look at a cart before its clock starts, and after its sale.
+const beats_to_roll_in = 44
+const beats_after_sale = 36
+
+pub type App {
+  pub readonly game: Game,
+  // How long the current phase has lasted.
+  pub readonly beats: Int = 0,
+}
+
+pub fn App.new(seed: Int) -> App { App { game: Game.new(seed) } }
+
+// Whether a cart is in the hall, so that the game moves on by itself.
+pub fn App.is_running(self) -> Bool { @game.lot() is not none }
+
+pub fn App.beat(edit self) {
+  @beats += 1
+  match @game.phase {
+    :rolling_in(_) => if @beats >= beats_to_roll_in { @advance() }
+    :bidding(_) => {
+      @game.tick()
+      @beats = 0
+    }
+    :settled(_) => if @beats >= beats_after_sale { @advance() }
+    :morning | :evening(_) | :week_over => {}
+  }
+}
+
+pub fn App.advance(edit self) {
+  @game.advance()
+  @beats = 0
+}
+
+pub fn App.buy(edit self) { @game.buy() }
+
+pub fn App.let_go(edit self) {
+  if @game.phase is :settled(_) { return }
+  @game.let_go()
+  @beats = 0
+}
+
+pub fn App.fill(edit self, position: Size) { _ = @game.fill(position) }

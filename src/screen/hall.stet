@@ -1,0 +1,78 @@
+// The auction hall, from the morning's catalog to the evening's deliveries.
+import extra/tui { Frame }
+import ../app { App }
+import ../game { Game }
+import ../lot { Lot }
+import ../market { money, opening_price }
+import ../shop { Evening }
+import ./order_book
+import ./paint { bad, faint, good, ink, name, plain, put_right, put_title, signed, stems, strong }
+
+const catalog_left = 55
+const message_row = 14
+
+pub fn draw(edit frame: Frame, app: App) {
+  game = app.game
+  profit = signed(game.this_week(:you).profit())
+  put_title(edit frame, "Week {game.week()}, {game.weekday()}", "This week {profit}")
+  draw_catalog(edit frame, game)
+  order_book.draw(edit frame, game)
+  frame.put(0, 15, "─".repeat(paint.page_columns), faint)
+  if game.phase is :evening(evening) { draw_evening(edit frame, evening) }
+  if game.lot() is some(current) {
+    price = money(current.cart.stem_price(current.price))
+    frame.put(2, 7, "{stems(current.cart.stems, current.cart.flower)} at {price} a stem", strong)
+    draw_outcome(edit frame, current)
+  }
+}
+
+// Today's carts, with who bought each and at what price.
+fn draw_catalog(edit frame: Frame, game: Game) {
+  frame.put(catalog_left + 1, 2, "Carts", strong)
+  frame.put(catalog_left + 10, 2, "days sold to", faint)
+  for number, cart in game.carts {
+    row = 3 + number
+    is_over = number < game.results.size
+    label = "{"{cart.stems}".pad_start(2)} {cart.flower.plural}"
+    frame.put(catalog_left + 1, row, label, if is_over { faint } else { ink(cart.flower) })
+    frame.put(catalog_left + 12, row, "{cart.days}", if is_over { faint } else { plain })
+    if not is_over {
+      if number == game.results.size and game.phase is :rolling_in(_) | :bidding(_) {
+        frame.put(catalog_left, row, "▸", strong)
+      }
+    } else if game.results[number] is some(sale) {
+      style = if sale.buyer is :you { good } else { plain }
+      frame.put(catalog_left + 15, row, name(sale.buyer), style)
+      put_right(edit frame, catalog_left + 24, row, "{sale.price}%", style)
+    } else {
+      frame.put(catalog_left + 15, row, "nobody", faint)
+    }
+  }
+}
+
+fn draw_outcome(edit frame: Frame, current: Lot) {
+  goods = stems(current.cart.stems, current.cart.flower)
+  cost = money(current.cart.cost(current.price))
+  match current.state {
+    :falling => if current.price < opening_price {
+      frame.put(1, message_row, "Going, going…", plain)
+    }
+    :unsold => frame.put(1, message_row, "No takers. {goods} go to the compost heap.", plain)
+    :sold(:you) => frame.put(1, message_row, "Yours! {goods} for {cost}.", good)
+    :sold(:rival(who)) =>
+      frame.put(1, message_row, "{name(:rival(who))} buys at {current.price}%.", bad)
+  }
+}
+
+fn draw_evening(edit frame: Frame, evening: Evening) {
+  frame.put(2, 2, "The auction is over, and you open the shop.", strong)
+  var lines =
+    evening.filled.map(order => ("Delivered  {order.bouquet.title}, for {money(order.pay)}", good))
+  for order in evening.missed { lines.push(("Too late   {order.bouquet.title}", bad)) }
+  for (flower, count) in evening.wilted { lines.push(("Wilted     {stems(count, flower)}", plain)) }
+  if lines.is_empty() {
+    lines.push(("A quiet afternoon. Nothing is lost, either.", plain))
+  }
+
+  for row, (text, style) in lines { frame.put(2, 4 + row, text, style) }
+}

@@ -1,0 +1,62 @@
+// The player's orders and stems, as a table with a column for each flower.
+import extra/tui { Frame, Style }
+import ../game { Game }
+import ../market { Flower, money }
+import ../order { Order }
+import ./paint { bad, faint, good, ink, plain, put_right, strong }
+
+const top = 16
+
+pub fn draw(edit frame: Frame, game: Game) {
+  shop = game.player
+  frame.put(1, top, "Your orders", strong)
+  put_right(edit frame, 67, top, "pays", faint)
+  frame.put(69, top, "due", faint)
+  for position, order in shop.orders { draw_order(edit frame, game, position, order) }
+
+  frame.put(1, top + 4, "In your buckets", plain)
+  frame.put(1, top + 5, "  wilting tonight", faint)
+  frame.put(1, top + 6, "Still to buy", strong)
+  for flower in Flower.all {
+    is_up = game.lot()?.cart.flower == flower
+    put_right(edit frame, column_end(flower), top, flower.plural, Style {
+      ..ink(flower),
+      reverse: is_up,
+    })
+
+    put_count(edit frame, flower, top + 4, shop.held(flower), plain)
+    put_count(edit frame, flower, top + 5, shop.bucket(flower).wilting_tonight(), bad)
+    put_count(edit frame, flower, top + 6, shop.short_of(flower), ink(flower))
+  }
+}
+
+fn draw_order(edit frame: Frame, game: Game, position: Size, order: Order) {
+  row = top + 1 + position
+  is_ready = game.player.can_fill(order)
+  frame.put(1, row, "{position + 1} {order.bouquet.title}", if is_ready { good } else { plain })
+  for flower in Flower.all {
+    count = order.bouquet.takes(flower)
+    put_count(
+      edit frame,
+      flower,
+      row,
+      count,
+      if count <= game.player.held(flower) { good } else { plain },
+    )
+  }
+
+  put_right(edit frame, 67, row, money(order.pay), plain)
+  match order.due - game.today {
+    _ if is_ready => frame.put(69, row, "ready!", good)
+    0 => frame.put(69, row, "today", bad)
+    1 => frame.put(69, row, "tomorrow", plain)
+    days => frame.put(69, row, "in {days} days", plain)
+  }
+}
+
+fn column_end(flower: Flower) -> Int { 27 + 8 * Int(flower) }
+
+fn put_count(edit frame: Frame, flower: Flower, row: Int, count: Int, style: Style) {
+  (text, shown) = if count == 0 { ("·", faint) } else { ("{count}", style) }
+  put_right(edit frame, column_end(flower) - 2, row, text, shown)
+}
