@@ -3,13 +3,19 @@ import extra/tui { Frame }
 import ../app { App }
 import ../game { Game }
 import ../lot { Lot }
-import ../market { money, opening_price }
+import ../market { Flower, Rival, money, opening_price }
 import ../shop { Evening }
+import ./dial
 import ./order_book
 import ./paint { bad, faint, good, ink, name, plain, put_right, put_title, signed, stems, strong }
+import ./stage
 
 const catalog_left = 55
 const message_row = 14
+
+// A cart stops rolling in, and starts rolling out, this many beats into its phase.
+const beats_to_park = 10
+const beats_to_leave = 26
 
 pub fn draw(edit frame: Frame, app: App) {
   game = app.game
@@ -18,12 +24,34 @@ pub fn draw(edit frame: Frame, app: App) {
   draw_catalog(edit frame, game)
   order_book.draw(edit frame, game)
   frame.put(0, 15, "─".repeat(paint.page_columns), faint)
-  if game.phase is :evening(evening) { draw_evening(edit frame, evening) }
-  if game.lot() is some(current) {
-    price = money(current.cart.stem_price(current.price))
-    frame.put(2, 7, "{stems(current.cart.stems, current.cart.flower)} at {price} a stem", strong)
-    draw_outcome(edit frame, current)
+  match game.phase {
+    :morning => draw_morning(edit frame, game)
+    :rolling_in(current) => {
+      draw_lot(edit frame, game, current, max(beats_to_park - app.beats, 0) * 2)
+      frame.put(1, message_row, "Your rivals have set their limits. Get ready…", faint)
+    }
+    :bidding(current) => draw_lot(edit frame, game, current, 0)
+    :settled(current) => draw_lot(edit frame, game, current, min(beats_to_leave - app.beats, 0) * 2)
+    :evening(evening) => draw_evening(edit frame, evening)
+    :week_over => {}
   }
+}
+
+fn draw_morning(edit frame: Frame, game: Game) {
+  dial.draw_idle(edit frame, game.weekday())
+  frame.put(32, 3, "A stem's usual price", strong)
+  for row, flower in Flower.all {
+    frame.put(34, 5 + row, "{stage.bloom(flower)} {flower.name}", ink(flower))
+    frame.put(44, 5 + row, money(flower.dollars * 100), plain)
+  }
+
+  frame.put(1, message_row, "Look over today's carts and your orders, and then press Enter.", plain)
+}
+
+fn draw_lot(edit frame: Frame, game: Game, current: Lot, shift: Int) {
+  dial.draw(edit frame, current)
+  stage.draw(edit frame, current, game.player, shift)
+  draw_outcome(edit frame, current)
 }
 
 // Today's carts, with who bought each and at what price.
@@ -59,9 +87,20 @@ fn draw_outcome(edit frame: Frame, current: Lot) {
     }
     :unsold => frame.put(1, message_row, "No takers. {goods} go to the compost heap.", plain)
     :sold(:you) => frame.put(1, message_row, "Yours! {goods} for {cost}.", good)
-    :sold(:rival(who)) =>
+    :sold(:rival(who)) => {
       frame.put(1, message_row, "{name(:rival(who))} buys at {current.price}%.", bad)
+      if current.bids.any(bid => bid.rival == who and bid.is_aimed) {
+        frame.append(" “{taunt(who)}”", plain)
+      }
+    }
   }
+}
+
+// What a rival says when it has won by guessing where the player would jump in.
+table taunt(rival: Rival) -> Str {
+  :vera => "Were you about to, darling? I thought so."
+  :piet => "I've been watching that thumb of yours."
+  :noor => "It's all in my notebook, you know."
 }
 
 fn draw_evening(edit frame: Frame, evening: Evening) {

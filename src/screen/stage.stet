@@ -1,0 +1,90 @@
+// The cart that's for sale, beside the clock.
+import extra/tui { Frame, Style }
+import ../lot { Lot }
+import ../market { Cart, Flower, money }
+import ../order { Order }
+import ../shop { Shop }
+import ./paint { bad, faint, good, ink, plain, put_centered, stems }
+
+const left = 30
+const columns = 24
+const middle = left + columns / 2
+
+pub table bloom(flower: Flower) -> Str {
+  :daisy => "❀"
+  :tulip => "Ψ"
+  :iris  => "✤"
+  :rose  => "@"
+  :lily  => "✶"
+}
+
+// `shift` is how many columns the cart is to the right of where it stops.
+pub fn draw(edit frame: Frame, current: Lot, shop: Shop, shift: Int) {
+  cart = current.cart
+  var floor = Frame.new((columns, 6))
+  draw_cart(edit floor, cart, (columns - cart.stems - 4) / 2 + shift)
+  frame.put_frame(left, 2, floor)
+
+  put_centered(edit frame, middle, 8, stems(cart.stems, cart.flower), ink(cart.flower))
+  (life, style) = if cart.days == 1 {
+    ("wilt tonight", bad)
+  } else {
+    ("last {cart.days} days", plain)
+  }
+
+  put_centered(edit frame, middle, 9, life, style)
+  put_centered(edit frame, middle, 10, "{money(cart.cost(current.price))} the cart", plain)
+  if current.state is :falling { draw_advice(edit frame, cart, shop) }
+}
+
+// There's one bloom for each stem. They droop on their last day.
+fn draw_cart(edit frame: Frame, cart: Cart, x: Int) {
+  leaf = Style { color: if cart.days == 1 { :yellow } else { :green }, dim: cart.days == 1 }
+  for stem in 0..cart.stems {
+    head = stem % 2 + if cart.days == 1 { 1 } else { 0 }
+    frame.put(x + 2 + stem, head, bloom(cart.flower), ink(cart.flower))
+    for row in head + 1..3 { frame.put(x + 2 + stem, row, "│", leaf) }
+  }
+
+  frame.put(x, 3, "╭─{"┴".repeat(cart.stems)}─╮", plain)
+  frame.put(x, 4, "╰┬{"─".repeat(cart.stems)}┬╯", plain)
+  frame.put(x, 5, " O{" ".repeat(cart.stems)}O", plain)
+}
+
+// There's no time to read the order book while the price falls, so this sums it up.
+fn draw_advice(edit frame: Frame, cart: Cart, shop: Shop) {
+  (need, style) = match shop.short_of(cart.flower) {
+    0 => ("You need none", faint)
+    short if short >= cart.stems => ("You need all {cart.stems}", good)
+    short => ("You need {short} of them", paint.strong)
+  }
+
+  put_centered(edit frame, middle, 12, need, style)
+  if shop.orders.filter(order => completes(cart, order, shop)).max_by(order => order.pay)
+      is some(best) {
+    put_centered(edit frame, middle, 13, "to finish a {money(best.pay)} order", good)
+  }
+}
+
+fn completes(cart: Cart, order: Order, shop: Shop) -> Bool {
+  not shop.can_fill(order) and Flower.all.all(flower => {
+    order.bouquet.takes(flower)
+      <= shop.held(flower) + if flower == cart.flower { cart.stems } else { 0 }
+  })
+}
+
+test "the advice counts the stems that are needed, and names the pay of an order that they finish" {
+  var shop = Shop.new()
+  shop.accept(Order { bouquet: :apology, pay: 5400, due: 1 })  // 9 roses
+  (flower, count, need, finishes) = each(
+    (Flower.rose, 8, "You need all 8", false),
+    (Flower.rose, 9, "You need all 9", true),
+    (Flower.rose, 12, "You need 9 of them", true),
+    (Flower.lily, 12, "You need none", false),
+  )
+
+  var frame = Frame.new((80, 24))
+  draw(edit frame, Lot.new(Cart { flower, stems: market.Stems(count), days: 2 }, []), shop, 0)
+  expect frame.text().contains(need) and frame.text().contains("$54.00 order") == finishes
+  expect frame.text().count(bloom(flower)) == count
+}
