@@ -4,6 +4,7 @@ import extra/tui { Frame }
 import ./app { App, beat_time }
 import ./screen/hall
 import ./screen/paint { page_columns, page_rows, put_keys }
+import ./screen/report
 
 // This runs again after every key or timer, so the state changes only inside a handler.
 pub fn show(edit app: App) {
@@ -37,7 +38,12 @@ fn handle_keys(edit app: App) {
 
 fn page(app: App) -> Frame {
   var frame = Frame.new((page_columns, page_rows))
-  hall.draw(edit frame, app)
+  if app.game.phase is :week_over {
+    report.draw(edit frame, app.game)
+  } else {
+    hall.draw(edit frame, app)
+  }
+
   put_keys(edit frame, keys(app))
   frame
 }
@@ -51,6 +57,7 @@ fn keys(app: App) -> List<(Str, Str)> {
       ("1-3", "deliver"),
       ("Q", "quit"),
     ]
-    :evening(_) | :week_over => [("Enter", "go on"), ("Q", "quit")]
+    :evening(_) => [("Enter", "go on"), ("Q", "quit")]
+    :week_over => [("Enter", "start the next week"), ("Q", "quit")]
   }
 }

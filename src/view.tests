@@ -97,3 +97,36 @@ test "the evening says which orders came too late" {
 
   expect player.screen.count("Too late") == player.app.game.player.missed
 }
+
+fn Player.finish_week(edit self) {
+  while @app.game.phase is not :week_over {
+    @finish_morning()
+    @press("\r")
+  }
+}
+
+test "the week's report shows the profit, the stems and each rival's belief" {
+  // The first three carts are 9 tulips, 5 roses and 5 irises, which fill no order.
+  var player = Player()
+  for steps in [0, 20, 10] {
+    player.wait_for_clock()
+    player.wait(steps)
+    player.press(" ")
+  }
+
+  player.finish_week()
+  expect player.screen.contains("You lost $73.40.")
+  expect player.screen.contains("0 carried in + 19 bought = 0 sold + 19 wilted + 0 held")
+  expect player.screen.count("You jump in at about 170%.") == 2
+  expect ["tulip 180%", "rose 160%", "iris 170%"].all(note => player.screen.contains(note))
+
+  player.press("\r")
+  expect player.screen.contains("Week 2, Monday") and player.screen.contains("This week $0.00")
+}
+
+test "rivals have no beliefs about a player who never buys" {
+  var player = Player()
+  player.finish_week()
+  expect player.screen.count("I've never seen you buy") == 3
+  expect player.screen.contains("You made a profit of $0.00.")
+}

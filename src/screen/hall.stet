@@ -41,7 +41,7 @@ fn draw_morning(edit frame: Frame, game: Game) {
   dial.draw_idle(edit frame, game.weekday())
   frame.put(32, 3, "A stem's usual price", strong)
   for row, flower in Flower.all {
-    frame.put(34, 5 + row, "{stage.bloom(flower)} {flower.name}", ink(flower))
+    frame.put(34, 5 + row, "{paint.bloom(flower)} {flower.name}", ink(flower))
     frame.put(44, 5 + row, money(flower.dollars * 100), plain)
   }
 

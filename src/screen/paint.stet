@@ -20,6 +20,14 @@ pub table ink(flower: Flower) -> Style {
   :lily  => Style { color: :cyan, bold: true }
 }
 
+pub table bloom(flower: Flower) -> Str {
+  :daisy => "❀"
+  :tulip => "Ψ"
+  :iris  => "✤"
+  :rose  => "@"
+  :lily  => "✶"
+}
+
 pub table name(buyer: Buyer) -> Str {
   :you          => "You"
   :rival(:vera) => "Vera"

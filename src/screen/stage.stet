@@ -4,19 +4,11 @@ import ../lot { Lot }
 import ../market { Cart, Flower, money }
 import ../order { Order }
 import ../shop { Shop }
-import ./paint { bad, faint, good, ink, plain, put_centered, stems }
+import ./paint { bad, bloom, faint, good, ink, plain, put_centered, stems }
 
 const left = 30
 const columns = 24
 const middle = left + columns / 2
-
-pub table bloom(flower: Flower) -> Str {
-  :daisy => "❀"
-  :tulip => "Ψ"
-  :iris  => "✤"
-  :rose  => "@"
-  :lily  => "✶"
-}
 
 // `shift` is how many columns the cart is to the right of where it stops.
 pub fn draw(edit frame: Frame, current: Lot, shop: Shop, shift: Int) {
