@@ -1,5 +1,7 @@
 // The game as it's played in real time.
+import ./accounts { totals }
 import ./game { Game }
+import ./market { money }
 
 // The price falls by one step in each beat.
 pub const beat_time = 50ms
@@ -8,8 +10,11 @@ pub const beat_time = 50ms
 const beats_to_roll_in = 44
 const beats_after_sale = 36
 
+pub type Mode = playing | paused | reading_help
+
 pub type App {
   pub readonly game: Game,
+  pub mode: Mode = :reading_help,
   // How long the current phase has lasted.
   pub readonly beats: Int = 0,
 }
@@ -46,3 +51,10 @@ pub fn App.let_go(edit self) {
 }
 
 pub fn App.fill(edit self, position: Size) { _ = @game.fill(position) }
+
+// What's left on the terminal after the game.
+pub fn App.farewell(self) -> Text {
+  profit = money(totals(@game.player).profit())
+  "Week {@game.week()}, {@game.weekday()}. Profit in all: {profit}. Weeks won: {@game.weeks_won}.\n"
+    + "To be dealt the same carts again, add --seed {@game.seed}"
+}

@@ -41,6 +41,7 @@ fn main() -> u8 {
     return io.report(1, "flowers: can't use the terminal: {e}")
   }
 
+  Console.print(app.farewell())
   match ending {
     :quit => 0
     :interrupted => 130  // as a shell reports Ctrl-C

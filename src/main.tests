@@ -13,9 +13,9 @@ with Env = FakeEnv.new(),
 test "q quits, and the terminal is put back" {
   // If the q were lost, the program would rightly keep running.
   run_as_written()
-  Stdin.after(1s, "\r")
+  Stdin.after(1s, "\r\r")
   Stdin.after(3300ms, " ")
-  Stdin.after(4s, "q")
+  Stdin.after(4s, "qq")
   expect main() == 0 and Terminal.mode is :normal
   expect Stdout.out.contains("Yours!")
 }
@@ -36,4 +36,19 @@ test "the terminal is put back after SIGTERM" {
 test "it says so if there's no terminal" {
   Terminal.attached = false
   expect main() == 1 and Log.lines.any(line => line.contains("can't use the terminal"))
+}
+
+test "the game ends by giving its seed" {
+  run_as_written()
+  Env.arguments = ["--seed", "42"]
+  Stdin.after(1s, "q")
+  expect main() == 0
+    and Stdout.out.contains("Profit in all: $0.00.")
+    and Stdout.out.contains("--seed 42")
+}
+
+test "a seed that's out of range is refused" {
+  run_as_written()
+  Env.arguments = ["--seed", each("-1", "4294967296", "roses")]
+  expect main() == 2
 }

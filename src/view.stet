@@ -3,17 +3,28 @@ import extra/term_ui as ui
 import extra/tui { Frame }
 import ./app { App, beat_time }
 import ./screen/hall
+import ./screen/help
 import ./screen/paint { page_columns, page_rows, put_keys }
 import ./screen/report
 
 // This runs again after every key or timer, so the state changes only inside a handler.
 pub fn show(edit app: App) {
-  handle_keys(edit app)
-  if app.is_running() and ui.every("beat", beat_time) { app.beat() }
-  ui.canvas((edit frame) => {
-    left = max(frame.columns - page_columns, 0) / 2
-    top = max(frame.rows - page_rows, 0) / 2
-    frame.put_frame(left, top, page(app))
+  ui.with_size((columns, rows) => {
+    if columns < page_columns or rows < page_rows {
+      // The clock stops, since it isn't fair to sell a cart that the player can't see.
+      ui.text("Make the window at least {page_columns} by {page_rows} to play, or press Q to quit.")
+      if is_typed('q') { ui.quit() }
+      return
+    }
+
+    if app.mode is :playing { play(edit app) } else { wait(edit app) }
+    ui.canvas(
+      (edit frame) => frame.put_frame(
+        (columns - page_columns) / 2,
+        (rows - page_rows) / 2,
+        page(app),
+      )
+    )
   })
 }
 
@@ -22,11 +33,11 @@ fn is_typed(letter: Char) -> Bool {
 }
 
 // Space does nothing but buy, so a press that comes just too late can't skip a screen.
-fn handle_keys(edit app: App) {
-  if is_typed('q') { ui.quit() }
+fn play(edit app: App) {
   if app.is_running() {
     if ui.is_pressed(:char(' ')) { app.buy() }
     if is_typed('n') { app.let_go() }
+    if ui.every("beat", beat_time) { app.beat() }
   } else if ui.is_pressed(:enter) {
     app.advance()
   }
@@ -34,11 +45,23 @@ fn handle_keys(edit app: App) {
   for position, digit in ['1', '2', '3'] {
     if ui.is_pressed(:char(digit)) { app.fill(position) }
   }
+
+  // Q is next to 1 and 2, and a game isn't saved, so the first Q only pauses.
+  if is_typed('p') or is_typed('q') { app.mode = :paused }
+  if is_typed('h') { app.mode = :reading_help }
+}
+
+fn wait(edit app: App) {
+  if ui.is_pressed(:enter) or is_typed('p') { app.mode = :playing }
+  if is_typed('h') { app.mode = :reading_help }
+  if is_typed('q') { ui.quit() }
 }
 
 fn page(app: App) -> Frame {
   var frame = Frame.new((page_columns, page_rows))
-  if app.game.phase is :week_over {
+  if app.mode is :reading_help {
+    help.draw(edit frame)
+  } else if app.game.phase is :week_over {
     report.draw(edit frame, app.game)
   } else {
     hall.draw(edit frame, app)
@@ -49,15 +72,22 @@ fn page(app: App) -> Frame {
 }
 
 fn keys(app: App) -> List<(Str, Str)> {
-  match app.game.phase {
-    :morning => [("Enter", "start the auction"), ("1-3", "deliver"), ("Q", "quit")]
+  if app.mode is :reading_help { return [("Enter", "play"), ("Q", "quit")] }
+  if app.mode is :paused {
+    return [("Enter", "carry on"), ("Q", "quit without saving"), ("H", "help")]
+  }
+
+  main_keys: List<(Str, Str)> = match app.game.phase {
+    :morning => [("Enter", "start the auction"), ("1-3", "deliver")]
     :rolling_in(_) | :bidding(_) | :settled(_) => [
       ("Space", "buy"),
       ("N", "let it go"),
       ("1-3", "deliver"),
-      ("Q", "quit"),
+      ("P", "pause"),
     ]
-    :evening(_) => [("Enter", "go on"), ("Q", "quit")]
-    :week_over => [("Enter", "start the next week"), ("Q", "quit")]
+    :evening(_) => [("Enter", "go on")]
+    :week_over => [("Enter", "start the next week")]
   }
+
+  main_keys + [("H", "help"), ("Q", "quit")]
 }

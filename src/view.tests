@@ -6,7 +6,7 @@ type Player { app: App, session: ui.Session, screen: Text = "" }
 
 fn Player.new(size: (Int, Int) = (80, 24)) -> Player {
   var player = Player { app: App.new(1), session: ui.Session.new(size) }
-  player.look()
+  player.press("\r")  // Leaves the help.
   player
 }
 
@@ -129,4 +129,60 @@ test "rivals have no beliefs about a player who never buys" {
   player.finish_week()
   expect player.screen.count("I've never seen you buy") == 3
   expect player.screen.contains("You made a profit of $0.00.")
+}
+
+test "nothing moves or can be bought during a pause or the help" {
+  var player = Player()
+  player.wait_for_clock()
+  player.press(each("p", "q", "h"))
+  player.wait(200)
+  player.press(" n")
+  expect player.app.game.lot()?.price == 180 and player.app.game.results.is_empty()
+  expect not player.session.has_quit()
+
+  player.press("\r")
+  player.wait(5)
+  expect player.app.game.lot()?.price == 175
+}
+
+test "it takes a second Q to quit" {
+  var player = Player()
+  player.press("q")
+  expect not player.session.has_quit() and player.screen.contains("quit without saving")
+  player.press("q")
+  expect player.session.has_quit()
+}
+
+test "the clock stops while the window is too small" {
+  var player = Player()
+  player.wait_for_clock()
+  player.session.resize(each((79, 24), (80, 23)))
+  player.look()
+  player.wait(200)
+  player.press(" ")
+  expect player.screen.contains("at least 80 by 24") and player.app.game.results.is_empty()
+
+  player.session.resize((120, 40))
+  player.look()
+  expect player.screen.contains("180% of usual")
+}
+
+test "a screen of any size can be drawn" (columns: u8, rows: u8) {
+  player = Player((Int(columns), Int(rows)))
+  expect player.screen.contains("Your orders") == (columns >= 80 and rows >= 24)
+}
+
+test "only Space spends money, whatever else is pressed" (seed: u32, choices: [u8; 40]) {
+  var player = Player()
+  player.app = App.new(Int(seed))
+  for choice in choices {
+    key = ["\r", "\r", " ", "n", "1", "2", "3", "p", "h", "x"][choice % 10]
+    spent = player.app.game.player.spent
+    player.press(key)
+    if player.app.mode is :playing {
+      for _ in 0..choice / 4 { player.app.beat() }
+    }
+
+    expect key == " " or player.app.game.player.spent == spent
+  }
 }

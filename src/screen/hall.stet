@@ -35,6 +35,10 @@ pub fn draw(edit frame: Frame, app: App) {
     :evening(evening) => draw_evening(edit frame, evening)
     :week_over => {}
   }
+
+  if app.mode is :paused {
+    frame.put(1, message_row, "Paused.".pad_end(paint.page_columns), strong)
+  }
 }
 
 fn draw_morning(edit frame: Frame, game: Game) {

@@ -68,7 +68,7 @@ pub fn put_title(edit frame: Frame, middle: Str, right: Str) {
 pub fn put_keys(edit frame: Frame, keys: [(Str, Str)]) {
   frame.put(0, page_rows - 1, " ", plain)
   for (key, action) in keys {
-    frame.append(" {key} ", Style { reverse: true })
-    frame.append(" {action}  ", plain)
+    frame.append(key, Style { color: :green, bold: true })
+    frame.append(" {action}   ", plain)
   }
 }

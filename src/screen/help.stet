@@ -1,0 +1,40 @@
+// The page that opens the game, and explains it.
+import extra/tui { Frame, Style }
+import ../market { Flower, lowest_price, opening_price }
+import ./paint { bloom, ink, page_columns, plain, put_centered, strong }
+
+const lines: List<(Text, Text)> = [
+  (
+    "The clock",
+    "Each cart starts at {opening_price}% of its usual price, and falls to {lowest_price}%.",
+  ),
+  ("", "Press Space to buy the whole cart, or N to let it go. The"),
+  ("", "first florist to jump in gets it, so how long dare you wait?"),
+  ("", ""),
+  ("Your shop", "An order pays only when you have every stem for it. Orders that"),
+  ("", "are ready go out after the auction, or at once if you press"),
+  ("", "their number. Stems wilt, and you pay for the spare ones too."),
+  ("", ""),
+  ("Your rivals", "They can't see your orders, but they remember what you paid,"),
+  ("", "and try to jump in just ahead of you. Vera goes by your last"),
+  ("", "few buys, Piet has a long memory, and Noor keeps notes on each"),
+  ("", "flower. A few cheap buys may lull them into waiting longer."),
+  ("", ""),
+  ("To win", "Make more than any of them between Monday and Friday."),
+]
+
+pub fn draw(edit frame: Frame) {
+  for column in 0..page_columns by 3 {
+    flower = Flower.all[column / 3 % Flower.all.size]
+    head = column / 3 % 2
+    frame.put(column + 1, head, bloom(flower), ink(flower))
+    for row in head + 1..3 { frame.put(column + 1, row, "│", Style { color: :green }) }
+  }
+
+  frame.put(0, 3, "▔".repeat(page_columns), Style { color: :green })
+  put_centered(edit frame, page_columns / 2, 5, "F L O W E R S   O N   T H E   C L O C K", strong)
+  for row, (heading, line) in lines {
+    frame.put(2, 7 + row, heading, paint.good)
+    frame.put(15, 7 + row, line, plain)
+  }
+}
