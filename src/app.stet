@@ -17,6 +17,8 @@ pub type App {
   pub mode: Mode = :reading_help,
   // How long the current phase has lasted.
   pub readonly beats: Int = 0,
+  // The answer to the player's last try at a delivery. It stays until the next cart.
+  pub readonly notice: Text = "",
 }
 
 pub fn App.new(seed: Int) -> App { App { game: Game.new(seed) } }
@@ -38,6 +40,7 @@ pub fn App.beat(edit self) {
 }
 
 pub fn App.advance(edit self) {
+  if @game.phase is not :rolling_in(_) { @notice.clear() }
   @game.advance()
   @beats = 0
 }
@@ -50,7 +53,14 @@ pub fn App.let_go(edit self) {
   @beats = 0
 }
 
-pub fn App.fill(edit self, position: Size) { _ = @game.fill(position) }
+pub fn App.fill(edit self, position: Size) {
+  order = @game.player.orders.get(position) else return
+  @notice = if @game.fill(position) {
+    "Delivered {order.bouquet.title}, for {money(order.pay)}"
+  } else {
+    "{order.bouquet.title} is still short of stems"
+  }
+}
 
 // What's left on the terminal after the game.
 pub fn App.farewell(self) -> Text {

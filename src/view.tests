@@ -76,7 +76,7 @@ test "N lets one cart go, however often it's pressed" {
 test "an order's number delivers it, but only once it's ready" {
   var player = Player()
   player.press("123")
-  expect player.app.game.player.orders.size == 3
+  expect player.app.game.player.orders.size == 3 and player.screen.contains("still short of stems")
   while not player.screen.contains("ready!") {
     player.wait_for_clock()
     player.press(" ")
@@ -86,6 +86,7 @@ test "an order's number delivers it, but only once it's ready" {
   position = shop.orders.find_where(order => shop.can_fill(order)) else panic("one is ready")
   player.press("{position + 1}")
   expect player.app.game.player.takings == shop.orders[position].pay
+  expect player.screen.contains("Delivered {shop.orders[position].bouquet.title}")
 }
 
 test "the evening says which orders came too late" {
@@ -96,6 +97,7 @@ test "the evening says which orders came too late" {
   }
 
   expect player.screen.count("Too late") == player.app.game.player.missed
+  expect player.screen.contains("wilting tomorrow")
 }
 
 fn Player.finish_week(edit self) {

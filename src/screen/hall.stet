@@ -24,6 +24,7 @@ pub fn draw(edit frame: Frame, app: App) {
   draw_catalog(edit frame, game)
   order_book.draw(edit frame, game)
   frame.put(0, 15, "─".repeat(paint.page_columns), faint)
+  if not app.notice.is_empty() { frame.put(2, 15, " {app.notice} ", strong) }
   match game.phase {
     :morning => draw_morning(edit frame, game)
     :rolling_in(current) => {

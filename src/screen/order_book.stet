@@ -15,7 +15,10 @@ pub fn draw(edit frame: Frame, game: Game) {
   for position, order in shop.orders { draw_order(edit frame, game, position, order) }
 
   frame.put(1, top + 4, "In your buckets", plain)
-  frame.put(1, top + 5, "  wilting tonight", faint)
+
+  // By the evening's screen, today's stems have already wilted.
+  night = if game.phase is :evening(_) { "tomorrow" } else { "tonight" }
+  frame.put(1, top + 5, "  wilting {night}", faint)
   frame.put(1, top + 6, "Still to buy", strong)
   for flower in Flower.all {
     is_up = game.lot()?.cart.flower == flower
