@@ -44,6 +44,22 @@ pub type Game {
       current.state is :falling and current.bids == sealed_bids(@rivals, current.cart, @sales)
     :morning | :settled(_) | :evening(_) | :week_over => true
   }
+  // No limit moves once the cart has rolled in.
+  claim every pub method {
+    if (old @phase) is :rolling_in(was) | :bidding(was) {
+      @phase is :rolling_in(now) | :bidding(now) | :settled(now)
+        and now.bids == was.bids
+        and now.cart == was.cart
+    }
+  }
+  // A cart adds one sale at most to the public record, with the buyer and the price on its clock.
+  claim every pub method {
+    if (old @phase) is not :settled(_) and @phase is :settled(now) and now.state is :sold(buyer) {
+      @sales == old @sales + [Sale { cart: now.cart, buyer, price: now.price }]
+    } else {
+      @sales == old @sales
+    }
+  }
   // Each florist has been charged once for each cart that it won, and for nothing else.
   claim @player.spent == bill(@sales, :you)
   claim every who: Rival { @rivals[Int(who)].spent == bill(@sales, :rival(who)) }
@@ -53,6 +69,9 @@ spec fn bill(sales: [Sale], buyer: Buyer) -> Int {
 }
 
 fn sealed_bids(shops: [Shop; 3], cart: Cart, sales: [Sale]) -> List<Bid> {
+  // Each rival is shown its own shop, and no other.
+  claim result.all(made => rival.bid(made.rival, shops[Int(made.rival)], cart, sales) == made)
+
   Rival.all.filter_map(who => rival.bid(who, shops[Int(who)], cart, sales))
 }
 

@@ -89,6 +89,9 @@ pub data Evening { filled: List<Order>, missed: List<Order>, wilted: List<(Flowe
 
 // Fills what orders it can, soonest due first. Then the orders that were due lapse, and stems age.
 pub fn Shop.close(edit self, today: Day) -> Evening {
+  // Closing the shop costs nothing, and no order outlives its last day.
+  claim @spent == old @spent and @orders.all(order => order.due > today)
+
   var filled = List<Order>(), position: Size = 0
   while position < @orders.size {
     order = @orders[position]
