@@ -17,3 +17,25 @@ SPEC.md is a short brief, so these are decisions that the owner may want to chan
 5. My profit is what my orders paid, less what my carts cost.
 6. What a rival believes about me comes from prices at which I really bought, and the week's report
    shows the belief that it bids by.
+
+## Other rules
+- A week is five mornings of ten carts, and every flower comes up each morning. A cart has 5 to 12
+  stems. Stems, orders and the rivals' memories carry on from Friday to Monday as over one night.
+- The clock falls from 180% of a flower's usual price to 30%, by one step every 50 ms. A cart that
+  nobody buys at 30% is thrown away.
+- A rival buys the moment that the clock reaches its limit, so the player has to be a step above
+  it. Equal limits go to Vera, then Piet, then Noor. Losing limits are never shown.
+- Every shop is topped up to three orders each morning. An order pays about 170% to 220% of its
+  stems' usual prices, and is due one to three days later. Missing one costs nothing but its pay.
+- After the auction, every order that can be filled is, soonest due first. Only then do orders lapse
+  and stems wilt. The stems that would wilt first are used first.
+- A week's profit counts a cart when it's bought, and gives no value to stems that are still held.
+  The player wins a week by making more than every rival, and a tie isn't a win.
+- A rival believes the middle price of the player's buys that it remembers, or the higher of two
+  middle ones. Vera remembers the last 3, Piet the last 15, and Noor the last 3 of each flower.
+  Letting a cart go teaches them nothing.
+- A rival bids only for flowers that its orders are short of, and never more than the cart is worth
+  to it. If it can afford to, it sets its limit above where it expects the player: at least 7 steps
+  for Vera, 2 for Piet and 4 for Noor. It gloats when that guess is what set the winning price.
+- The clock stops while the game is paused, the help is open or the window is too small.
+- A seed fixes the carts and the first orders. Later orders also depend on which are still open.
