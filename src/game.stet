@@ -60,6 +60,16 @@ pub type Game {
       @sales == old @sales
     }
   }
+  // A rival that loses a cart at its own limit has lost to one that wins their ties.
+  claim match @phase {
+    :rolling_in(current) | :bidding(current) => is_in_tie_order(current.bids)
+    :settled(ended) => ended.bids.all(
+      made => made.limit < ended.price
+        or ended.state is :sold(:rival(winner))
+          and (winner == made.rival or wins_tie(winner, made.rival))
+    )
+    :morning | :evening(_) | :week_over => true
+  }
   // Each florist has been charged once for each cart that it won, and for nothing else.
   claim @player.spent == bill(@sales, :you)
   claim every who: Rival { @rivals[Int(who)].spent == bill(@sales, :rival(who)) }
@@ -68,9 +78,27 @@ spec fn bill(sales: [Sale], buyer: Buyer) -> Int {
   sales.sum(sale => if sale.buyer == buyer { sale.cart.cost(sale.price) } else { 0 })
 }
 
+// Equal limits go to Vera, then Piet, then Noor.
+spec fn wins_tie(winner: Rival, loser: Rival) -> Bool {
+  (winner, loser) is (:vera, :piet) | (:vera, :noor) | (:piet, :noor)
+}
+
+spec fn is_in_tie_order(bids: [Bid]) -> Bool {
+  every later in 0..bids.size, earlier in 0..later {
+    wins_tie(bids[earlier].rival, bids[later].rival)
+  }
+}
+
 fn sealed_bids(shops: [Shop; 3], cart: Cart, sales: [Sale]) -> List<Bid> {
   // Each rival is shown its own shop, and no other.
   claim result.all(made => rival.bid(made.rival, shops[Int(made.rival)], cart, sales) == made)
+
+  // No bid is left out, and one that would win a tie comes first.
+  claim every who: Rival {
+    if rival.bid(who, shops[Int(who)], cart, sales) is some(made) { result.has(made) }
+  }
+
+  claim is_in_tie_order(result)
 
   Rival.all.filter_map(who => rival.bid(who, shops[Int(who)], cart, sales))
 }
@@ -190,6 +218,8 @@ pub fn Game.let_go(edit self) {
 }
 
 fn Game.settle(edit self, take finished: Lot) {
+  proved require is_in_tie_order(finished.bids)
+
   outcome = finished.sale()
   @phase = :settled(finished)
   @results.push(outcome)

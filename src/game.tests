@@ -22,6 +22,25 @@ test "a cart can't be bought before its clock starts, or twice" {
   expect game.sales == [Sale { cart: game.carts[0], buyer: :you, price: 179 }]
 }
 
+test "equal limits go to Vera, then Piet, then Noor" {
+  (absent, winner) =
+    each((Rival.noor, Rival.vera), (Rival.piet, Rival.vera), (Rival.vera, Rival.piet))
+
+  // With these orders, each rival's temper leads it to a limit of 80.
+  var game = Game.new(1)
+  game.carts[0] = Cart { flower: :rose, stems: 9, days: 2 }
+  for (who, pay) in [(Rival.vera, 3672), (Rival.piet, 4320), (Rival.noor, 3915)] {
+    game.rivals[Int(who)] = Shop.new()
+    if who != absent {
+      game.rivals[Int(who)].accept(Order { bouquet: :apology, pay, due: 1 })
+    }
+  }
+
+  game.play_cart(none)
+  :settled(ended) = game.phase else panic("the cart should be sold")
+  expect ended.bids.map(made => made.limit) == [80, 80] and ended.state == :sold(:rival(winner))
+}
+
 test "the shops close after the last cart, and the next morning tops up their orders" {
   var game = Game.new(1)
   for _ in 0..10 { game.play_cart(180) }

@@ -21,11 +21,12 @@ pub type Lot {
   claim every method {
     if (old @state) is not :falling { @state == old @state and @price == old @price }
   }
-  // The clock never passes a rival's limit, and a rival pays exactly its own.
+  // The clock never passes a rival's limit. A rival pays exactly its own, and no earlier bid was as
+  // high.
   claim match @state {
     :falling | :sold(:you) => @bids.all(bid => bid.limit < @price)
     :sold(:rival(winner)) => @bids.all(bid => bid.limit <= @price)
-      and @bids.any(bid => bid.rival == winner and bid.limit == @price)
+      and @bids.first_where(bid => bid.limit == @price)?.rival == winner
     :unsold => @bids.is_empty()
   }
 
