@@ -11,6 +11,7 @@ pub type Bucket {
   // Every stem bought is held, sold or wilted.
   claim @bought == @stems.size + @sold + @wilted
   claim @sold >= 0 and @wilted >= 0
+  claim @stems.is_sorted()
 
 pub fn Bucket.new() -> Bucket { Bucket {} }
 
@@ -30,16 +31,23 @@ pub fn Bucket.sell(edit self, count: Size) {
   claim @sold == old @sold + count and @bought == old @bought and @wilted == old @wilted
   claim @stems == (old @stems)[count..]
 
+  // No stem is used while one that would wilt sooner is left behind.
+  claim every used in (old @stems)[..count], kept in @stems { used <= kept }
+
   @stems.remove_range(0, count)
   @sold += count
 }
 
 pub fn Bucket.wilting_tonight(self) -> Size { @stems.count(days => days == 1) }
 
+pub spec fn a_night_older(stems: [Days]) -> [Int] {
+  stems.filter(days => days > 1).map(days => days - 1)
+}
+
 pub fn Bucket.pass_night(edit self) {
   // Only the stems on their last day wilt, and the rest are one day older.
   claim @wilted == old @wilted + (old @stems).count(days => days == 1)
-  claim @stems == (old @stems).filter(days => days > 1).map(days => days - 1)
+  claim @stems == a_night_older(old @stems)
   claim @bought == old @bought and @sold == old @sold
 
   @wilted += @wilting_tonight()

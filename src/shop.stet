@@ -1,6 +1,6 @@
 // A florist's stems, orders and accounts. The player and the rivals all keep shop by these rules.
-import ./bucket { Bucket }
-import ./market { Cart, Cents, Flower, Percent, Sale }
+import ./bucket { Bucket, a_night_older }
+import ./market { Cart, Cents, Days, Flower, Percent, Sale }
 import ./order { Day, Order }
 
 pub type Shop {
@@ -14,6 +14,9 @@ pub type Shop {
   purchases: ProofOnly<List<Sale>> = proof_only([]),
   deliveries: ProofOnly<List<Order>> = proof_only([]),
 }
+  claim every later in 0..@orders.size, earlier in 0..later {
+    @orders[earlier].due <= @orders[later].due
+  }
   // Money comes in only for an order whose whole recipe has left the buckets.
   claim @takings == @deliveries.sum(order => order.pay) and @filled == @deliveries.size
   claim every flower: Flower {
@@ -49,6 +52,9 @@ pub fn Shop.receive(edit self, sale: Sale) {
 }
 
 pub fn Shop.accept(edit self, order: Order) {
+  claim is_permutation(@orders, old @orders + [order])
+  claim identical(self, Shop { ..old self, orders: @orders })
+
   @orders.push(order)
   @orders.sort_by(open => open.due)
 }
@@ -72,6 +78,7 @@ pub fn Shop.fill(edit self, position: Size) -> Bool {
       and @orders == (old @orders)[..position] + (old @orders)[position + 1..]
       and every flower: Flower {
         @held(flower) == (old self).held(flower) - wanted.bouquet.takes(flower)
+          and @bucket(flower).stems == stems_left(old self, [wanted], flower)
       }
   }
 
@@ -84,6 +91,25 @@ pub fn Shop.fill(edit self, position: Size) -> Bool {
   true
 }
 
+// The stems that a shop would have left, once the oldest had gone into these orders.
+pub spec fn stems_left(shop: Shop, delivered: [Order], flower: Flower) -> [Days] {
+  stems = shop.bucket(flower).stems
+  stems[min(delivered.sum(order => order.bouquet.takes(flower)), stems.size)..]
+}
+
+// How many stems went into the delivered orders that were due by this day.
+spec fn used_by(delivered: [Order], day: Day, flower: Flower) -> Int {
+  delivered.sum(order => if order.due <= day { order.bouquet.takes(flower) } else { 0 })
+}
+
+// Whether an order lacks a stem, once the delivered orders that were due no later have had theirs.
+spec fn is_short(shop: Shop, delivered: [Order], order: Order) -> Bool {
+  Flower.all.any(
+    flower => order.bouquet.takes(flower)
+      > shop.held(flower) - used_by(delivered, order.due, flower)
+  )
+}
+
 // What happened between one auction and the next.
 pub data Evening { filled: List<Order>, missed: List<Order>, wilted: List<(Flower, Size)> }
 
@@ -92,9 +118,40 @@ pub fn Shop.close(edit self, today: Day) -> Evening {
   // Closing the shop costs nothing, and no order outlives its last day.
   claim @spent == old @spent and @orders.all(order => order.due > today)
 
+  // Each order is filled, missed or kept, and none is missed before its last day.
+  claim is_permutation(old @orders, result.filled + result.missed + @orders)
+  claim result.missed.all(order => order.due <= today)
+  claim @takings == old @takings + result.filled.sum(order => order.pay)
+  claim @filled == old @filled + result.filled.size and @missed == old @missed + result.missed.size
+
+  // The oldest stems go into the orders, and the rest are one night older.
+  claim every flower: Flower {
+    @bucket(flower).stems == a_night_older(stems_left(old self, result.filled, flower))
+  }
+
+  // An order goes unfilled only if it's short of stems, and never for the sake of a later one.
+  claim (result.missed + @orders).all(order => is_short(old self, result.filled, order))
+
   var filled = List<Order>(), position: Size = 0
   while position < @orders.size {
+    invariant is_permutation(old @orders, filled + @orders)
+    invariant @filled == old @filled + filled.size
+    invariant every flower: Flower {
+      @held(flower) == (old self).held(flower) - filled.sum(done => done.bouquet.takes(flower))
+        and @bucket(flower).stems == stems_left(old self, filled, flower)
+    }
+
+    invariant every done in filled, later in position..@orders.size {
+      done.due <= @orders[later].due
+    }
+
+    invariant every skipped in 0..position { is_short(old self, filled, @orders[skipped]) }
+
     order = @orders[position]
+    prove every flower: Flower {
+      used_by(filled, order.due, flower) == filled.sum(done => done.bouquet.takes(flower))
+    }
+
     if @fill(position) { filled.push(order) } else { position += 1 }
   }
 
