@@ -73,6 +73,22 @@ pub type Game {
   // Each florist has been charged once for each cart that it won, and for nothing else.
   claim @player.spent == bill(@sales, :you)
   claim every who: Rival { @rivals[Int(who)].spent == bill(@sales, :rival(who)) }
+  // Each florist has received just the carts that it won.
+  claim @player.purchases == @sales.filter(sale => sale.buyer is :you)
+  claim every who: Rival {
+    @rivals[Int(who)].purchases == @sales.filter(sale => sale.buyer == :rival(who))
+  }
+  // Every shop has closed once for each auction that's over. So stems age once a night, even from
+  // Friday to Monday, and no order lapses early.
+  claim @player.nights == @today + if @phase is :evening(_) | :week_over { 1 } else { 0 }
+  claim every who: Rival { @rivals[Int(who)].nights == @player.nights }
+  // No day is skipped, and none ends before its last cart.
+  claim every pub method {
+    @today
+      == old @today
+        + if (old @phase) is :evening(_) | :week_over and @phase is :morning { 1 } else { 0 }
+  }
+  claim if @phase is :evening(_) | :week_over { @results.size >= @carts.size }
 
 spec fn bill(sales: [Sale], buyer: Buyer) -> Int {
   sales.sum(sale => if sale.buyer == buyer { sale.cart.cost(sale.price) } else { 0 })
@@ -105,7 +121,7 @@ fn sealed_bids(shops: [Shop; 3], cart: Cart, sales: [Sale]) -> List<Bid> {
 
 pub fn Game.new(seed: Int) -> Game {
   var game = Game { seed, player: Shop.new(), rivals: [Shop.new(), Shop.new(), Shop.new()] }
-  game.open_morning()
+  game.open_morning(0)
   game
 }
 
@@ -138,12 +154,10 @@ pub fn Game.has_won_week(self) -> Bool {
   Rival.all.all(who => @this_week(:rival(who)).profit() < @this_week(:you).profit())
 }
 
-fn Game.next_morning(edit self) {
-  @today += 1
-  @open_morning()
-}
+fn Game.open_morning(edit self, today: Day) {
+  proved require today == @player.nights
 
-fn Game.open_morning(edit self) {
+  @today = today
   @phase = :morning
   @carts = supply.carts(@seed, @today)
   @results = []
@@ -171,11 +185,11 @@ pub fn Game.advance(edit self) {
       @phase = :week_over
       if @has_won_week() { @weeks_won += 1 }
     }
-    :evening(_) => @next_morning()
+    :evening(_) => @open_morning(@today + 1)
     :week_over => {
       for buyer in buyers { @on_monday[buyer.seat()] = totals(@shop(buyer)) }
       @sales_before_monday = @sales.size
-      @next_morning()
+      @open_morning(@today + 1)
     }
   }
 }
@@ -218,7 +232,7 @@ pub fn Game.let_go(edit self) {
 }
 
 fn Game.settle(edit self, take finished: Lot) {
-  proved require is_in_tie_order(finished.bids)
+  proved require @phase is :rolling_in(_) | :bidding(_), is_in_tie_order(finished.bids)
 
   outcome = finished.sale()
   @phase = :settled(finished)

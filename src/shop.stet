@@ -11,8 +11,12 @@ pub type Shop {
   pub readonly spent: Cents = 0,
   pub readonly filled: Int = 0,
   pub readonly missed: Int = 0,
-  purchases: ProofOnly<List<Sale>> = proof_only([]),
+  // How many times the shop has closed.
+  pub readonly nights: ProofOnly<Int> = proof_only(0),
+  pub readonly purchases: ProofOnly<List<Sale>> = proof_only([]),
+  accepted: ProofOnly<List<Order>> = proof_only([]),
   deliveries: ProofOnly<List<Order>> = proof_only([]),
+  lapsed: ProofOnly<List<Order>> = proof_only([]),
 }
   claim every later in 0..@orders.size, earlier in 0..later {
     @orders[earlier].due <= @orders[later].due
@@ -27,6 +31,15 @@ pub type Shop {
   claim every flower: Flower {
     @buckets[Int(flower)].bought
       == @purchases.sum(sale => if sale.cart.flower == flower { sale.cart.stems } else { 0 })
+  }
+  // Every order is delivered once, has lapsed after its last day, or is still open.
+  claim is_permutation(@accepted, @deliveries + @lapsed + @orders)
+  claim @missed == @lapsed.size and @lapsed.all(order => order.due < @nights)
+  // Time passes only when the shop closes.
+  claim every method except [close] {
+    @nights == old @nights
+      and @missed == old @missed
+      and every flower: Flower { @bucket(flower).wilted == (old self).bucket(flower).wilted }
   }
 
 pub fn Shop.new() -> Shop {
@@ -45,6 +58,16 @@ pub fn Shop.receive(edit self, sale: Sale) {
   claim @purchases == old @purchases + [sale]
   claim @held(sale.cart.flower) == (old self).held(sale.cart.flower) + sale.cart.stems
   claim @spent == old @spent + sale.cart.cost(sale.price) and @takings == old @takings
+  claim @orders == old @orders
+
+  // The new stems last as long as their cart said, and no other stem is touched.
+  claim every flower: Flower {
+    arrived = if flower == sale.cart.flower { sale.cart.stems } else { 0 }
+    is_permutation(
+      @bucket(flower).stems,
+      (old self).bucket(flower).stems + List.filled(arrived, sale.cart.days),
+    )
+  }
 
   @buckets[Int(sale.cart.flower)].add(sale.cart.stems, sale.cart.days)
   @spent += sale.cart.cost(sale.price)
@@ -53,10 +76,11 @@ pub fn Shop.receive(edit self, sale: Sale) {
 
 pub fn Shop.accept(edit self, order: Order) {
   claim is_permutation(@orders, old @orders + [order])
-  claim identical(self, Shop { ..old self, orders: @orders })
+  claim identical(self, Shop { ..old self, orders: @orders, accepted: proof_only(@accepted) })
 
   @orders.push(order)
   @orders.sort_by(open => open.due)
+  @accepted = proof_only(@accepted + [order])
 }
 
 pub fn Shop.can_fill(self, order: Order) -> Bool {
@@ -115,6 +139,10 @@ pub data Evening { filled: List<Order>, missed: List<Order>, wilted: List<(Flowe
 
 // Fills what orders it can, soonest due first. Then the orders that were due lapse, and stems age.
 pub fn Shop.close(edit self, today: Day) -> Evening {
+  // A shop closes once for each day, in turn.
+  proved require today == @nights
+  claim @nights == today + 1
+
   // Closing the shop costs nothing, and no order outlives its last day.
   claim @spent == old @spent and @orders.all(order => order.due > today)
 
@@ -158,6 +186,8 @@ pub fn Shop.close(edit self, today: Day) -> Evening {
   missed = @orders.filter(order => order.due <= today)
   @orders.retain(order => order.due > today)
   @missed += missed.size
+  @lapsed = proof_only(@lapsed + missed)
+  @nights = proof_only(@nights + 1)
 
   wilted = Flower.all.map(flower => (flower, @bucket(flower).wilting_tonight()))
   for edit bucket in @buckets { bucket.pass_night() }
