@@ -16,9 +16,13 @@ pub data Accounts {
   held: Int = 0,
 }
 
-pub fn Accounts.profit(self) -> Cents { @takings - @spent }
+pub fn Accounts.profit(self) -> Cents {
+  claim result + @spent == @takings
 
-spec fn is_balanced(books: Accounts) -> Bool {
+  @takings - @spent
+}
+
+pub spec fn is_balanced(books: Accounts) -> Bool {
   books.carried_in + books.bought == books.held + books.sold + books.wilted
 }
 
@@ -26,6 +30,10 @@ spec fn is_balanced(books: Accounts) -> Bool {
 pub fn totals(shop: Shop) -> Accounts {
   claim is_balanced(result) and result.carried_in == 0
   claim result.takings == shop.takings and result.spent == shop.spent
+  claim result.filled == shop.filled and result.missed == shop.missed
+  claim result.sold == shop.buckets.sum(bucket => bucket.sold)
+  claim result.wilted == shop.buckets.sum(bucket => bucket.wilted)
+  claim result.held == shop.buckets.sum(bucket => bucket.stems.size)
 
   var books = Accounts {
     takings: shop.takings,

@@ -1,6 +1,7 @@
 // The auction from morning to morning. This module has no timers and no screen, so its caller says
 // when the clock ticks and when to move on.
-import ./accounts { Accounts, totals }
+import arrays
+import ./accounts { Accounts, is_balanced, totals }
 import ./lot { Bid, Lot }
 import ./market { Buyer, Cart, Rival, Sale, buyers }
 import ./order { Day }
@@ -89,6 +90,26 @@ pub type Game {
         + if (old @phase) is :evening(_) | :week_over and @phase is :morning { 1 } else { 0 }
   }
   claim if @phase is :evening(_) | :week_over { @results.size >= @carts.size }
+  // A week ends on Friday, and its figures start again when Monday comes, and only then.
+  claim if @phase is :week_over { @today % 5 == 4 }
+  claim every pub method {
+    if @today != old @today and @today % 5 == 0 {
+      @sales_before_monday == @sales.size
+        and buyers.all(buyer => @on_monday[buyer.seat()].takings == @shop(buyer).takings)
+    } else {
+      @sales_before_monday == old @sales_before_monday and @on_monday == old @on_monday
+    }
+  }
+  claim @sales_before_monday <= @sales.size and every seat, start in @on_monday {
+    start.spent == bill(@sales[..@sales_before_monday], buyers[seat])
+      and is_balanced(start)
+      and start.carried_in == 0
+  }
+  // A win is counted once, as the week ends.
+  claim every pub method {
+    is_ending = (old @phase) is not :week_over and @phase is :week_over
+    @weeks_won == old @weeks_won + if is_ending and @is_ahead() { 1 } else { 0 }
+  }
 
 spec fn bill(sales: [Sale], buyer: Buyer) -> Int {
   sales.sum(sale => if sale.buyer == buyer { sale.cart.cost(sale.price) } else { 0 })
@@ -144,13 +165,29 @@ pub fn Game.shop(self, buyer: Buyer) -> read Shop {
 }
 
 pub fn Game.this_week(self, buyer: Buyer) -> Accounts {
+  claim result.takings == @shop(buyer).takings - @on_monday[buyer.seat()].takings
+  claim result.spent == bill(@sales_this_week(), buyer) and is_balanced(result)
+
   totals(@shop(buyer)).since(@on_monday[buyer.seat()])
 }
 
 pub fn Game.sales_this_week(self) -> [Sale] { @sales[@sales_before_monday..] }
 
+// What a florist's orders have paid since Monday, less what its carts have cost.
+spec fn Game.earned(self, buyer: Buyer) -> Int {
+  @shop(buyer).takings
+    - @on_monday[buyer.seat()].takings
+    - bill(@sales[@sales_before_monday..], buyer)
+}
+
 // A tie isn't a win.
+spec fn Game.is_ahead(self) -> Bool {
+  not Rival.all.any(who => @earned(:rival(who)) >= @earned(:you))
+}
+
 pub fn Game.has_won_week(self) -> Bool {
+  claim result == @is_ahead()
+
   Rival.all.all(who => @this_week(:rival(who)).profit() < @this_week(:you).profit())
 }
 
@@ -187,7 +224,7 @@ pub fn Game.advance(edit self) {
     }
     :evening(_) => @open_morning(@today + 1)
     :week_over => {
-      for buyer in buyers { @on_monday[buyer.seat()] = totals(@shop(buyer)) }
+      @on_monday = arrays.map(buyers, buyer => totals(@shop(buyer)))
       @sales_before_monday = @sales.size
       @open_morning(@today + 1)
     }

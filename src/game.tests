@@ -120,6 +120,33 @@ test "each week's accounts cover just its own five mornings" {
   expect profit == game.player.takings - game.player.spent and game.weeks_won == wins
 }
 
+// Sells the buyer 9 roses for $8.10, and gives it an order for them.
+fn Game.set_up_sale(edit self, buyer: Buyer, pay: Int) {
+  sale = Sale { cart: Cart { flower: :rose, stems: 9, days: 1 }, buyer, price: 30 }
+  @sales.push(sale)
+  edit shop = match buyer {
+    :you => @player
+    :rival(who) => @rivals[Int(who)]
+  }
+
+  shop.receive(sale)
+  shop.accept(Order { bouquet: :apology, pay, due: 0 })
+}
+
+test "a week is won by a cent more than the best rival made, and a tie isn't a win" {
+  (pay, wins) = each((4999, 0), (5000, 0), (5001, 1))
+  var game = Game.new(1)
+  game.set_up_sale(:you, pay)
+  game.set_up_sale(:rival(each(Rival.all)), 5000)
+  while game.phase is not :week_over {
+    game.carts = []  // Nothing else is sold all week.
+    game.advance()
+  }
+
+  expect game.this_week(:you).profit() == pay - 810
+  expect game.weeks_won == wins and game.has_won_week() == (wins == 1)
+}
+
 // Pays `price` for the stems that are needed and nothing for the rest, and shuns a cart that wilts
 // tonight.
 fn by_value(game: Game, cart: Cart, price: Int) -> Percent? {
