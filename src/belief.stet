@@ -10,8 +10,18 @@ pub table memory(rival: Rival) -> Memory {
   :noor => Memory { buys: 3, is_by_flower: true }
 }
 
+// The player's buys that a rival should go by. This has its own numbers, so that it checks
+// `memory`.
+spec fn recalled(rival: Rival, flower: Flower, sales: [Sale]) -> [Sale] {
+  noticed =
+    sales.filter(sale => sale.buyer is :you and (rival is not :noor or sale.cart.flower == flower))
+  noticed[max(noticed.size - if rival is :piet { 15 } else { 3 }, 0)..]
+}
+
 // The prices that this rival thinks of when a cart of this flower comes up, oldest first.
 pub fn remembered(rival: Rival, flower: Flower, sales: [Sale]) -> List<Percent> {
+  claim result == recalled(rival, flower, sales).map(sale => sale.price)
+
   Memory { buys, is_by_flower } = memory(rival)
   noticed =
     sales.filter(sale => sale.buyer is :you and (not is_by_flower or sale.cart.flower == flower))
@@ -31,6 +41,33 @@ pub fn belief(rival: Rival, flower: Flower, sales: [Sale]) -> Percent? {
     result is not none
   }
 
+  // At most half of the remembered prices are lower, and fewer than half are higher.
+  claim if result is some(price) {
+    known = remembered(rival, flower, sales)
+    known.count(other => other < price) * 2 <= known.size
+      and known.count(other => other > price) * 2 < known.size
+  } else {
+    recalled(rival, flower, sales).is_empty()
+  }
+
   prices = remembered(rival, flower, sales).sorted()
+  proof splits_at(prices, prices.size / 2)
   prices.get(prices.size / 2)
+}
+
+// In a sorted list, only the prices before this one can be lower, and only those after it higher.
+proof fn splits_at(prices: [Percent], at: Size) {
+  require prices.is_sorted()
+
+  claim if at < prices.size {
+    prices.count(other => other < prices[at]) <= at
+      and prices.count(other => other > prices[at]) < prices.size - at
+  }
+
+  if at < prices.size {
+    count_join(prices[..at], prices[at..], other => other < prices[at])
+    count_range(prices[at..], other => other < prices[at])
+    count_join(prices[..at + 1], prices[at + 1..], other => other > prices[at])
+    count_range(prices[..at + 1], other => other > prices[at])
+  }
 }

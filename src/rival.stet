@@ -63,12 +63,35 @@ fn choose_bid(rival: Rival, value: Int, expected: Percent?) -> Bid? {
   Bid { rival, limit: try Limit.of(ceiling * usual / 100) }
 }
 
+// How many steps a rival should be ahead of the player. This checks the `edge` in its temper.
+spec fn lead(rival: Rival) -> Int {
+  match rival {
+    :vera => 7
+    :piet => 2
+    :noor => 4
+  }
+}
+
 // Returns none if the rival sits this cart out.
 pub fn bid(rival: Rival, shop: Shop, cart: Cart, sales: [Sale]) -> Bid? {
   claim if result is some(made) { made.rival == rival }
 
   // A rival never buys just to spite the player.
   claim if shop.short_of(cart.flower) == 0 { result is none }
+  claim if result is some(made) { made.limit <= worth(shop, cart) }
+
+  // It gets ahead of where it believes that the player will jump in, if it can afford to.
+  claim if shop.short_of(cart.flower) > 0
+      and belief(rival, cart.flower, sales) is some(price)
+      and price + lead(rival) <= min(worth(shop, cart), opening_price - 1) {
+    result is some(made) and made.limit >= price + lead(rival)
+  }
+
+  // A bid counts as aimed just when that belief is what set its limit.
+  claim if result is some(made) {
+    made.is_aimed
+      == (belief(rival, cart.flower, sales) is some(price) and made.limit == price + lead(rival))
+  }
 
   if shop.short_of(cart.flower) == 0 { return none }
   choose_bid(rival, worth(shop, cart), belief(rival, cart.flower, sales))

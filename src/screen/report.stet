@@ -85,6 +85,9 @@ fn draw_scale(edit frame: Frame, row: Int, label: Str, style: Style) {
 
 // These beliefs come from the same function that the rival's next limit will.
 fn draw_belief(edit frame: Frame, game: Game, rival: Rival, row: Int) {
+  // A rival's memory runs on from earlier weeks.
+  claim before belief(who, _, sales) { who == rival and sales == game.sales }
+
   recall = memory(rival)
   draw_scale(edit frame, row, name(:rival(rival)), strong)
   frame.put(
