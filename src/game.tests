@@ -1,13 +1,6 @@
 import ./market { Flower, Percent }
 import ./order { Order }
-
-// Plays the next cart, and jumps in if the clock gets down to `target`.
-fn Game.play_cart(edit self, target: Percent?) {
-  while @phase is not :bidding(_) { @advance() }
-  while @phase is :bidding(current) {
-    if current.price == target { @buy() } else { @tick() }
-  }
-}
+import ./play { by_value, play_cart, play_week }
 
 test "a cart can't be bought before its clock starts, or twice" {
   var game = Game.new(1)
@@ -36,14 +29,14 @@ test "equal limits go to Vera, then Piet, then Noor" {
     }
   }
 
-  game.play_cart(none)
+  play_cart(edit game, none)
   :settled(ended) = game.phase else panic("the cart should be sold")
   expect ended.bids.map(made => made.limit) == [80, 80] and ended.state == :sold(:rival(winner))
 }
 
 test "the shops close after the last cart, and the next morning tops up their orders" {
   var game = Game.new(1)
-  for _ in 0..10 { game.play_cart(180) }
+  for _ in 0..10 { play_cart(edit game, 180) }
   game.advance()
   :evening(evening) = game.phase else panic("the auction should be over")
   expect not evening.filled.is_empty()
@@ -64,8 +57,8 @@ test "the rivals can't tell what the player needs" (
   other.player = Shop.new()
   other.player.accept(Order { bouquet: :wedding, pay: 9000, due: Day(secret) })
   for target in targets {
-    one.play_cart(target)
-    other.play_cart(target)
+    play_cart(edit one, target)
+    play_cart(edit other, target)
     _ = other.fill(secret % 4)
     expect one.phase == other.phase and one.sales == other.sales
   }
@@ -73,23 +66,12 @@ test "the rivals can't tell what the player needs" (
 
 test "every stem that left the hall is in its buyer's books" (seed: Int, targets: [Percent?; 40]) {
   var game = Game.new(seed)
-  for target in targets { game.play_cart(target) }
+  for target in targets { play_cart(edit game, target) }
   for seat, shop in [game.player] + game.rivals[..] {
     for flower in Flower.all {
       won = game.sales.filter(sale => sale.buyer.seat() == seat and sale.cart.flower == flower)
       bucket = shop.bucket(flower)
       expect won.sum(sale => sale.cart.stems) == bucket.stems.size + bucket.sold + bucket.wilted
-    }
-  }
-}
-
-// `choose` gives the price at which to jump in for a cart.
-fn Game.play_week(edit self, choose: fn(Game, Cart) -> Percent?) {
-  if @phase is :week_over { @advance() }
-  while @phase is not :week_over {
-    match @phase {
-      :rolling_in(current) => @play_cart(choose(self, current.cart))
-      else => @advance()
     }
   }
 }
@@ -103,7 +85,7 @@ test "each week's accounts cover just its own five mornings" {
   var game = Game.new(each(1..4)), profit = 0, held = 0, wins = 0
   for week in 1..=3 {
     sales_before = game.sales.size
-    game.play_week((now, cart) => if_needed(now, cart, 105))
+    play_week(edit game, (now, cart) => if_needed(now, cart, 105))
     expect game.week() == week and game.weekday() == "Friday" and game.today == week * 5 - 1
     expect game.sales_this_week() == game.sales[sales_before..]
 
@@ -147,19 +129,12 @@ test "a week is won by a cent more than the best rival made, and a tie isn't a w
   expect game.weeks_won == wins and game.has_won_week() == (wins == 1)
 }
 
-// Pays `price` for the stems that are needed and nothing for the rest, and shuns a cart that wilts
-// tonight.
-fn by_value(game: Game, cart: Cart, price: Int) -> Percent? {
-  if cart.days == 1 { return none }
-  Percent.of(price * min(game.player.short_of(cart.flower), cart.stems) / cart.stems)
-}
-
 // The profit and the wins over 60 weeks.
 fn record(choose: fn(Game, Cart) -> Percent?) -> (Int, Int) {
   var profit = 0, wins = 0
   for seed in 0..20 {
     var game = Game.new(seed)
-    for _ in 0..3 { game.play_week(choose) }
+    for _ in 0..3 { play_week(edit game, choose) }
     profit += totals(game.player).profit()
     wins += game.weeks_won
   }

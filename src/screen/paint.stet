@@ -72,3 +72,7 @@ pub fn put_keys(edit frame: Frame, keys: [(Str, Str)]) {
     frame.append(" {action}   ", plain)
   }
 }
+
+expect market.buyers.map(buyer => name(buyer)) == ["You", "Vera", "Piet", "Noor"]
+expect stems(1, :lily) == "1 lily" and stems(2, :lily) == "2 lilies"
+expect signed(1) == "+$0.01" and signed(0) == "$0.00" and signed(-1) == "-$0.01"

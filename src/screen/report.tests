@@ -1,0 +1,118 @@
+import ../market { Buyer }
+import ../play { by_value, play_cart, play_week }
+
+fn report(game: Game) -> Text {
+  var frame = Frame.new((80, 24))
+  draw(edit frame, game)
+  frame.text()
+}
+
+fn play_carefully(edit game: Game, price: Int) {
+  play_week(edit game, (now, cart) => by_value(now, cart, price))
+}
+
+// Reads a rival's belief off the page, as the player would.
+fn shown_belief(page: Str, rival: Rival, flower: Flower) -> Int? {
+  (row, before) = match rival {
+    :vera => (16, "about ")
+    :piet => (18, "about ")
+    :noor => (21, "{flower.name} ")
+  }
+
+  (_, rest) = page.lines()[row].cut_text(before)
+  (try rest).cut('%').0.to_int()
+}
+
+test "on Monday, each rival aims at the price that Friday's report showed" {
+  var aimed = Set<Rival>()
+  for seed in 0..6 {
+    var game = Game.new(seed)
+
+    // The player buys nothing in the second week, so the beliefs date from the first.
+    play_carefully(edit game, 120)
+    play_week(edit game, (_, _) => none)
+    page = report(game)
+    for _ in 0..10 {
+      play_cart(edit game, none)
+      :settled(ended) = game.phase else panic("the cart should have gone")
+      for bid in ended.bids.filter(made => made.is_aimed) {
+        lead = [7, 2, 4][Int(bid.rival)]
+        expect shown_belief(page, bid.rival, ended.cart.flower) == bid.limit - lead
+        aimed.add(bid.rival)
+      }
+    }
+  }
+
+  expect aimed.size == 3
+}
+
+// The columns of a row that have something other than a dot on the scale.
+fn marks(page: Str, row: Int) -> Set<Int> {
+  var columns = Set<Int>()
+  for column, char in page.lines()[row].char_list() {
+    if column >= 26 and char is not '·' | ' ' { columns.add(column) }
+  }
+
+  columns
+}
+
+// The scale runs from 30% at column 26 to 180% at column 76.
+fn places(prices: [Percent]) -> Set<Int> { Set.of(prices.map(price => 16 + price / 3)) }
+
+test "beliefs go by every week so far, and the player's marks by this week alone" {
+  var game = Game.new(each(1..4))
+  for price in [150, 70, 0] {
+    play_carefully(edit game, price)
+    page = report(game)
+    mine = game.sales_this_week().filter(sale => sale.buyer is :you)
+    expect marks(page, 13) == places(mine.map(sale => sale.price))
+    for (rival, row, label) in [
+      (Rival.vera, 15, " Vera last 3 buys "),
+      (Rival.piet, 17, " Piet last 15 buys "),
+      (Rival.noor, 19, " Noor last 3 of each kind "),
+    ] {
+      expect page.lines()[row].starts_with(label)
+      expect marks(page, row)
+        == places(Flower.all.filter_map(flower => belief(rival, flower, game.sales)))
+      for flower in Flower.all {
+        expect shown_belief(page, rival, flower)
+          == belief(rival, flower, game.sales).map(held => Int(held))
+      }
+    }
+  }
+}
+
+fn figures(game: Game, buyer: Buyer) -> Text {
+  week = game.this_week(buyer)
+  shop = game.shop(buyer)
+  "{name(buyer)} {week.filled} {week.missed} {money(week.takings)} {money(week.spent)}"
+    + " {signed(week.takings - week.spent)} {signed(shop.takings - shop.spent)}"
+}
+
+test "the table ranks every florist's figures, and only the best week is called a win" {
+  var outcomes = Set<Bool>()
+  for seed in 0..4 {
+    var game = Game.new(seed), wins = 0
+    for week in 1..=3 {
+      play_carefully(edit game, 120)
+      page = report(game)
+      ranked =
+        buyers.sorted_by(buyer => game.this_week(buyer).spent - game.this_week(buyer).takings)
+      expect page.lines()[5..9].map(line => line.words().list().join(" "))
+        == ranked.map(buyer => figures(game, buyer))
+
+      mine = game.this_week(:you)
+      expect page.lines()[2].contains(money(mine.profit().abs()))
+      expect page.contains("{mine.carried_in} carried in + {mine.bought} bought = {mine.sold} sold")
+      expect page.contains("sold + {mine.wilted} wilted + {mine.held} held")
+
+      is_win = buyers[1..].all(other => game.this_week(other).profit() < mine.profit())
+      if is_win { wins += 1 }
+      expect page.contains("won the week!") == is_win
+        and page.contains("Weeks won: {wins} of {week}")
+      outcomes.add(is_win)
+    }
+  }
+
+  expect outcomes.size == 2
+}
