@@ -1,0 +1,169 @@
+// A plain version of the rules in NOTES.md, played beside the real game. Its stems have a last day
+// and don't age, and it shares none of the real bookkeeping, so one slip can't be in both. It does
+// use the real deal, and asks the real rivals for their limits.
+import random
+import ./accounts { Accounts }
+import ./game { Game }
+import ./market { Buyer, Cart, Flower, Percent, Rival, Sale, buyers }
+import ./order { Day, Order }
+import ./rival
+import ./shop { Evening }
+import ./supply
+
+data Stem { flower: Flower, last_day: Int }
+
+// `orders` are in the order that they came in.
+data Florist { stems: List<Stem> = [], orders: List<Order> = [], week: Accounts = Accounts {} }
+
+fn Florist.book(self) -> List<Order> { @orders.sorted_by(order => order.due) }
+
+fn Florist.buy(edit self, sale: Sale, today: Day) {
+  Cart { flower, stems, days } = sale.cart
+  for _ in 0..stems { @stems.push(Stem { flower, last_day: today + days - 1 }) }
+  @week.bought += stems
+  @week.spent += stems * flower.dollars * sale.price
+}
+
+fn Florist.deliver(edit self, order: Order) -> Bool {
+  var left = @stems.sorted_by(stem => stem.last_day)
+  for kind, count in order.bouquet.recipe {
+    for _ in 0..count {
+      oldest = left.find_where(stem => Int(stem.flower) == kind) else return false
+      _ = left.remove(oldest)
+    }
+  }
+
+  @week.sold += @stems.size - left.size
+  @week.takings += order.pay
+  @week.filled += 1
+  @stems = left
+  @orders.retain(open => open != order)
+  true
+}
+
+fn Florist.close(edit self, today: Day) -> Evening {
+  var evening = Evening { filled: [], missed: [], wilted: [] }
+  for order in @book() {
+    if @deliver(order) {
+      evening.filled.push(order)
+    } else if order.due == today {
+      evening.missed.push(order)
+    }
+  }
+
+  for flower in Flower.all {
+    count = @stems.count(stem => stem == Stem { flower, last_day: today })
+    if count > 0 { evening.wilted.push((flower, count)) }
+    @week.wilted += count
+  }
+
+  @week.missed += evening.missed.size
+  @orders.retain(order => order.due != today)
+  @stems.retain(stem => stem.last_day != today)
+  evening
+}
+
+// The real game, and the plain one.
+type Pair {
+  game: Game,
+  rng: random.Rng,
+  florists: List<Florist> = List.filled(4, Florist {}),
+  sales: List<Sale> = [],
+  today: Day = 0,
+  wins: Int = 0,
+}
+
+fn Pair.compare(self) {
+  expect @game.today == @today and @game.weeks_won == @wins and @game.sales == @sales
+
+  // Once a shop has closed, its stems' days are counted from tomorrow.
+  first_day = if @game.phase is :evening(_) | :week_over { @today + 1 } else { @today }
+  for seat, florist in @florists {
+    shop = @game.shop(buyers[seat])
+    expect shop.orders == florist.book()
+    expect @game.this_week(buyers[seat]) == Accounts { ..florist.week, held: florist.stems.size }
+    for flower in Flower.all {
+      expect shop.bucket(flower).stems.map(days => first_day + days - 1)
+        == florist.stems.filter(stem => stem.flower == flower).map(stem => stem.last_day).sorted()
+    }
+  }
+}
+
+// The highest price wins. Equal ones go to Vera, Piet, Noor and the player, in that order.
+fn Pair.expected_sale(self, cart: Cart, target: Percent?) -> Sale? {
+  var offers = List<Sale>()
+  for who in [Rival.vera, :piet, :noor] {
+    if rival.bid(who, @game.shop(:rival(who)), cart, @sales) is some(bid) {
+      offers.push(Sale { cart, buyer: :rival(who), price: bid.limit })
+    }
+  }
+
+  if target is some(price) { offers.push(Sale { cart, buyer: :you, price }) }
+  offers.first_where(offer => offers.all(other => other.price <= offer.price))
+}
+
+// Now and then, the player tries to deliver an order by hand, or one that isn't there.
+fn Pair.maybe_deliver(edit self) {
+  if @rng.below(8) > 0 { return }
+  position = @rng.below(4)
+  book = @florists[0].book()
+  expect @game.fill(position) == (position < book.size and @florists[0].deliver(book[position]))
+}
+
+fn Pair.advance(edit self) {
+  @maybe_deliver()
+  @game.advance()
+}
+
+fn Pair.play_cart(edit self, cart: Cart) {
+  target = Percent.of(@rng.between(0, 180))
+  expected = @expected_sale(cart, target)
+  @advance()
+  @advance()
+  @maybe_deliver()
+  if target is none { @game.let_go() }
+  while @game.phase is :bidding(current) {
+    if current.price == target { @game.buy() } else { @game.tick() }
+  }
+
+  expect @game.results[@game.results.size - 1] == expected
+  sale = expected else return
+  @sales.push(sale)
+  @florists[sale.buyer.seat()].buy(sale, @today)
+}
+
+fn Pair.play_day(edit self) {
+  for seat, buyer in buyers {
+    edit florist = @florists[seat]
+    florist.orders += supply.orders(@game.seed, @today, buyer, florist.orders)
+  }
+
+  expect @game.phase is :morning and @game.results.is_empty()
+  @compare()
+  for cart in supply.carts(@game.seed, @today) { @play_cart(cart) }
+  @compare()
+
+  @advance()
+  expect @game.phase == :evening(@florists[0].close(@today))
+  for seat in 1..4 { _ = @florists[seat].close(@today) }
+  @compare()
+
+  @advance()
+  if @today % 5 == 4 { @end_week() }
+  @today += 1
+}
+
+fn Pair.end_week(edit self) {
+  profits = @florists.map(florist => florist.week.takings - florist.week.spent)
+  if profits.count(profit => profit >= profits[0]) == 1 { @wins += 1 }
+  expect @game.phase is :week_over
+  @compare()
+
+  @advance()
+  for edit florist in @florists { florist.week = Accounts { carried_in: florist.stems.size } }
+}
+
+test "every shop agrees with the plain rules, into a third week" (seed: u32, choices: u32) {
+  var pair = Pair { game: Game.new(Int(seed)), rng: random.new(Int(choices)) }
+  for _ in 0..11 { pair.play_day() }
+}
