@@ -2,6 +2,13 @@ import ./market { Flower, Percent }
 import ./order { Order }
 import ./play { by_value, play_cart, play_week }
 
+// A game whose first cart, of 9 tulips, is rolling in with these bids.
+pub fn with_bids(bids: List<Bid>) -> Game {
+  var game = Game.new(1)
+  game.phase = :rolling_in(Lot.new(game.carts[0], bids))
+  game
+}
+
 test "a cart can't be bought before its clock starts, or twice" {
   var game = Game.new(1)
   game.advance()

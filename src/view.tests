@@ -1,5 +1,8 @@
 // A Session runs the view with no terminal.
 
+import ./app { playing }
+import ./game { with_bids }
+import ./lot { Bid, Limit }
 import ./market
 
 type Player { app: App, session: ui.Session, screen: Text = "" }
@@ -66,6 +69,46 @@ test "Space buys at the price on the screen, and only while it's falling" {
   expect player.screen.contains("This week -{cost}")
 }
 
+test "the price falls one step in 50 ms, however many keys are pressed" {
+  var player = Player()
+  player.wait_for_clock()
+  for elapsed in 10..=500 by 10 {
+    player.session.advance(10ms)
+    player.press("x1")
+    expect player.app.game.lot()?.price == 180 - elapsed / 50
+  }
+}
+
+// The whole page as the cart rolls in, after the clock has run for a while, and once it has gone.
+fn pages(bids: List<Bid>, ticks: u8, buys: Bool) -> List<List<List<tui.Run>>> {
+  var app = playing(with_bids(bids))
+  rolling_in = page(app).runs()
+  app.advance()
+  for _ in 0..ticks {
+    if app.game.phase is :bidding(_) { app.beat() }
+  }
+
+  later = page(app).runs()
+  if buys { app.buy() } else { app.let_go() }
+  [rolling_in, later, page(app).runs()]
+}
+
+test "no text or color depends on a losing limit" (
+  offers: [(Limit, Bool); 3],
+  ticks: u8,
+  buys: Bool,
+) {
+  bids = market.Rival.all.map(rival => Bid {
+    rival,
+    limit: offers[Int(rival)].0,
+    is_aimed: offers[Int(rival)].1,
+  })
+
+  best = bids.sorted_by(bid => -bid.limit)[0]
+  winning: List<Bid> = if buys and 180 - Int(ticks) > best.limit { [] } else { [best] }
+  expect pages(bids, ticks, buys) == pages(winning, ticks, buys)
+}
+
 test "N lets one cart go, however often it's pressed" {
   var player = Player()
   player.press("\r")
@@ -87,6 +130,16 @@ test "an order's number delivers it, but only once it's ready" {
   player.press("{position + 1}")
   expect player.app.game.player.takings == shop.orders[position].pay
   expect player.screen.contains("Delivered {shop.orders[position].bouquet.title}")
+}
+
+test "each number tries its own order, but not during a pause" {
+  var player = Player()
+  position = each(0..3)
+  player.press("p{position + 1}p")
+  expect not player.screen.contains("short of stems")
+  player.press("{position + 1}")
+  title = player.app.game.player.orders[position].bouquet.title
+  expect player.screen.contains("{title} is still short of stems")
 }
 
 test "the evening says which orders came too late" {
@@ -167,6 +220,12 @@ test "the clock stops while the window is too small" {
   player.session.resize((120, 40))
   player.look()
   expect player.screen.contains("180% of usual")
+}
+
+test "Q quits at once in a window that's too small" {
+  var player = Player((79, 24))
+  player.press("q")
+  expect player.session.has_quit()
 }
 
 test "a screen of any size can be drawn" (columns: u8, rows: u8) {

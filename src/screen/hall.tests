@@ -1,0 +1,117 @@
+import ../app { playing }
+import ../game { with_bids }
+import ../lot { Bid }
+import ../order { Order }
+import ../play { by_value, play_cart }
+
+fn hall(game: Game) -> Text {
+  var frame = Frame.new((80, 24))
+  draw(edit frame, playing(game))
+  frame.text()
+}
+
+// A row of the page, with one space between its words.
+fn words(page: Str, row: Size) -> Text { page.lines()[row].words().list().join(" ") }
+
+fn counts(count: fn(Flower) -> Int) -> Text {
+  Flower.all.map(flower => if count(flower) == 0 { "·" } else { "{count(flower)}" }).join(" ")
+}
+
+fn check_order_book(page: Str, game: Game) {
+  shop = game.player
+  for position, order in shop.orders {
+    due = if shop.can_fill(order) {
+      "ready!"
+    } else {
+      ["today", "tomorrow", "in 2 days", "in 3 days"][order.due - game.today]
+    }
+
+    recipe = counts(flower => order.bouquet.takes(flower))
+    expect words(page, 17 + position)
+      == "{position + 1} {order.bouquet.title} {recipe} {money(order.pay)} {due}"
+  }
+
+  held = counts(flower => shop.held(flower))
+  wilting = counts(flower => shop.bucket(flower).stems.count(days => days == 1))
+  wanted = counts(
+    flower => max(shop.orders.sum(order => order.bouquet.takes(flower)) - shop.held(flower), 0)
+  )
+  expect words(page, 16) == "Your orders daisies tulips irises roses lilies pays due"
+  expect words(page, 20) == "In your buckets {held}"
+  expect words(page, 21) == "wilting tonight {wilting}"
+  expect words(page, 22) == "Still to buy {wanted}"
+}
+
+fn check_catalog(page: Str, game: Game) {
+  for number, cart in game.carts {
+    ending = if number >= game.results.size {
+      ""
+    } else if game.results[number] is some(sale) {
+      " {name(sale.buyer)} {sale.price}%"
+    } else {
+      " nobody"
+    }
+
+    expect words(page, 3 + number)
+      .ends_with(" {cart.stems} {cart.flower.plural} {cart.days}{ending}")
+  }
+}
+
+test "the order book and the catalog show the game as it stands, after each cart of a week" {
+  var game = Game.new(each(1..3))
+  while game.phase is not :week_over {
+    if game.phase is :rolling_in(current) {
+      play_cart(edit game, by_value(game, current.cart, 130))
+      page = hall(game)
+      check_order_book(page, game)
+      check_catalog(page, game)
+    }
+
+    game.advance()
+  }
+}
+
+test "a rival gloats only if its own guess set the winning price" {
+  is_aimed = each(true, false)
+  var game = with_bids([
+    Bid { rival: :vera, limit: 90, is_aimed: not is_aimed },
+    Bid { rival: :piet, limit: 100, is_aimed },
+  ])
+
+  game.let_go()
+  gloat = if is_aimed { " “I've been watching that thumb of yours.”" } else { "" }
+  expect words(hall(game), 14) == "Piet buys at 100%.{gloat}"
+}
+
+test "the cart's label and the large digits say what Space would buy, and for how much" {
+  var game = with_bids([])
+  game.advance()
+  for _ in 0..33 { game.tick() }
+  page = hall(game)
+  game.buy()
+  expect game.player.spent == 2646 and page.contains("$26.46 the cart")
+  expect page.contains("147% of usual") and page.lines()[8].contains("9 tulips")
+  expect page.contains("wilt tonight") and game.player.bucket(:tulip).wilting_tonight() == 9
+  for row, digits in ["  ╺━┓ ┏━┓╻ ╻", "$ ┏━┛ ┗━┫┗━┫", "  ┗━╸▪╺━┛  ╹"] {
+    expect page.lines()[5 + row].contains(digits)
+  }
+
+  game.advance()
+  expect game.carts[1].days == 3 and hall(game).contains("last 3 days")
+}
+
+test "the evening lists what was delivered, missed and wilted" {
+  var frame = Frame.new((80, 24))
+  draw_evening(edit frame, Evening {
+    filled: [Order { bouquet: :posy, pay: 2300, due: 1 }],
+    missed: [Order { bouquet: :hotel, pay: 5000, due: 0 }],
+    wilted: [(:iris, 1), (:lily, 4)],
+  })
+
+  expect [4, 5, 6, 7].map(row => words(frame.text(), row)) == [
+    "Delivered Kitchen posy, for $23.00",
+    "Too late Hotel lobby",
+    "Wilted 1 iris",
+    "Wilted 4 lilies",
+  ]
+}
