@@ -48,3 +48,27 @@ test "new orders fill the book, pay more than their stems usually cost, and aren
   expect Set.of(book.map(order => order.bouquet)).size == 3 and book.size == 3
   expect book.all(order => order.pay > order.bouquet.usual_dollars() * 100 and order.due > today)
 }
+
+test "a cart has 5 to 12 stems, which are at most two days old" {
+  dealt = List.filled_by(100, day => carts(1, Day(day))).flat_map(morning => morning)
+  expect Set.of(dealt.map(cart => Int(cart.stems))) == Set.of([5, 6, 7, 8, 9, 10, 11, 12])
+  expect Set.of(dealt.map(cart => cart.flower.life - cart.days)) == Set.of([0, 1, 2])
+}
+
+test "an order pays 170% to 220%, rounded down to a dollar, and is due within three days" (
+  seed: Int,
+  today: u16,
+  buyer: Buyer,
+) {
+  for order in orders(seed, Day(today), buyer, []) {
+    usual = order.bouquet.usual_dollars()
+    expect usual * 170 - 100 < order.pay <= usual * 220 and order.pay % 100 == 0
+    expect 1 <= order.due - today <= 3
+  }
+}
+
+test "each seed, morning and shop has a deal of its own" {
+  expect carts(1, 0) != carts(2, 0) and carts(1, 0) != carts(1, 1)
+  expect orders(1, 0, :you, []) != orders(2, 0, :you, [])
+  expect Set.of(market.buyers.map(buyer => orders(1, 0, buyer, []))).size == 4
+}
