@@ -1,3 +1,5 @@
+import ./play { play_cart }
+
 pub fn playing(game: Game) -> App { App { game, mode: :playing } }
 
 test "a cart stands for 44 beats before its clock starts, and for 36 after its sale" {
@@ -18,4 +20,18 @@ test "a cart stands for 44 beats before its clock starts, and for 36 after its s
   }
 
   expect app.game.phase is :rolling_in(_)
+}
+
+test "the order that's chosen is the one delivered, and the farewell gives the profit" {
+  // These ten carts have the stems for any of the three orders.
+  var game = Game.new(1)
+  for _ in 0..10 { play_cart(edit game, 180) }
+  position = each(0..3)
+  chosen = game.player.orders[position]
+  var app = playing(game)
+  app.fill(position)
+  expect app.game.player.orders == game.player.orders.filter(order => order != chosen)
+
+  cost = game.carts.sum(cart => cart.stems * cart.flower.dollars * 180)
+  expect app.farewell().contains("Profit in all: {money(chosen.pay - cost)}.")
 }

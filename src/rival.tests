@@ -36,6 +36,13 @@ test "a cart is worth less when part of it would be spare" {
   expect worth(shop, roses) == (3 * 180 + 6 * 15) / 9
 }
 
+test "a stem in stock counts toward one order, and the cart toward the rest" {
+  var shop = shop_wanting_roses()
+  shop.accept(Order { bouquet: :first_date, pay: 2600, due: 3 })  // 4 daisies and 3 roses
+  shop.receive(Sale { cart: Cart { ..roses, stems: 6 }, buyer: :rival(:vera), price: 100 })
+  expect worth(shop, roses) == (3 * 180 + 3 * 140 + 3 * 15) / 9
+}
+
 test "a cart that won't complete an order is worth less, most of all if it wilts tonight" {
   var shop = Shop.new()
   shop.accept(Order { bouquet: :wreath, pay: 6000, due: 2 })

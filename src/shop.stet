@@ -51,6 +51,9 @@ pub fn Shop.held(self, flower: Flower) -> Size { @bucket(flower).stems.size }
 
 // How many more stems it would take to fill every open order.
 pub fn Shop.short_of(self, flower: Flower) -> Int {
+  claim (result > 0) == (@held(flower) < @orders.sum(order => order.bouquet.takes(flower)))
+  claim result >= 0
+
   max(@orders.sum(order => order.bouquet.takes(flower)) - @held(flower), 0)
 }
 

@@ -98,6 +98,8 @@ fn price_at(x: F64, y: F64) -> F64 {
   F64(lowest_price) + (turn - turn.floor()) * F64(opening_price - lowest_price)
 }
 
+expect Set.of("0123456789$.".char_list().map(char => large(char).join(""))).size == 12
+
 test "the ring drains as the price falls" {
   var dots = List<Int>()
   for price in [180, 140, 100, 60, 30] {

@@ -57,12 +57,21 @@ fn check_catalog(page: Str, game: Game) {
   }
 }
 
-test "the order book and the catalog show the game as it stands, after each cart of a week" {
+fn check_title(page: Str, game: Game) {
+  weekday = ["Monday", "Tuesday", "Wednesday", "Thursday", "Friday"][game.today]
+  profit = signed(game.player.takings - game.player.spent)
+  expect words(page, 0) == "Flowers on the Clock Week 1, {weekday} This week {profit}"
+}
+
+test "the hall shows the game as it stands, after each cart of a week" {
   var game = Game.new(each(1..3))
   while game.phase is not :week_over {
     if game.phase is :rolling_in(current) {
+      expect hall(game).contains("You need none")
+        == (game.player.short_of(current.cart.flower) == 0)
       play_cart(edit game, by_value(game, current.cart, 130))
       page = hall(game)
+      check_title(page, game)
       check_order_book(page, game)
       check_catalog(page, game)
     }
