@@ -66,7 +66,6 @@ proof fn splits_at(prices: [Percent], at: Size) {
 
   if at < prices.size {
     count_join(prices[..at], prices[at..], other => other < prices[at])
-    count_range(prices[at..], other => other < prices[at])
     count_join(prices[..at + 1], prices[at + 1..], other => other > prices[at])
     count_range(prices[..at + 1], other => other > prices[at])
   }
