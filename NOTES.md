@@ -28,7 +28,8 @@ SPEC.md is a short brief, so these are decisions that the owner may want to chan
 - Every shop is topped up to three orders each morning. An order pays about 170% to 220% of its
   stems' usual prices, and is due one to three days later. Missing one costs nothing but its pay.
 - After the auction, every order that can be filled is, soonest due first. Only then do orders lapse
-  and stems wilt. The stems that would wilt first are used first.
+  and stems wilt. The stems that would wilt first are used first. Of two orders that are due on the
+  same day, the one that came in first is filled first.
 - A week's profit counts a cart when it's bought, and gives no value to stems that are still held.
   The player wins a week by making more than every rival, and a tie isn't a win.
 - A rival believes the middle price of the player's buys that it remembers, or the higher of two
@@ -37,5 +38,6 @@ SPEC.md is a short brief, so these are decisions that the owner may want to chan
 - A rival bids only for flowers that its orders are short of, and never more than the cart is worth
   to it. If it can afford to, it sets its limit above where it expects the player: at least 7 steps
   for Vera, 2 for Piet and 4 for Noor. It gloats when that guess is what set the winning price.
-- The clock stops while the game is paused, the help is open or the window is too small.
+- The clock stops while the game is paused, the help is open or the window is too small. At those
+  times, a single Q quits.
 - A seed fixes the carts and the first orders. Later orders also depend on which are still open.

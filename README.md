@@ -23,25 +23,44 @@ It needs a terminal of at least 80 by 24 that shows Unicode.
 NOTES.md has the finer rules.
 
 ## What's proved
-- A cart's limits are worked out before its clock starts, each from that rival's own shop, the cart
-  and the earlier sales. They never move afterward.
-- A cart is sold once at most. If you buy while the price is falling, it's yours at that price, and
-  a rival buys only when the clock reaches its limit. Each florist is charged for exactly the carts
-  that it won.
-- In every shop, each stem bought is held, sold or wilted. A night wilts only the stems that were on
-  their last day.
-- A shop's takings are the pay of the orders whose whole recipes have left its buckets. Filling an
-  order removes it, and an order that's a stem short changes nothing.
-- What a rival believes about you is a price at which you really bought.
+The numbers are those of the rules in NOTES.md.
 
-## What's only tested
-- That your own orders have no roundabout effect on the rivals.
-- Which of your buys a rival goes by, and what it thinks a cart is worth.
-- That stems age once a night, the oldest are used first, and the soonest order is filled first.
-- The weekly figures, the screens, the keys and the timing.
+1. **Limits.** A cart's limits are worked out before its clock starts, each from that rival's own
+   shop, the cart and the earlier sales. No bid is left out, and none moves afterward. A rival bids
+   only for a flower that it's short of, and no more than it thinks the cart is worth.
+   *Only tested:* how it values a cart, and that your orders have no roundabout effect on it.
+2. **Sales.** A cart is sold once at most. If you buy while the price is falling, it's yours at that
+   price. A rival buys just when the clock reaches its limit, and equal limits go to Vera, then
+   Piet, then Noor. Each florist receives, and is charged for, exactly the carts that it won.
+   *Only tested:* that the carts which come up are those in the catalog, in its order.
+3. **Stems.** In every shop, each stem bought is held, sold or wilted. It arrives with the days that
+   its cart said, and those that would wilt first are used first. Every shop closes exactly once a
+   day, Friday included. That wilts only the stems on their last day, and ages the rest by one.
+4. **Orders.** A shop's takings are the pay of the orders whose whole recipes have left its buckets.
+   Each order is still open, was paid once or has lapsed. None lapses before its last day is over,
+   or stays open after. Trying one that's a stem short changes nothing. At closing, an order goes
+   unfilled only if it's short of stems, and never for the sake of one that's due later.
+   *Only tested:* which goes first of two that are due on the same day.
+5. **Profit.** A week's profit is what orders have paid since Monday morning, less what that week's
+   carts cost. A week ends only on a Friday, and then adds one win just if you made more than every
+   rival. Its stems add up: those carried in or bought are sold, wilted or held.
+   *Only tested:* that every Friday ends in a report, and each of its counts of orders and stems.
+6. **Beliefs.** What a rival believes is a price at which you really bought: the middle one, or the
+   higher of two, of your last 3 buys for Vera, 15 for Piet, and 3 of that flower for Noor. If it
+   needs the flower and can afford to, it bids at least 7, 2 or 4 steps above that. Whenever the
+   report works out a rival's belief, it uses the same function and the same sales as the bidding.
+   *Only tested:* that the report then prints that price, in the right place.
+
+The proofs are about calls that finish. They don't rule out a crash, and sums of money and counts
+of stems are checked for overflow as the game runs.
+
+## What else is only tested
+- The figures on the screens, the keys and the timing.
+- That no text or color in the hall depends on a losing limit.
+- The deal: the sizes of carts, and what orders pay and when they're due.
+- That all four shops agree with a plain version of the rules, over 11 days of random play. That
+  version, src/model.tests, takes the deal and the rivals' limits from the real code.
 - That careful buying beats both haste and greed, and wins some weeks but not all.
-
-Sums of money and counts of stems are checked for overflow as the game runs.
 
 ## The code
 src/game.stet runs the auction, with no screen and no timers, from lot.stet (the clock), shop.stet
