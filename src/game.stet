@@ -1,6 +1,5 @@
 // The auction from morning to morning. This module has no timers and no screen, so its caller says
 // when the clock ticks and when to move on.
-import arrays
 import ./accounts { Accounts, is_balanced, totals }
 import ./lot { Bid, Lot }
 import ./market { Buyer, Cart, Rival, Sale, buyers }
@@ -224,7 +223,9 @@ pub fn Game.advance(edit self) {
     }
     :evening(_) => @open_morning(@today + 1)
     :week_over => {
-      @on_monday = arrays.map(buyers, buyer => totals(@shop(buyer)))
+      var opening = [Accounts {}; 4]
+      for seat, buyer in buyers { opening[seat] = totals(@shop(buyer)) }
+      @on_monday = opening
       @sales_before_monday = @sales.size
       @open_morning(@today + 1)
     }
