@@ -9,6 +9,14 @@ pub fn with_bids(bids: List<Bid>) -> Game {
   game
 }
 
+// The first morning of a game in which the player has this shop, and only these carts come up.
+pub fn with_shop(shop: Shop, carts: List<Cart>) -> Game {
+  var game = Game.new(1)
+  game.player = shop
+  game.carts = carts
+  game
+}
+
 test "a cart can't be bought before its clock starts, or twice" {
   var game = Game.new(1)
   game.advance()

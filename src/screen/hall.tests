@@ -1,8 +1,10 @@
 import ../app { playing }
-import ../game { with_bids }
+import ../game { with_bids, with_shop }
 import ../lot { Bid }
+import ../market { Cart, Sale }
 import ../order { Order }
 import ../play { by_value, play_cart }
+import ../shop { Shop }
 
 fn hall(game: Game) -> Text {
   var frame = Frame.new((80, 24))
@@ -78,6 +80,34 @@ test "the hall shows the game as it stands, after each cart of a week" {
 
     game.advance()
   }
+}
+
+// Each of its two orders takes 4 daisies, and it has 5. It has the roses for both, but no lilies.
+fn shop_short_of_daisies() -> Shop {
+  var shop = Shop.new()
+  shop.accept(Order { bouquet: :first_date, pay: 2400, due: 0 })
+  shop.accept(Order { bouquet: :wedding, pay: 7300, due: 0 })
+  shop.receive(Sale { cart: Cart { flower: :daisy, stems: 5, days: 3 }, buyer: :you, price: 100 })
+  shop.receive(Sale { cart: Cart { flower: :rose, stems: 9, days: 3 }, buyer: :you, price: 100 })
+  shop
+}
+
+const lilies = Cart { flower: :lily, stems: 5, days: 3 }
+
+test "an order isn't called ready if the one above it will take its stems" {
+  var game = with_shop(shop_short_of_daisies(), [lilies])
+  play_cart(edit game, 180)
+  page = hall(game)
+  game.advance()
+  expect hall(game).contains("Too late   Wedding arch")
+  expect words(page, 17).ends_with("$24.00 ready!")
+  expect words(page, 18).ends_with("$73.00 today")
+}
+
+test "a cart isn't said to finish an order if the one above that will take its other stems" {
+  var game = with_shop(shop_short_of_daisies(), [lilies])
+  game.advance()
+  expect hall(game).contains("You need all 5") and not hall(game).contains("to finish")
 }
 
 test "a rival gloats only if its own guess set the winning price" {
