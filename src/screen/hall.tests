@@ -1,7 +1,7 @@
 import ../app { playing }
 import ../game { with_bids, with_shop }
 import ../lot { Bid }
-import ../market { Cart, Sale }
+import ../market { Cart, Percent, Sale }
 import ../order { Order }
 import ../play { by_value, play_cart }
 import ../shop { Shop }
@@ -108,6 +108,41 @@ test "a cart isn't said to finish an order if the one above that will take its o
   var game = with_shop(shop_short_of_daisies(), [lilies])
   game.advance()
   expect hall(game).contains("You need all 5") and not hall(game).contains("to finish")
+}
+
+// The orders that would really go out if the auction ended here.
+fn filled_at_closing(game: Game) -> List<Order> {
+  var shop = copy game.player
+  shop.close(game.today).filled
+}
+
+// The best of the orders that would go out only if the player bought the cart on the clock.
+fn gained_by_buying(game: Game) -> Order? {
+  var bought = copy game
+  bought.buy()
+  anyway = filled_at_closing(game)
+  filled_at_closing(bought).filter(order => not anyway.has(order)).max_by(order => order.pay)
+}
+
+test "the hall promises just the orders that closing the shop would fill" (
+  seed: u32,
+  targets: [Percent?; 20],
+) {
+  var game = Game.new(Int(seed))
+  for target in targets {
+    while game.phase is not :bidding(_) { game.advance() }
+    if gained_by_buying(game) is some(order) {
+      expect hall(game).contains("to finish a {money(order.pay)} order")
+    } else {
+      expect not hall(game).contains("to finish")
+    }
+
+    play_cart(edit game, target)
+    page = hall(game)
+    for position, order in game.player.orders {
+      expect words(page, 17 + position).ends_with("ready!") == filled_at_closing(game).has(order)
+    }
+  }
 }
 
 test "a rival gloats only if its own guess set the winning price" {
