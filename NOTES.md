@@ -30,6 +30,9 @@ SPEC.md is a short brief, so these are decisions that the owner may want to chan
 - After the auction, every order that can be filled is, soonest due first. Only then do orders lapse
   and stems wilt. The stems that would wilt first are used first. Of two orders that are due on the
   same day, the one that came in first is filled first.
+- An order is marked ready only if it would go out were the auction to end now, and a cart is said
+  to finish an order only if it would make it ready. An order that would lose its stems to an earlier
+  one isn't ready, but its number still delivers it, at that one's expense.
 - A week's profit counts a cart when it's bought, and gives no value to stems that are still held.
   The player wins a week by making more than every rival, and a tie isn't a win.
 - A rival believes the middle price of the player's buys that it remembers, or the higher of two

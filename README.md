@@ -56,6 +56,7 @@ of stems are checked for overflow as the game runs.
 
 ## What else is only tested
 - The figures on the screens, the keys and the timing.
+- That the orders which are marked ready are just those that closing the shop would fill.
 - That no text or color in the hall depends on a losing limit.
 - The deal: the sizes of carts, and what orders pay and when they're due.
 - That all four shops agree with a plain version of the rules, over 11 days of random play. That

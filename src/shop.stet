@@ -137,31 +137,15 @@ spec fn is_short(shop: Shop, delivered: [Order], order: Order) -> Bool {
   )
 }
 
-// What happened between one auction and the next.
-pub data Evening { filled: List<Order>, missed: List<Order>, wilted: List<(Flower, Size)> }
-
-// Fills what orders it can, soonest due first. Then the orders that were due lapse, and stems age.
-pub fn Shop.close(edit self, today: Day) -> Evening {
-  // A shop closes once for each day, in turn.
-  proved require today == @nights
-  claim @nights == today + 1
-
-  // Closing the shop costs nothing, and no order outlives its last day.
-  claim @spent == old @spent and @orders.all(order => order.due > today)
-
-  // Each order is filled, missed or kept, and none is missed before its last day.
-  claim is_permutation(old @orders, result.filled + result.missed + @orders)
-  claim result.missed.all(order => order.due <= today)
-  claim @takings == old @takings + result.filled.sum(order => order.pay)
-  claim @filled == old @filled + result.filled.size and @missed == old @missed + result.missed.size
-
-  // The oldest stems go into the orders, and the rest are one night older.
+// Fills what orders it can, soonest due first, and returns them.
+fn Shop.fill_all(edit self) -> List<Order> {
+  claim is_permutation(old @orders, result + @orders) and @filled == old @filled + result.size
+  claim @takings == old @takings + result.sum(order => order.pay) and @spent == old @spent
   claim every flower: Flower {
-    @bucket(flower).stems == a_night_older(stems_left(old self, result.filled, flower))
+    @bucket(flower).stems == stems_left(old self, result, flower)
   }
 
-  // An order goes unfilled only if it's short of stems, and never for the sake of a later one.
-  claim (result.missed + @orders).all(order => is_short(old self, result.filled, order))
+  claim @orders.all(order => is_short(old self, result, order))
 
   var filled = List<Order>(), position: Size = 0
   while position < @orders.size {
@@ -186,6 +170,43 @@ pub fn Shop.close(edit self, today: Day) -> Evening {
     if @fill(position) { filled.push(order) } else { position += 1 }
   }
 
+  filled
+}
+
+// The orders that would go out if the shop closed now. An order that could be filled by itself
+// isn't among them if an earlier one would take its stems.
+pub fn Shop.ready(self) -> List<Order> {
+  var trial = copy self
+  trial.fill_all()
+}
+
+// What happened between one auction and the next.
+pub data Evening { filled: List<Order>, missed: List<Order>, wilted: List<(Flower, Size)> }
+
+// Fills the orders that are ready. Then the orders that were due lapse, and stems age.
+pub fn Shop.close(edit self, today: Day) -> Evening {
+  // A shop closes once for each day, in turn.
+  proved require today == @nights
+  claim @nights == today + 1
+
+  // Closing the shop costs nothing, and no order outlives its last day.
+  claim @spent == old @spent and @orders.all(order => order.due > today)
+
+  // Each order is filled, missed or kept, and none is missed before its last day.
+  claim is_permutation(old @orders, result.filled + result.missed + @orders)
+  claim result.missed.all(order => order.due <= today)
+  claim @takings == old @takings + result.filled.sum(order => order.pay)
+  claim @filled == old @filled + result.filled.size and @missed == old @missed + result.missed.size
+
+  // The oldest stems go into the orders, and the rest are one night older.
+  claim every flower: Flower {
+    @bucket(flower).stems == a_night_older(stems_left(old self, result.filled, flower))
+  }
+
+  // An order goes unfilled only if it's short of stems, and never for the sake of a later one.
+  claim (result.missed + @orders).all(order => is_short(old self, result.filled, order))
+
+  filled = @fill_all()
   missed = @orders.filter(order => order.due <= today)
   @orders.retain(order => order.due > today)
   @missed += missed.size

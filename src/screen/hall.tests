@@ -22,7 +22,7 @@ fn counts(count: fn(Flower) -> Int) -> Text {
 fn check_order_book(page: Str, game: Game) {
   shop = game.player
   for position, order in shop.orders {
-    due = if shop.can_fill(order) {
+    due = if filled_at_closing(game).has(order) {
       "ready!"
     } else {
       ["today", "tomorrow", "in 2 days", "in 3 days"][order.due - game.today]

@@ -35,7 +35,7 @@ pub fn draw(edit frame: Frame, game: Game) {
 
 fn draw_order(edit frame: Frame, game: Game, position: Size, order: Order) {
   row = top + 1 + position
-  is_ready = game.player.can_fill(order)
+  is_ready = game.player.ready().has(order)
   frame.put(1, row, "{position + 1} {order.bouquet.title}", if is_ready { good } else { plain })
   for flower in Flower.all {
     count = order.bouquet.takes(flower)

@@ -1,7 +1,7 @@
 // The cart that's for sale, beside the clock.
 import extra/tui { Frame, Style }
 import ../lot { Lot }
-import ../market { Cart, Flower, money }
+import ../market { Cart, Flower, Sale, money }
 import ../order { Order }
 import ../shop { Shop }
 import ./paint { bad, bloom, faint, good, ink, plain, put_centered, stems }
@@ -26,7 +26,7 @@ pub fn draw(edit frame: Frame, current: Lot, shop: Shop, shift: Int) {
 
   put_centered(edit frame, middle, 9, life, style)
   put_centered(edit frame, middle, 10, "{money(cart.cost(current.price))} the cart", plain)
-  if current.state is :falling { draw_advice(edit frame, cart, shop) }
+  if current.state is :falling { draw_advice(edit frame, current, shop) }
 }
 
 // There's one bloom for each stem. They droop on their last day.
@@ -44,7 +44,8 @@ fn draw_cart(edit frame: Frame, cart: Cart, x: Int) {
 }
 
 // There's no time to read the order book while the price falls, so this sums it up.
-fn draw_advice(edit frame: Frame, cart: Cart, shop: Shop) {
+fn draw_advice(edit frame: Frame, current: Lot, shop: Shop) {
+  cart = current.cart
   (need, style) = match shop.short_of(cart.flower) {
     0 => ("You need none", faint)
     short if short >= cart.stems => ("You need all {cart.stems}", good)
@@ -52,17 +53,17 @@ fn draw_advice(edit frame: Frame, cart: Cart, shop: Shop) {
   }
 
   put_centered(edit frame, middle, 12, need, style)
-  if shop.orders.filter(order => completes(cart, order, shop)).max_by(order => order.pay)
-      is some(best) {
+  if finished_by(current, shop).max_by(order => order.pay) is some(best) {
     put_centered(edit frame, middle, 13, "to finish a {money(best.pay)} order", good)
   }
 }
 
-fn completes(cart: Cart, order: Order, shop: Shop) -> Bool {
-  not shop.can_fill(order) and Flower.all.all(flower => {
-    order.bouquet.takes(flower)
-      <= shop.held(flower) + if flower == cart.flower { cart.stems } else { 0 }
-  })
+// The orders that buying this cart would make ready.
+fn finished_by(current: Lot, shop: Shop) -> List<Order> {
+  var stocked = copy shop
+  stocked.receive(Sale { cart: current.cart, buyer: :you, price: current.price })
+  already = shop.ready()
+  stocked.ready().filter(order => not already.has(order))
 }
 
 test "the advice counts the stems that are needed, and names the pay of an order that they finish" {
