@@ -132,6 +132,18 @@ test "an order's number delivers it, but only once it's ready" {
   expect player.screen.contains("Delivered {shop.orders[position].bouquet.title}")
 }
 
+test "an order isn't said to be short once the cart that finishes it is bought" {
+  // The third cart has the irises for the first order, and the fifth has its lilies.
+  var player = Player()
+  for keys in ["n", "n", " ", "n", "1 "] {
+    player.wait_for_clock()
+    player.press(keys)
+  }
+
+  expect player.screen.lines()[17].contains("ready!")
+  expect not player.screen.contains("still short of stems")
+}
+
 test "each number tries its own order, but not during a pause" {
   var player = Player()
   position = each(0..3)
