@@ -2,6 +2,7 @@
 import ./accounts { totals }
 import ./game { Game }
 import ./market { money }
+import ./order { Order }
 
 // The price falls by one step in each beat.
 pub const beat_time = 50ms
@@ -12,14 +13,18 @@ const beats_after_sale = 36
 
 pub type Mode = playing | paused | reading_help
 
+pub type Notice = delivered(Order) | short(Order)
+
 pub type App {
   pub readonly game: Game,
   pub mode: Mode = :reading_help,
   // How long the current phase has lasted.
   pub readonly beats: Int = 0,
   // The answer to the player's last try at a delivery. It stays until the next cart.
-  pub readonly notice: Text = "",
+  pub readonly notice: Notice? = none,
 }
+  // The player is never told that an order is short of stems while the buckets hold all of them.
+  claim if @notice is some(:short(order)) { not @game.player.can_fill(order) }
 
 pub fn App.new(seed: Int) -> App { App { game: Game.new(seed) } }
 
@@ -40,7 +45,7 @@ pub fn App.beat(edit self) {
 }
 
 pub fn App.advance(edit self) {
-  if @game.phase is not :rolling_in(_) { @notice.clear() }
+  if @game.phase is not :rolling_in(_) { @notice = none }
   @game.advance()
   @beats = 0
 }
@@ -55,11 +60,7 @@ pub fn App.let_go(edit self) {
 
 pub fn App.fill(edit self, position: Size) {
   order = @game.player.orders.get(position) else return
-  @notice = if @game.fill(position) {
-    "Delivered {order.bouquet.title}, for {money(order.pay)}"
-  } else {
-    "{order.bouquet.title} is still short of stems"
-  }
+  @notice = if @game.fill(position) { :delivered(order) } else { :short(order) }
 }
 
 // What's left on the terminal after the game.

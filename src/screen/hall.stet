@@ -1,6 +1,6 @@
 // The auction hall, from the morning's catalog to the evening's deliveries.
 import extra/tui { Frame }
-import ../app { App }
+import ../app { App, Notice }
 import ../game { Game }
 import ../lot { Lot }
 import ../market { Flower, Rival, money, opening_price }
@@ -24,7 +24,7 @@ pub fn draw(edit frame: Frame, app: App) {
   draw_catalog(edit frame, game)
   order_book.draw(edit frame, game)
   frame.put(0, 15, "─".repeat(paint.page_columns), faint)
-  if not app.notice.is_empty() { frame.put(2, 15, " {app.notice} ", strong) }
+  if app.notice is some(notice) { frame.put(2, 15, " {wording(notice)} ", strong) }
   match game.phase {
     :morning => draw_morning(edit frame, game)
     :rolling_in(current) => {
@@ -39,6 +39,13 @@ pub fn draw(edit frame: Frame, app: App) {
 
   if app.mode is :paused {
     frame.put(1, message_row, "Paused.".pad_end(paint.page_columns), strong)
+  }
+}
+
+fn wording(notice: Notice) -> Text {
+  match notice {
+    :delivered(order) => "Delivered {order.bouquet.title}, for {money(order.pay)}"
+    :short(order) => "{order.bouquet.title} is still short of stems"
   }
 }
 
