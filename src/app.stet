@@ -20,7 +20,8 @@ pub type App {
   pub mode: Mode = :reading_help,
   // How long the current phase has lasted.
   pub readonly beats: Int = 0,
-  // The answer to the player's last try at a delivery. It stays until the next cart.
+  // The answer to the player's last try at a delivery. It stays until the next cart, if it's
+  // still true.
   pub readonly notice: Notice? = none,
 }
   // The player is never told that an order is short of stems while the buckets hold all of them.
@@ -50,7 +51,10 @@ pub fn App.advance(edit self) {
   @beats = 0
 }
 
-pub fn App.buy(edit self) { @game.buy() }
+pub fn App.buy(edit self) {
+  @game.buy()
+  if @notice is some(:short(order)) and @game.player.can_fill(order) { @notice = none }
+}
 
 pub fn App.let_go(edit self) {
   if @game.phase is :settled(_) { return }
