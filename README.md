@@ -29,10 +29,10 @@ The numbers are those of the rules in NOTES.md.
    shop, the cart and the earlier sales. No bid is left out, and none moves afterward. A rival bids
    only for a flower that it's short of, and no more than it thinks the cart is worth.
    *Only tested:* how it values a cart, and that your orders have no roundabout effect on it.
-2. **Sales.** A cart is sold once at most. If you buy while the price is falling, it's yours at that
+2. **Sales.** Each cart in the catalog comes up once, in order, and is sold once at most. Its price
+   starts at the top and falls one step a tick. If you buy while it's falling, it's yours at that
    price. A rival buys just when the clock reaches its limit, and equal limits go to Vera, then
    Piet, then Noor. Each florist receives, and is charged for, exactly the carts that it won.
-   *Only tested:* that the carts which come up are those in the catalog, in its order.
 3. **Stems.** In every shop, each stem bought is held, sold or wilted. It arrives with the days that
    its cart said, and those that would wilt first are used first. Every shop closes exactly once a
    day, Friday included. That wilts only the stems on their last day, and ages the rest by one.

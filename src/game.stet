@@ -2,7 +2,7 @@
 // when the clock ticks and when to move on.
 import ./accounts { Accounts, is_balanced, totals }
 import ./lot { Bid, Lot }
-import ./market { Buyer, Cart, Rival, Sale, buyers }
+import ./market { Buyer, Cart, Rival, Sale, buyers, lowest_price, opening_price }
 import ./order { Day }
 import ./rival
 import ./shop { Evening, Shop }
@@ -60,6 +60,26 @@ pub type Game {
       @sales == old @sales
     }
   }
+  // The carts come up in the catalog's order, each at the opening price, and none is left over.
+  claim match @phase {
+    :morning => @results.is_empty()
+    :rolling_in(current) =>
+      @carts.get(@results.size) == current.cart and current.price == opening_price
+    :bidding(current) => @carts.get(@results.size) == current.cart
+    :settled(ended) => @carts.get(@results.size - 1) == ended.cart
+    :evening(_) | :week_over => @results.size == @carts.size
+  }
+  // The catalog stands all day, and a cart is crossed off as it ends, so it can't come up again.
+  claim every pub method {
+    if @today == old @today {
+      @carts == old @carts
+        and if (old @phase) is not :settled(_) and @phase is :settled(ended) {
+          @results == old @results + [ended.sale()]
+        } else {
+          @results == old @results
+        }
+    }
+  }
   // A rival that loses a cart at its own limit has lost to one that wins their ties.
   claim match @phase {
     :rolling_in(current) | :bidding(current) => is_in_tie_order(current.bids)
@@ -82,13 +102,12 @@ pub type Game {
   // Friday to Monday, and no order lapses early.
   claim @player.nights == @today + if @phase is :evening(_) | :week_over { 1 } else { 0 }
   claim every who: Rival { @rivals[Int(who)].nights == @player.nights }
-  // No day is skipped, and none ends before its last cart.
+  // No day is skipped.
   claim every pub method {
     @today
       == old @today
         + if (old @phase) is :evening(_) | :week_over and @phase is :morning { 1 } else { 0 }
   }
-  claim if @phase is :evening(_) | :week_over { @results.size >= @carts.size }
   // A week ends on Friday, and its figures start again when Monday comes, and only then.
   claim if @phase is :week_over { @today % 5 == 4 }
   claim every pub method {
@@ -207,6 +226,7 @@ fn Game.open_morning(edit self, today: Day) {
 // Moves on from any phase but the bidding, which only a sale or the lowest price can end.
 pub fn Game.advance(edit self) {
   claim @sales == old @sales
+  claim if (old @phase) is :rolling_in(shown) | :bidding(shown) { @phase == :bidding(shown) }
 
   match @phase {
     :morning | :settled(_) => if @carts.get(@results.size) is some(cart) {
@@ -234,6 +254,18 @@ pub fn Game.advance(edit self) {
 
 pub fn Game.tick(edit self) {
   claim @player.spent == old @player.spent
+
+  // The price falls by just one step, so the player gets a chance at each.
+  claim if (old @phase) is :bidding(shown) {
+    @phase is :bidding(now) | :settled(now)
+      and if shown.price == lowest_price {
+        now.state is :unsold
+      } else {
+        now.price == shown.price - 1 and now.state is not :unsold
+      }
+  } else {
+    identical(self, old self)
+  }
 
   if @phase is :bidding(shown) {
     var current = shown
@@ -271,6 +303,7 @@ pub fn Game.let_go(edit self) {
 
 fn Game.settle(edit self, take finished: Lot) {
   proved require @phase is :rolling_in(_) | :bidding(_), is_in_tie_order(finished.bids)
+  proved require @carts.get(@results.size) == finished.cart
 
   outcome = finished.sale()
   @phase = :settled(finished)
