@@ -42,9 +42,9 @@ The numbers are those of the rules in NOTES.md.
    unfilled only if it's short of stems, and never for the sake of one that's due later.
    *Only tested:* which goes first of two that are due on the same day.
 5. **Profit.** A week's profit is what orders have paid since Monday morning, less what that week's
-   carts cost. A week ends only on a Friday, and then adds one win just if you made more than every
-   rival. Its stems add up: those carried in or bought are sold, wilted or held.
-   *Only tested:* that every Friday ends in a report, and each of its counts of orders and stems.
+   carts cost. A week ends on every Friday and no other day, and then adds one win just if you made
+   more than every rival. Its counts of orders and stems are those since Monday morning, and the
+   stems add up: those carried in or bought are sold, wilted or held.
 6. **Beliefs.** What a rival believes is a price at which you really bought: the middle one, or the
    higher of two, of your last 3 buys for Vera, 15 for Piet, and 3 of that flower for Noor. If it
    needs the flower and can afford to, it bids at least 7, 2 or 4 steps above that. Whenever the

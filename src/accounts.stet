@@ -26,14 +26,19 @@ pub spec fn is_balanced(books: Accounts) -> Bool {
   books.carried_in + books.bought == books.held + books.sold + books.wilted
 }
 
+pub spec fn is_total(books: Accounts, shop: Shop) -> Bool {
+  books.takings == shop.takings
+    and books.spent == shop.spent
+    and books.filled == shop.filled
+    and books.missed == shop.missed
+    and books.sold == shop.buckets.sum(bucket => bucket.sold)
+    and books.wilted == shop.buckets.sum(bucket => bucket.wilted)
+    and books.held == shop.buckets.sum(bucket => bucket.stems.size)
+}
+
 // Everything since the shop opened.
 pub fn totals(shop: Shop) -> Accounts {
-  claim is_balanced(result) and result.carried_in == 0
-  claim result.takings == shop.takings and result.spent == shop.spent
-  claim result.filled == shop.filled and result.missed == shop.missed
-  claim result.sold == shop.buckets.sum(bucket => bucket.sold)
-  claim result.wilted == shop.buckets.sum(bucket => bucket.wilted)
-  claim result.held == shop.buckets.sum(bucket => bucket.stems.size)
+  claim is_total(result, shop) and is_balanced(result) and result.carried_in == 0
 
   var books = Accounts {
     takings: shop.takings,

@@ -1,6 +1,6 @@
 // The auction from morning to morning. This module has no timers and no screen, so its caller says
 // when the clock ticks and when to move on.
-import ./accounts { Accounts, is_balanced, totals }
+import ./accounts { Accounts, is_balanced, is_total, totals }
 import ./lot { Bid, Lot }
 import ./market { Buyer, Cart, Rival, Sale, buyers, lowest_price, opening_price }
 import ./order { Day }
@@ -108,12 +108,13 @@ pub type Game {
       == old @today
         + if (old @phase) is :evening(_) | :week_over and @phase is :morning { 1 } else { 0 }
   }
-  // A week ends on Friday, and its figures start again when Monday comes, and only then.
+  // A week ends on Friday, with a report. Its figures start again when Monday comes, and only then.
   claim if @phase is :week_over { @today % 5 == 4 }
   claim every pub method {
     if @today != old @today and @today % 5 == 0 {
-      @sales_before_monday == @sales.size
-        and buyers.all(buyer => @on_monday[buyer.seat()].takings == @shop(buyer).takings)
+      (old @phase) is :week_over
+        and @sales_before_monday == @sales.size
+        and buyers.all(buyer => is_total(@on_monday[buyer.seat()], @shop(buyer)))
     } else {
       @sales_before_monday == old @sales_before_monday and @on_monday == old @on_monday
     }
@@ -159,6 +160,9 @@ fn sealed_bids(shops: [Shop; 3], cart: Cart, sales: [Sale]) -> List<Bid> {
 }
 
 pub fn Game.new(seed: Int) -> Game {
+  claim result.today == 0 and result.weeks_won == 0 and result.sales.is_empty()
+  claim result.on_monday.all(start => start == Accounts {})
+
   var game = Game { seed, player: Shop.new(), rivals: [Shop.new(), Shop.new(), Shop.new()] }
   game.open_morning(0)
   game
@@ -186,6 +190,18 @@ pub fn Game.this_week(self, buyer: Buyer) -> Accounts {
   claim result.takings == @shop(buyer).takings - @on_monday[buyer.seat()].takings
   claim result.spent == bill(@sales_this_week(), buyer) and is_balanced(result)
 
+  spec shop = @shop(buyer)
+  spec start = @on_monday[buyer.seat()]
+  claim result.filled == shop.filled - start.filled and result.missed == shop.missed - start.missed
+  claim result.carried_in == start.held
+  claim result.sold == shop.buckets.sum(bucket => bucket.sold) - start.sold
+  claim result.wilted == shop.buckets.sum(bucket => bucket.wilted) - start.wilted
+  claim result.held == shop.buckets.sum(bucket => bucket.stems.size)
+
+  prove buyers[buyer.seat()] == buyer
+  prove start.spent == bill(@sales[..@sales_before_monday], buyer)
+  prove shop.spent == bill(@sales, buyer)
+  prove bill(@sales, buyer) == start.spent + bill(@sales[@sales_before_monday..], buyer)
   totals(@shop(buyer)).since(@on_monday[buyer.seat()])
 }
 
