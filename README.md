@@ -38,8 +38,9 @@ The numbers are those of the rules in NOTES.md.
    day, Friday included. That wilts only the stems on their last day, and ages the rest by one.
 4. **Orders.** A shop's takings are the pay of the orders whose whole recipes have left its buckets.
    Each order is still open, was paid once or has lapsed. None lapses before its last day is over,
-   or stays open after. Trying one that's a stem short changes nothing. At closing, an order goes
-   unfilled only if it's short of stems, and never for the sake of one that's due later.
+   or stays open after. The order that you choose is delivered if you hold its stems, and otherwise
+   nothing changes. Closing fills just the orders that count as ready. It leaves one unfilled only
+   if it's short of stems, and never for the sake of one that's due later.
    *Only tested:* which goes first of two that are due on the same day.
 5. **Profit.** A week's profit is what orders have paid since Monday morning, less what that week's
    carts cost. A week ends on every Friday and no other day, and then adds one win just if you made
@@ -56,7 +57,7 @@ of stems are checked for overflow as the game runs.
 
 ## What else is only tested
 - The figures on the screens, the keys and the timing.
-- That the orders which are marked ready are just those that closing the shop would fill.
+- That the hall marks the ready orders, and says truly which one a cart would finish.
 - That no text or color in the hall depends on a losing limit.
 - The deal: the sizes of carts, and what orders pay and when they're due.
 - That all four shops agree with a plain version of the rules, over 11 days of random play. That

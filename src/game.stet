@@ -335,5 +335,17 @@ fn Game.settle(edit self, take finished: Lot) {
 // Fills one of the player's orders now, without waiting for the shop to close. Returns false if
 // there's no such order, or a stem is lacking.
 pub fn Game.fill(edit self, position: Size) -> Bool {
+  // A delivery is private, so it leaves nothing that a rival could go by.
+  claim identical(self, Game { ..old self, player: @player })
+
+  spec before = old @player
+  claim result == (before.orders.get(position) is some(order) and before.can_fill(order))
+  claim if result {
+    @player.orders == before.orders[..position] + before.orders[position + 1..]
+      and @player.takings == before.takings + before.orders[position].pay
+  } else {
+    identical(@player, before)
+  }
+
   position < @player.orders.size and @player.fill(position)
 }

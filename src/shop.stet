@@ -203,6 +203,9 @@ pub fn Shop.close(edit self, today: Day) -> Evening {
     @bucket(flower).stems == a_night_older(stems_left(old self, result.filled, flower))
   }
 
+  // What goes out is what the player was told is ready.
+  claim result.filled == (old self).ready()
+
   // An order goes unfilled only if it's short of stems, and never for the sake of a later one.
   claim (result.missed + @orders).all(order => is_short(old self, result.filled, order))
 
