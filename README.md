@@ -27,8 +27,10 @@ The numbers are those of the rules in NOTES.md.
 
 1. **Limits.** A cart's limits are worked out before its clock starts, each from that rival's own
    shop, the cart and the earlier sales. No bid is left out, and none moves afterward. A rival bids
-   only for a flower that it's short of, and no more than it thinks the cart is worth.
-   *Only tested:* how it values a cart, and that your orders have no roundabout effect on it.
+   only for a flower that it's short of, and no more than it thinks the cart is worth. It always
+   bids for such a cart if it puts that at 54% or more. Its new orders are dealt without regard to
+   yours, and a delivery of yours changes nothing outside your shop.
+   *Only tested:* how it values a cart, and that your orders have no other roundabout effect on it.
 2. **Sales.** Each cart in the catalog comes up once, in order, and is sold once at most. Its price
    starts at the top and falls one step a tick. If you buy while it's falling, it's yours at that
    price. A rival buys just when the clock reaches its limit, and equal limits go to Vera, then

@@ -228,14 +228,31 @@ pub fn Game.has_won_week(self) -> Bool {
 fn Game.open_morning(edit self, today: Day) {
   proved require today == @player.nights
 
+  // A rival's new orders follow from its own deal and its own book, and not from the player's.
+  claim every who: Rival {
+    kept = (old @rivals)[Int(who)].orders
+    is_permutation(@rivals[Int(who)].orders, kept + supply.orders(@seed, today, :rival(who), kept))
+  }
+
   @today = today
   @phase = :morning
   @carts = supply.carts(@seed, @today)
   @results = []
-  for order in supply.orders(@seed, @today, :you, @player.orders) { @player.accept(order) }
-  for who in Rival.all {
-    edit shop = @rivals[Int(who)]
-    for order in supply.orders(@seed, @today, :rival(who), shop.orders) { shop.accept(order) }
+  top_up(edit @player, @seed, today, :you)
+  for who in Rival.all { top_up(edit @rivals[Int(who)], @seed, today, :rival(who)) }
+}
+
+fn top_up(edit shop: Shop, seed: Int, today: Day, buyer: Buyer) {
+  claim is_permutation(
+    shop.orders,
+    old shop.orders + supply.orders(seed, today, buyer, old shop.orders),
+  )
+
+  dealt = supply.orders(seed, today, buyer, shop.orders)
+  for at, order in dealt {
+    invariant is_permutation(shop.orders, old shop.orders + dealt[..at])
+
+    shop.accept(order)
   }
 }
 

@@ -64,10 +64,11 @@ test "the shops close after the last cart, and the next morning tops up their or
 
 test "the rivals can't tell what the player needs" (
   seed: Int,
-  targets: [Percent?; 40],
+  targets: [Percent?; 70],
   secret: u8,
 ) {
   // The two players do the same in public, but have different orders and fill them differently.
+  // They play into a second week, since one of them may have won the first.
   var one = Game.new(seed), other = Game.new(seed)
   other.player = Shop.new()
   other.player.accept(Order { bouquet: :wedding, pay: 9000, due: Day(secret) })

@@ -80,6 +80,9 @@ pub fn bid(rival: Rival, shop: Shop, cart: Cart, sales: [Sale]) -> Bid? {
   claim if shop.short_of(cart.flower) == 0 { result is none }
   claim if result is some(made) { made.limit <= worth(shop, cart) }
 
+  // It bids for a flower that it's short of, unless the cart is worth little to it.
+  claim if shop.short_of(cart.flower) > 0 and worth(shop, cart) >= 54 { result is not none }
+
   // It gets ahead of where it believes that the player will jump in, if it can afford to.
   claim if shop.short_of(cart.flower) > 0
       and belief(rival, cart.flower, sales) is some(price)
