@@ -7,6 +7,17 @@ SPEC.md is a short brief, so these are decisions that the owner may want to chan
   With a purse, one bad morning could leave the player unable to buy anything ever again.
 - **Does the game end?** No. Each week has a winner, and weeks follow until the player quits.
   Nothing is saved.
+- **Should a rival notice that a cart can't finish its order?** It doesn't. It asks only whether it
+  holds the order's other flowers, and may count those toward two orders. So for an order of 9
+  roses, it bids as much a stem for 5 that wilt tonight as for 9. A wiser rival would be harder to
+  beat.
+- **Should a rival take a needed cart at 30%, sooner than see it thrown away?** Not always. Unless
+  it's racing the player, it bids a share of the cart's worth, and sits out if that's under 30%.
+  Bidding 30% instead would leave the player fewer carts at the very bottom.
+- **Should closing the shop do what pays best?** It goes by due day alone, and no order can be held
+  back. So a $24 order can take the stems of a $73 one that lapses that night, and an order that's
+  due later can take stems that an unfinished one needs tomorrow. Nor does the advice warn that the
+  order which a cart finishes will take a ready one's stems. The number keys let the player choose.
 
 ## Rules that must always hold
 1. Rivals can't cheat. Each sets its limit before the price starts to fall, from its own needs and
@@ -20,7 +31,8 @@ SPEC.md is a short brief, so these are decisions that the owner may want to chan
 
 ## Other rules
 - A week is five mornings of ten carts, and every flower comes up each morning. A cart has 5 to 12
-  stems. Stems, orders and the rivals' memories carry on from Friday to Monday as over one night.
+  stems, which are up to two days old. Fresh daisies last 5 days, roses and lilies 4, and tulips and
+  irises 3. Stems, orders and the rivals' memories carry on from Friday to Monday as over one night.
 - The clock falls from 180% of a flower's usual price to 30%, by one step every 50 ms. A cart that
   nobody buys at 30% is thrown away.
 - A rival buys the moment that the clock reaches its limit, so the player has to be a step above
@@ -33,6 +45,8 @@ SPEC.md is a short brief, so these are decisions that the owner may want to chan
 - An order is marked ready only if it would go out were the auction to end now, and a cart is said
   to finish an order only if it would make it ready. An order that would lose its stems to an earlier
   one isn't ready, but its number still delivers it, at that one's expense.
+- An order's number is its place in the book, so those below a delivered order move up at once.
+- "Still to buy" and the advice count every stem that's held, even one that wilts tonight.
 - A week's profit counts a cart when it's bought, and gives no value to stems that are still held.
   The player wins a week by making more than every rival, and a tie isn't a win.
 - A rival believes the middle price of the player's buys that it remembers, or the higher of two
@@ -41,6 +55,7 @@ SPEC.md is a short brief, so these are decisions that the owner may want to chan
 - A rival bids only for flowers that its orders are short of, and never more than the cart is worth
   to it. If it can afford to, it sets its limit above where it expects the player: at least 7 steps
   for Vera, 2 for Piet and 4 for Noor. It gloats when that guess is what set the winning price.
+  No limit is as high as 180%, so a rival doesn't race if its lead would take it that far.
 - The clock stops while the game is paused, the help is open or the window is too small. At those
   times, a single Q quits.
 - A seed fixes the carts and the first orders. Later orders also depend on which are still open.

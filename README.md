@@ -50,8 +50,9 @@ The numbers are those of the rules in NOTES.md.
    stems add up: those carried in or bought are sold, wilted or held.
 6. **Beliefs.** What a rival believes is a price at which you really bought: the middle one, or the
    higher of two, of your last 3 buys for Vera, 15 for Piet, and 3 of that flower for Noor. If it
-   needs the flower and can afford to, it bids at least 7, 2 or 4 steps above that. Whenever the
-   report works out a rival's belief, it uses the same function and the same sales as the bidding.
+   needs the flower, it bids at least 7, 2 or 4 steps above that, provided that it can afford to and
+   that this is below the opening price. Whenever the report works out a rival's belief, it uses the
+   same function and the same sales as the bidding.
    *Only tested:* that the report then prints that price, in the right place.
 
 The proofs are about calls that finish. They don't rule out a crash, and sums of money and counts

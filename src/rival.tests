@@ -53,3 +53,17 @@ test "a cart that won't complete an order is worth less, most of all if it wilts
 test "a rival sits out a cart that it has no order for" {
   expect bid(each(Rival.all), shop_wanting_roses(), Cart { ..roses, flower: :iris }, []) is none
 }
+
+test "a rival doesn't race the player if its lead would take it to the opening price" {
+  (rival, highest) = each((Rival.vera, 172), (Rival.piet, 177), (Rival.noor, 175))
+  expect limit_after(rival, [Percent(highest)]) == 179
+  expect limit_after(rival, [Percent(highest + 1)]) == limit_after(rival, [])
+}
+
+test "a rival that wouldn't bid as much as the lowest price sits the cart out" {
+  var shop = Shop.new()
+  shop.accept(Order { bouquet: :first_date, pay: 2600, due: 3 })  // 4 daisies and 3 roses
+  cart = Cart { ..roses, stems: 12 }
+  expect worth(shop, cart) == 46
+  expect Rival.all.map(rival => bid(rival, shop, cart, [])?.limit) == [30, none, none]
+}
