@@ -326,6 +326,11 @@ pub fn Game.buy(edit self) {
 
 pub fn Game.let_go(edit self) {
   claim @player.spent == old @player.spent
+  claim if (old @phase) is :rolling_in(_) | :bidding(_) {
+    @phase is :settled(_)
+  } else {
+    identical(self, old self)
+  }
 
   if @phase is :rolling_in(shown) | :bidding(shown) {
     var current = shown
