@@ -17,7 +17,8 @@ SPEC.md is a short brief, so these are decisions that the owner may want to chan
 - **Should closing the shop do what pays best?** It goes by due day alone, and no order can be held
   back. So a $24 order can take the stems of a $73 one that lapses that night, and an order that's
   due later can take stems that an unfinished one needs tomorrow. Nor does the advice warn that the
-  order which a cart finishes will take a ready one's stems. The number keys let the player choose.
+  order which a cart finishes will take a ready one's stems. The player's only remedy is to deliver
+  an order early, by its number.
 
 ## Rules that must always hold
 1. Rivals can't cheat. Each sets its limit before the price starts to fall, from its own needs and

@@ -42,7 +42,8 @@ The numbers are those of the rules in NOTES.md.
    Each order is still open, was paid once or has lapsed. None lapses before its last day is over,
    or stays open after. The order that you choose is delivered if you hold its stems, and otherwise
    nothing changes. Closing fills just the orders that count as ready. It leaves one unfilled only
-   if it's short of stems, and never for the sake of one that's due later.
+   if it's short of stems, and never for the sake of one that's due later. You're never told that an
+   order is still short once you hold all of its stems.
    *Only tested:* which goes first of two that are due on the same day.
 5. **Profit.** A week's profit is what orders have paid since Monday morning, less what that week's
    carts cost. A week ends on every Friday and no other day, and then adds one win just if you made
