@@ -1,24 +1,10 @@
 # Notes
 
 ## Open questions
-SPEC.md is a short brief, so these are decisions that the owner may want to change.
-
-- **Can a florist run out of money?** No. Everyone buys on account, and a week can end in a loss.
-  With a purse, one bad morning could leave the player unable to buy anything ever again.
-- **Does the game end?** No. Each week has a winner, and weeks follow until the player quits.
-  Nothing is saved.
-- **Should a rival notice that a cart can't finish its order?** It doesn't. It asks only whether it
-  holds the order's other flowers, and may count those toward two orders. So for an order of 9
-  roses, it bids as much a stem for 5 that wilt tonight as for 9. A wiser rival would be harder to
-  beat.
-- **Should a rival take a needed cart at 30%, sooner than see it thrown away?** Not always. Unless
-  it's racing the player, it bids a share of the cart's worth, and sits out if that's under 30%.
-  Bidding 30% instead would leave the player fewer carts at the very bottom.
-- **Should closing the shop do what pays best?** It goes by due day alone, and no order can be held
-  back. So a $24 order can take the stems of a $73 one that lapses that night, and an order that's
-  due later can take stems that an unfinished one needs tomorrow. Nor does the advice warn that the
-  order which a cart finishes will take a ready one's stems. The player's only remedy is to deliver
-  an order early, by its number.
+- **Should a rival still value a cart by the order in which its same-day orders came in?** It doesn't.
+  It counts stems toward its orders from the top of its book, which is how closing will use them, so
+  the dearer of two same-day orders is counted first. I took "values a cart as it does now" to mean
+  that method, though the book's order can move a limit.
 
 ## Rules that must always hold
 1. Rivals can't cheat. Each sets its limit before the price starts to fall, from its own needs and
@@ -29,23 +15,30 @@ SPEC.md is a short brief, so these are decisions that the owner may want to chan
 5. My profit is what my orders paid, less what my carts cost.
 6. What a rival believes about me comes from prices at which I really bought, and the week's report
    shows the belief that it bids by.
+7. Closing never leaves an order unfilled for the sake of one that's due later, or of a cheaper one
+   that's due the same day.
 
 ## Other rules
 - A week is five mornings of ten carts, and every flower comes up each morning. A cart has 5 to 12
   stems, which are up to two days old. Fresh daisies last 5 days, roses and lilies 4, and tulips and
   irises 3. Stems, orders and the rivals' memories carry on from Friday to Monday as over one night.
+- Florists buy on account, so a week can end in a loss. Weeks follow until the player quits, and
+  nothing is saved.
 - The clock falls from 180% of a flower's usual price to 30%, by one step every 50 ms. A cart that
   nobody buys at 30% is thrown away.
 - A rival buys the moment that the clock reaches its limit, so the player has to be a step above
   it. Equal limits go to Vera, then Piet, then Noor. Losing limits are never shown.
 - Every shop is topped up to three orders each morning. An order pays about 170% to 220% of its
   stems' usual prices, and is due one to three days later. Missing one costs nothing but its pay.
-- After the auction, every order that can be filled is, soonest due first. Only then do orders lapse
-  and stems wilt. The stems that would wilt first are used first. Of two orders that are due on the
-  same day, the one that came in first is filled first.
+- Every shop's book lists the soonest due first. Of orders that are due on the same day, the one that
+  pays more goes first, and if they pay the same, the one that came in first. So a new order can go
+  above an old one.
+- After the auction, every order that can be filled is, in the book's order, and none can be held
+  back. Only then do orders lapse and stems wilt. The stems that would wilt first are used first.
 - An order is marked ready only if it would go out were the auction to end now, and a cart is said
   to finish an order only if it would make it ready. An order that would lose its stems to an earlier
   one isn't ready, but its number still delivers it, at that one's expense.
+- Every order's row shows its due day, and a ready one's also says "ready!".
 - An order's number is its place in the book, so those below a delivered order move up at once.
 - "Still to buy" and the advice count every stem that's held, even one that wilts tonight.
 - A week's profit counts a cart when it's bought, and gives no value to stems that are still held.
@@ -57,6 +50,10 @@ SPEC.md is a short brief, so these are decisions that the owner may want to chan
   to it. If it can afford to, it sets its limit above where it expects the player: at least 7 steps
   for Vera, 2 for Piet and 4 for Noor. It gloats when that guess is what set the winning price.
   No limit is as high as 180%, so a rival doesn't race if its lead would take it that far.
+- A rival doesn't notice that a cart can't finish its order. It asks only whether it holds the
+  order's other flowers, and may count those toward two orders. Unless it's racing the player, it
+  bids a share of the cart's worth, and sits out if that's under 30%, even for a cart that it needs.
+  These slips are the player's chances.
 - The clock stops while the game is paused, the help is open or the window is too small. At those
   times, a single Q quits.
 - A seed fixes the carts and the first orders. Later orders also depend on which are still open.
