@@ -20,6 +20,11 @@ It needs a terminal of at least 80 by 24 that shows Unicode.
 | P, H | Pauses, or shows the help |
 | Q | Pauses, and quits if you press it again |
 
+After the auction, orders go out from the top of your book: the soonest due first, then the one that
+pays more, and then the one that came in first. Closing doesn't search for the best mix, so one dear
+order can beat two that together pay more. To choose otherwise, deliver an order early, by its
+number.
+
 NOTES.md has the finer rules.
 
 ## What's proved

@@ -15,7 +15,18 @@ data Stem { flower: Flower, last_day: Int }
 // `orders` are in the order that they came in.
 data Florist { stems: List<Stem> = [], orders: List<Order> = [], week: Accounts = Accounts {} }
 
-fn Florist.book(self) -> List<Order> { @orders.sorted_by(order => order.due) }
+// Of the orders that are left, the next is the first to have come in of the dearest of the soonest.
+fn Florist.book(self) -> List<Order> {
+  var left = copy @orders, book = List<Order>()
+  while left.map(order => order.due).min() is some(day) {
+    soonest = left.filter(order => order.due == day)
+    next = soonest.filter(order => soonest.all(other => other.pay <= order.pay))[0]
+    book.push(next)
+    left.retain(order => order != next)
+  }
+
+  book
+}
 
 fn Florist.buy(edit self, sale: Sale, today: Day) {
   Cart { flower, stems, days } = sale.cart

@@ -5,7 +5,7 @@ import ./order { Day, Order }
 
 pub type Shop {
   pub readonly buckets: [Bucket; 5],
-  // The open orders, with the soonest due at the front.
+  // The open orders, in the order that closing tries them.
   pub readonly orders: List<Order> = [],
   pub readonly takings: Cents = 0,
   pub readonly spent: Cents = 0,
@@ -19,7 +19,7 @@ pub type Shop {
   lapsed: ProofOnly<List<Order>> = proof_only([]),
 }
   claim every later in 0..@orders.size, earlier in 0..later {
-    @orders[earlier].due <= @orders[later].due
+    not outranks(@orders[later], @orders[earlier])
   }
   // Money comes in only for an order whose whole recipe has left the buckets.
   claim @takings == @deliveries.sum(order => order.pay) and @filled == @deliveries.size
@@ -41,6 +41,11 @@ pub type Shop {
       and @missed == old @missed
       and every flower: Flower { @bucket(flower).wilted == (old self).bucket(flower).wilted }
   }
+
+// Whether an order has the better right to stems: it's due sooner, or on the same day for more pay.
+spec fn outranks(order: Order, other: Order) -> Bool {
+  order.due < other.due or order.due == other.due and order.pay > other.pay
+}
 
 pub fn Shop.new() -> Shop {
   Shop { buckets: [Bucket.new(), Bucket.new(), Bucket.new(), Bucket.new(), Bucket.new()] }
@@ -81,8 +86,9 @@ pub fn Shop.accept(edit self, order: Order) {
   claim is_permutation(@orders, old @orders + [order])
   claim identical(self, Shop { ..old self, orders: @orders, accepted: proof_only(@accepted) })
 
+  // The sort is stable, so of two orders that tie, the one that came in first stays ahead.
   @orders.push(order)
-  @orders.sort_by(open => open.due)
+  @orders.sort_by(open => (open.due, -open.pay))
   @accepted = proof_only(@accepted + [order])
 }
 
@@ -124,20 +130,20 @@ pub spec fn stems_left(shop: Shop, delivered: [Order], flower: Flower) -> [Days]
   stems[min(delivered.sum(order => order.bouquet.takes(flower)), stems.size)..]
 }
 
-// How many stems went into the delivered orders that were due by this day.
-spec fn used_by(delivered: [Order], day: Day, flower: Flower) -> Int {
-  delivered.sum(order => if order.due <= day { order.bouquet.takes(flower) } else { 0 })
+// How many stems went into the delivered orders that this one doesn't outrank.
+spec fn used_ahead_of(delivered: [Order], order: Order, flower: Flower) -> Int {
+  delivered.sum(done => if outranks(order, done) { 0 } else { done.bouquet.takes(flower) })
 }
 
-// Whether an order lacks a stem, once the delivered orders that were due no later have had theirs.
+// Whether an order lacks a stem, even if the delivered orders that it outranks had taken none.
 spec fn is_short(shop: Shop, delivered: [Order], order: Order) -> Bool {
   Flower.all.any(
     flower => order.bouquet.takes(flower)
-      > shop.held(flower) - used_by(delivered, order.due, flower)
+      > shop.held(flower) - used_ahead_of(delivered, order, flower)
   )
 }
 
-// Fills what orders it can, soonest due first, and returns them.
+// Fills what orders it can, from the top of the book, and returns them.
 fn Shop.fill_all(edit self) -> List<Order> {
   claim is_permutation(old @orders, result + @orders) and @filled == old @filled + result.size
   claim @takings == old @takings + result.sum(order => order.pay) and @spent == old @spent
@@ -157,14 +163,14 @@ fn Shop.fill_all(edit self) -> List<Order> {
     }
 
     invariant every done in filled, later in position..@orders.size {
-      done.due <= @orders[later].due
+      not outranks(@orders[later], done)
     }
 
     invariant every skipped in 0..position { is_short(old self, filled, @orders[skipped]) }
 
     order = @orders[position]
     prove every flower: Flower {
-      used_by(filled, order.due, flower) == filled.sum(done => done.bouquet.takes(flower))
+      used_ahead_of(filled, order, flower) == filled.sum(done => done.bouquet.takes(flower))
     }
 
     if @fill(position) { filled.push(order) } else { position += 1 }
@@ -206,7 +212,8 @@ pub fn Shop.close(edit self, today: Day) -> Evening {
   // What goes out is what the player was told is ready.
   claim result.filled == (old self).ready()
 
-  // An order goes unfilled only if it's short of stems, and never for the sake of a later one.
+  // An order goes unfilled only if it's short of stems, and never for the sake of one that's due
+  // later, or of a cheaper one that's due the same day.
   claim (result.missed + @orders).all(order => is_short(old self, result.filled, order))
 
   filled = @fill_all()

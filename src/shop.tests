@@ -39,6 +39,36 @@ test "when two orders want the same stems, the one that's due sooner gets them" 
   expect shop.takings == 5000 and shop.filled == 1 and shop.missed == 1
 }
 
+test "of two orders that are due on the same day, the dearer gets the stems, or else the older" {
+  (date_pay, is_date_older, date_wins) =
+    each((4999, true, false), (5001, false, true), (5000, true, true), (5000, false, false))
+
+  same_day = Order { ..date, pay: date_pay, due: 0 }
+  var shop = Shop.new()
+  for order in if is_date_older { [same_day, apology] } else { [apology, same_day] } {
+    shop.accept(order)
+  }
+
+  shop.stock(:daisy, 4, 3)
+  shop.stock(:rose, 9, 3)
+  (winner, loser) = if date_wins { (same_day, apology) } else { (apology, same_day) }
+  expect shop.orders == [winner, loser]
+  expect shop.close(0) == Evening { filled: [winner], missed: [loser], wilted: [] }
+}
+
+test "one dear order beats two that together pay more, unless one of them is delivered early" {
+  cheap = Order { ..date, due: 0 }
+  middling = Order { bouquet: :anniversary, pay: 4900, due: 0 }  // 3 tulips, 5 roses and 2 lilies
+  var shop = Shop.new()
+  for order in [cheap, middling, apology] { shop.accept(order) }
+  for flower in Flower.all { shop.stock(flower, 9, 3) }
+  if each(false, true) {
+    expect shop.fill(2) and shop.close(0).filled == [middling]
+  } else {
+    expect shop.close(0).filled == [apology]
+  }
+}
+
 test "an order that can't be filled doesn't hold up a later one" {
   var shop = Shop.new()
   shop.accept(apology)

@@ -7,8 +7,8 @@ import ./market
 
 type Player { app: App, session: ui.Session, screen: Text = "" }
 
-fn Player.new(size: (Int, Int) = (80, 24)) -> Player {
-  var player = Player { app: App.new(1), session: ui.Session.new(size) }
+fn Player.new(size: (Int, Int) = (80, 24), seed: Int = 1) -> Player {
+  var player = Player { app: App.new(seed), session: ui.Session.new(size) }
   player.press("\r")  // Leaves the help.
   player
 }
@@ -43,6 +43,29 @@ fn Player.finish_morning(edit self) {
     @press("n")
     @wait(1)
   }
+}
+
+// Lets carts go until the clock starts for this one, counted from the top of the catalog.
+fn Player.wait_for_cart(edit self, number: Int) {
+  @wait_for_clock()
+  while @app.game.results.size + 1 < number {
+    @press("n")
+    @wait_for_clock()
+  }
+}
+
+fn Player.buy_carts(edit self, numbers: [Int]) {
+  for number in numbers {
+    @wait_for_cart(number)
+    @press(" ")
+  }
+}
+
+// The evening's lines that begin with these words, without the catalog that's beside them.
+fn Player.evening(self, heading: Str) -> List<Text> {
+  @screen.lines()[4..14]
+    .map(line => line.first_bytes(55).trim())
+    .filter_map(line => line.strip_prefix(heading).map(rest => "{rest.trim()}"))
 }
 
 test "the morning waits for Enter, and shows the carts and the orders" {
@@ -133,14 +156,14 @@ test "an order's number delivers it, but only once it's ready" {
 }
 
 test "an order isn't said to be short once the cart that finishes it is bought" {
-  // The third cart has the irises for the first order, and the fifth has its lilies.
+  // The third cart has the irises for the second order, and the fifth has its lilies.
   var player = Player()
-  for keys in ["n", "n", " ", "n", "1 "] {
+  for keys in ["n", "n", " ", "n", "2 "] {
     player.wait_for_clock()
     player.press(keys)
   }
 
-  expect player.screen.lines()[17].contains("ready!")
+  expect player.screen.lines()[18].contains("ready!")
   expect not player.screen.contains("still short of stems")
 }
 
@@ -163,6 +186,49 @@ test "the evening says which orders came too late" {
 
   expect player.screen.count("Too late") == player.app.game.player.missed
   expect player.screen.contains("wilting tomorrow")
+}
+
+test "closing delivers the dearer of two same-day orders, unless the player has chosen the other" {
+  var player = Player(seed: 17)
+  player.finish_morning()
+  player.press("\r")
+  player.buy_carts([1])
+  player.wait_for_cart(7)
+  expect player.screen.contains("to finish a $56.00 order")
+  expect not player.screen.contains("in place of")
+  player.press(" ")
+  if each(false, true) {
+    player.press("2")
+    expect player.screen.contains("Delivered First date, for $27.00")
+    player.finish_morning()
+    expect player.evening("Delivered").is_empty()
+    expect player.evening("Too late") == ["The big apology"]
+  } else {
+    player.finish_morning()
+    expect player.evening("Delivered") == ["The big apology, for $56.00"]
+    expect player.evening("Too late") == ["First date"]
+  }
+}
+
+// An order's row in the book, without its recipe.
+fn Player.order_row(self, number: Int) -> Text {
+  words = @screen.lines()[16 + number].words().list()
+  pay = words.find_where(word => word.starts_with("$")) else panic("there's no such order")
+  "{words[..pay - 5].join(" ")} {words[pay..].join(" ")}"
+}
+
+test "the book lists the dearer of two same-day orders first" {
+  player = Player(seed: 17)
+  expect player.order_row(1) == "1 The big apology $56.00 tomorrow"
+  expect player.order_row(2) == "2 First date $27.00 tomorrow"
+  expect player.order_row(3).starts_with("3 Delft blue $31.00")
+}
+
+test "the book lists a sooner order above dearer ones, and a tie as it came in" {
+  player = Player(seed: 133)
+  expect player.order_row(1) == "1 Spring morning $41.00 in 2 days"
+  expect player.order_row(2) == "2 Hotel lobby $58.00 in 3 days"
+  expect player.order_row(3) == "3 The big apology $58.00 in 3 days"
 }
 
 fn Player.finish_week(edit self) {

@@ -85,7 +85,7 @@ test "the hall shows the game as it stands, after each cart of a week" {
 // Each of its two orders takes 4 daisies, and it has 5. It has the roses for both, but no lilies.
 fn shop_short_of_daisies() -> Shop {
   var shop = Shop.new()
-  shop.accept(Order { bouquet: :first_date, pay: 2400, due: 0 })
+  shop.accept(Order { bouquet: :first_date, pay: 7400, due: 0 })
   shop.accept(Order { bouquet: :wedding, pay: 7300, due: 0 })
   shop.receive(Sale { cart: Cart { flower: :daisy, stems: 5, days: 3 }, buyer: :you, price: 100 })
   shop.receive(Sale { cart: Cart { flower: :rose, stems: 9, days: 3 }, buyer: :you, price: 100 })
@@ -100,7 +100,7 @@ test "an order isn't called ready if the one above it will take its stems" {
   page = hall(game)
   game.advance()
   expect hall(game).contains("Too late   Wedding arch")
-  expect words(page, 17).ends_with("$24.00 ready!")
+  expect words(page, 17).ends_with("$74.00 ready!")
   expect words(page, 18).ends_with("$73.00 today")
 }
 
