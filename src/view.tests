@@ -231,6 +231,12 @@ test "the book lists a sooner order above dearer ones, and a tie as it came in" 
   expect player.order_row(3) == "3 The big apology $58.00 in 3 days"
 }
 
+test "a ready order's row still says when it's due" {
+  var player = Player(seed: 179)
+  player.buy_carts([2])
+  expect player.order_row(2) == "2 The big apology $51.00 in 2 days ready!"
+}
+
 fn Player.finish_week(edit self) {
   while @app.game.phase is not :week_over {
     @finish_morning()

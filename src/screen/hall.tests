@@ -22,15 +22,11 @@ fn counts(count: fn(Flower) -> Int) -> Text {
 fn check_order_book(page: Str, game: Game) {
   shop = game.player
   for position, order in shop.orders {
-    due = if filled_at_closing(game).has(order) {
-      "ready!"
-    } else {
-      ["today", "tomorrow", "in 2 days", "in 3 days"][order.due - game.today]
-    }
-
+    due = ["today", "tomorrow", "in 2 days", "in 3 days"][order.due - game.today]
+    mark = if filled_at_closing(game).has(order) { " ready!" } else { "" }
     recipe = counts(flower => order.bouquet.takes(flower))
     expect words(page, 17 + position)
-      == "{position + 1} {order.bouquet.title} {recipe} {money(order.pay)} {due}"
+      == "{position + 1} {order.bouquet.title} {recipe} {money(order.pay)} {due}{mark}"
   }
 
   held = counts(flower => shop.held(flower))
@@ -100,7 +96,7 @@ test "an order isn't called ready if the one above it will take its stems" {
   page = hall(game)
   game.advance()
   expect hall(game).contains("Too late   Wedding arch")
-  expect words(page, 17).ends_with("$74.00 ready!")
+  expect words(page, 17).ends_with("$74.00 today ready!")
   expect words(page, 18).ends_with("$73.00 today")
 }
 

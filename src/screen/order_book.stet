@@ -6,12 +6,15 @@ import ../order { Order }
 import ./paint { bad, faint, good, ink, plain, put_right, strong }
 
 const top = 16
+const pay_end = 61
+const due_left = 63
+const ready_left = 73
 
 pub fn draw(edit frame: Frame, game: Game) {
   shop = game.player
   frame.put(1, top, "Your orders", strong)
-  put_right(edit frame, 67, top, "pays", faint)
-  frame.put(69, top, "due", faint)
+  put_right(edit frame, pay_end, top, "pays", faint)
+  frame.put(due_left, top, "due", faint)
   for position, order in shop.orders { draw_order(edit frame, game, position, order) }
 
   frame.put(1, top + 4, "In your buckets", plain)
@@ -48,16 +51,17 @@ fn draw_order(edit frame: Frame, game: Game, position: Size, order: Order) {
     )
   }
 
-  put_right(edit frame, 67, row, money(order.pay), plain)
+  put_right(edit frame, pay_end, row, money(order.pay), plain)
   match order.due - game.today {
-    _ if is_ready => frame.put(69, row, "ready!", good)
-    0 => frame.put(69, row, "today", bad)
-    1 => frame.put(69, row, "tomorrow", plain)
-    days => frame.put(69, row, "in {days} days", plain)
+    0 => frame.put(due_left, row, "today", if is_ready { plain } else { bad })
+    1 => frame.put(due_left, row, "tomorrow", plain)
+    days => frame.put(due_left, row, "in {days} days", plain)
   }
+
+  if is_ready { frame.put(ready_left, row, "ready!", good) }
 }
 
-fn column_end(flower: Flower) -> Int { 27 + 8 * Int(flower) }
+fn column_end(flower: Flower) -> Int { 26 + 7 * Int(flower) }
 
 fn put_count(edit frame: Frame, flower: Flower, row: Int, count: Int, style: Style) {
   (text, shown) = if count == 0 { ("·", faint) } else { ("{count}", style) }
