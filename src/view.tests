@@ -4,6 +4,7 @@ import ./app { playing }
 import ./game { with_bids }
 import ./lot { Bid, Limit }
 import ./market
+import ./screen/hall { advice_on }
 
 type Player { app: App, session: ui.Session, screen: Text = "" }
 
@@ -60,6 +61,8 @@ fn Player.buy_carts(edit self, numbers: [Int]) {
     @press(" ")
   }
 }
+
+fn Player.advice(self) -> List<(Text, tui.Color)> { advice_on(page(@app)) }
 
 // The evening's lines that begin with these words, without the catalog that's beside them.
 fn Player.evening(self, heading: Str) -> List<Text> {
@@ -194,8 +197,7 @@ test "closing delivers the dearer of two same-day orders, unless the player has 
   player.press("\r")
   player.buy_carts([1])
   player.wait_for_cart(7)
-  expect player.screen.contains("to finish a $56.00 order")
-  expect not player.screen.contains("in place of")
+  expect player.advice()[1..] == [("to finish a $56.00 order", :green)]
   player.press(" ")
   if each(false, true) {
     player.press("2")
@@ -235,6 +237,66 @@ test "a ready order's row still says when it's due" {
   var player = Player(seed: 179)
   player.buy_carts([2])
   expect player.order_row(2) == "2 The big apology $51.00 in 2 days ready!"
+}
+
+test "the advice warns, with no green, of a cart that would trade a good order for a poor one" {
+  var player = Player(seed: 179)
+  player.buy_carts([2])
+  player.wait_for_cart(4)
+  expect player.advice() == [
+    ("You need all 5", :usual),
+    ("to finish a $28.00 order", :usual),
+    ("in place of $51.00", :red),
+  ]
+
+  player.press(" ")
+  player.finish_morning()
+  expect player.evening("Delivered") == ["First date, for $28.00"]
+}
+
+test "the advice changes at once if an order is delivered while the price falls" {
+  var player = Player(seed: 179)
+  player.buy_carts([2])
+  player.wait_for_cart(4)
+  player.wait(5)
+  player.press("2")
+  expect player.screen.contains("Delivered The big apology, for $51.00")
+  expect player.advice() == [("You need all 5", :green)]
+}
+
+test "the advice names what a cart displaces, even if the trade is a good one" {
+  var player = Player(seed: 4)
+  player.buy_carts([2, 3])
+  player.wait_for_cart(9)
+  expect player.advice()[1..]
+    == [("to finish a $57.00 order", :green), ("in place of $37.00", :usual)]
+
+  player.press(" ")
+  player.finish_morning()
+  expect player.evening("Delivered") == ["Hotel lobby, for $57.00"]
+}
+
+test "the advice counts every order that a cart finishes" {
+  var player = Player(seed: 17)
+  player.buy_carts([1, 4])
+  player.wait_for_cart(5)
+  expect player.advice()[1..] == [("to finish 2 for $58.00", :green)]
+
+  player.press(" ")
+  player.finish_morning()
+  expect player.evening("Delivered")
+    == ["The big apology, for $56.00", "First date, for $27.00", "Delft blue, for $31.00"]
+}
+
+test "the advice says nothing of an order that would still lose its stems to a dearer one" {
+  var player = Player(seed: 247)
+  player.buy_carts([1, 5])
+  player.wait_for_cart(7)
+  expect player.advice() == [("You need 4 of them", :usual)]
+
+  player.press(" ")
+  player.finish_morning()
+  expect player.evening("Delivered") == ["The big apology, for $56.00"]
 }
 
 fn Player.finish_week(edit self) {

@@ -1,3 +1,4 @@
+import extra/tui
 import ../app { playing }
 import ../game { with_bids, with_shop }
 import ../lot { Bid }
@@ -14,6 +15,24 @@ fn hall(game: Game) -> Text {
 
 // A row of the page, with one space between its words.
 fn words(page: Str, row: Size) -> Text { page.lines()[row].words().list().join(" ") }
+
+// Each line of the advice, with its color. That's what stands between the clock and the catalog,
+// below the cart's price.
+pub fn advice_on(page: Frame) -> List<(Text, tui.Color)> {
+  var lines = List<(Text, tui.Color)>()
+  for row in page.runs()[11..14] {
+    var column = 0
+    for run in row {
+      if 28 <= column < catalog_left and not run.text.is_blank() {
+        lines.push((run.text, run.style.color))
+      }
+
+      column += run.text.char_count()
+    }
+  }
+
+  lines
+}
 
 fn counts(count: fn(Flower) -> Int) -> Text {
   Flower.all.map(flower => if count(flower) == 0 { "·" } else { "{count(flower)}" }).join(" ")
