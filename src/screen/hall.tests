@@ -1,9 +1,10 @@
+import random
 import extra/tui
 import ../app { playing }
 import ../game { with_bids, with_shop }
 import ../lot { Bid }
-import ../market { Cart, Percent, Sale }
-import ../order { Order }
+import ../market { Cart, Percent, Sale, Stems }
+import ../order { Bouquet, Order }
 import ../play { by_value, play_cart }
 import ../shop { Shop }
 
@@ -157,6 +158,93 @@ test "the hall promises just the orders that closing the shop would fill" (
     for position, order in game.player.orders {
       expect words(page, 17 + position).ends_with("ready!") == filled_at_closing(game).has(order)
     }
+  }
+}
+
+// A game whose first cart's price is falling. The player's orders often tie, and often want the
+// same stems, and each of them can pay as much as any order does.
+fn crowded_game(edit rng: random.Rng) -> Game {
+  var shop = Shop.new()
+  for bouquet in rng.sample(Bouquet.all, 3) {
+    shop.accept(Order { bouquet, pay: 2300 * rng.between(1, 4), due: rng.below(2) })
+  }
+
+  carts = Flower.all.map(flower => Cart { flower, stems: Stems(rng.between(5, 12)), days: 2 })
+  offered = carts[rng.below(carts.size)]
+  for cart in carts.filter(cart => cart != offered) {
+    shop.receive(Sale { cart, buyer: :you, price: 100 })
+  }
+
+  var game = with_shop(shop, List.filled(10, offered))
+  game.advance()
+  game.advance()
+  game.tick()
+  game
+}
+
+fn takings_by_evening(game: Game) -> Int {
+  var shop = copy game.player
+  _ = shop.close(game.today)
+  shop.takings
+}
+
+// The cents in the line of advice that begins this way, or 0 if there's no such line.
+fn cents_after(advice: [(Text, tui.Color)], start: Str) -> Int {
+  (line, _) = advice.first_where(((text, _)) => text.starts_with(start)) else return 0
+  amount = line.words().first_where(word => word.starts_with("$")) else panic("no sum in {line}")
+  amount[1..].replace(".", "").to_int() else panic("a bad sum in {line}")
+}
+
+// Checks the advice against what buying really does. Returns how many orders that would gain and
+// lose, and whether the takings would rise (1), stay (0) or fall (-1).
+fn check_advice(game: Game) -> (Int, Int, Int) {
+  var frame = Frame.new((80, 24)), bought = copy game
+  draw(edit frame, playing(game))
+  advice = advice_on(frame)
+  bought.buy()
+  change = takings_by_evening(bought) - takings_by_evening(game)
+  expect cents_after(advice, "to finish") - cents_after(advice, "in place of") == change
+
+  (without, with_cart) = (filled_at_closing(game), filled_at_closing(bought))
+  gained = with_cart.filter(order => not without.has(order))
+  lost = without.filter(order => not with_cart.has(order))
+  var wording = List<Text>()
+  pay = money(gained.sum(order => order.pay))
+  if gained.size == 1 { wording.push("to finish a {pay} order") }
+  if gained.size > 1 { wording.push("to finish {gained.size} for {pay}") }
+  if lost.size > 0 {
+    wording.push("in place of {money(lost.sum(order => order.pay))}")
+  }
+
+  expect advice[0].0.starts_with("You need") and advice[1..].map(line => line.0) == wording
+
+  is_bad_news = lost.size > 0 and change <= 0
+  for (text, color) in advice {
+    expect (color is :red) == (is_bad_news and text.starts_with("in place of"))
+    if is_bad_news { expect color is not :green }
+    if change > 0 and text.starts_with("to finish") { expect color is :green }
+  }
+
+  // What's above, beside and below the advice is still there.
+  page = frame.text()
+  expect page.lines()[10].contains("{money(game.carts[0].cost(179))} the cart")
+  expect page.lines()[3].contains("▸")
+  check_catalog(page.replace("▸", " "), game)
+  expect words(page, 14) == "Going, going…"
+  (gained.size, lost.size, change.sign())
+}
+
+test "the advice says just what a cart would do to the takings, before and after a delivery" {
+  var rng = random.new(1), kinds = Set<(Int, Int, Int)>()
+  for _ in 0..1500 {
+    var game = crowded_game(edit rng)
+    kinds.add(check_advice(game))
+    if game.fill(rng.below(3)) { kinds.add(check_advice(game)) }
+  }
+
+  // The draws reach good, even and bad trades, and several orders on either side.
+  for kind in [(0, 0, 0), (3, 0, 1), (1, 1, 1), (1, 1, 0), (1, 1, -1), (2, 1, 1), (1, 2, -1)] {
+    expect kinds.has(kind)
   }
 }
 
