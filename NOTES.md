@@ -17,6 +17,8 @@
    shows the belief that it bids by.
 7. Closing never leaves an order unfilled for the sake of one that's due later, or of a cheaper one
    that's due the same day.
+8. What the advice says a cart finishes, less what it says the cart displaces, is exactly how much
+   buying it would change the evening's takings, were the auction to end then.
 
 ## Other rules
 - A week is five mornings of ten carts, and every flower comes up each morning. A cart has 5 to 12
@@ -38,6 +40,12 @@
 - An order is marked ready only if it would go out were the auction to end now, and a cart is said
   to finish an order only if it would make it ready. An order that would lose its stems to an earlier
   one isn't ready, but its number still delivers it, at that one's expense.
+- The advice gives the total pay of the orders that a cart would make ready, with their count if
+  there are several. If any ready orders would stop being ready, it adds "in place of" and their
+  total pay. If that's as much as the cart finishes or more, the warning is red and none of the
+  advice is green. Otherwise, the warning is bold, with no color.
+- The advice is about this evening's takings alone. It leaves out what the cart costs, and counts an
+  order as displaced even if it could still be filled on a later day.
 - Every order's row shows its due day, and a ready one's also says "ready!".
 - An order's number is its place in the book, so those below a delivered order move up at once.
 - "Still to buy" and the advice count every stem that's held, even one that wilts tonight.

@@ -25,6 +25,10 @@ pays more, and then the one that came in first. Closing doesn't search for the b
 order can beat two that together pay more. To choose otherwise, deliver an order early, by its
 number.
 
+The advice beside the clock says what a cart would finish, as in "to finish a $28.00 order". If that
+would take the stems of an order that's ready, it adds "in place of $51.00", which is red if the
+evening would pay no more for the trade.
+
 NOTES.md has the finer rules.
 
 ## What's proved

@@ -132,14 +132,6 @@ fn filled_at_closing(game: Game) -> List<Order> {
   shop.close(game.today).filled
 }
 
-// The best of the orders that would go out only if the player bought the cart on the clock.
-fn gained_by_buying(game: Game) -> Order? {
-  var bought = copy game
-  bought.buy()
-  anyway = filled_at_closing(game)
-  filled_at_closing(bought).filter(order => not anyway.has(order)).max_by(order => order.pay)
-}
-
 test "the hall promises just the orders that closing the shop would fill" (
   seed: u32,
   targets: [Percent?; 20],
@@ -147,12 +139,7 @@ test "the hall promises just the orders that closing the shop would fill" (
   var game = Game.new(Int(seed))
   for target in targets {
     while game.phase is not :bidding(_) { game.advance() }
-    if gained_by_buying(game) is some(order) {
-      expect hall(game).contains("to finish a {money(order.pay)} order")
-    } else {
-      expect not hall(game).contains("to finish")
-    }
-
+    _ = check_advice(game)
     play_cart(edit game, target)
     page = hall(game)
     for position, order in game.player.orders {
@@ -227,10 +214,11 @@ fn check_advice(game: Game) -> (Int, Int, Int) {
 
   // What's above, beside and below the advice is still there.
   page = frame.text()
-  expect page.lines()[10].contains("{money(game.carts[0].cost(179))} the cart")
-  expect page.lines()[3].contains("▸")
+  current = game.lot() else panic("a cart should be on the clock")
+  expect page.lines()[10].contains("{money(current.cart.cost(current.price))} the cart")
+  expect page.lines()[3 + game.results.size].contains("▸")
   check_catalog(page.replace("▸", " "), game)
-  expect words(page, 14) == "Going, going…"
+  expect words(page, 14) == if current.price < 180 { "Going, going…" } else { "" }
   (gained.size, lost.size, change.sign())
 }
 

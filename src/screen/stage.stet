@@ -4,7 +4,8 @@ import ../lot { Lot }
 import ../market { Cart, Flower, Sale, money }
 import ../order { Order }
 import ../shop { Shop }
-import ./paint { bad, bloom, faint, good, ink, plain, put_centered, stems }
+import ../trade { Trade, total_pay }
+import ./paint { bad, bloom, faint, good, ink, plain, put_centered, stems, strong }
 
 const left = 30
 const columns = 24
@@ -46,24 +47,29 @@ fn draw_cart(edit frame: Frame, cart: Cart, x: Int) {
 // There's no time to read the order book while the price falls, so this sums it up.
 fn draw_advice(edit frame: Frame, current: Lot, shop: Shop) {
   cart = current.cart
-  (need, style) = match shop.short_of(cart.flower) {
+  trade = Trade(shop, Sale { cart, buyer: :you, price: current.price })
+  (gain_style, loss_style) = if trade.is_poor() { (strong, bad) } else { (good, strong) }
+  need = match shop.short_of(cart.flower) {
     0 => ("You need none", faint)
-    short if short >= cart.stems => ("You need all {cart.stems}", good)
-    short => ("You need {short} of them", paint.strong)
+    short if short >= cart.stems => ("You need all {cart.stems}", gain_style)
+    short => ("You need {short} of them", strong)
   }
 
-  put_centered(edit frame, middle, 12, need, style)
-  if finished_by(current, shop).max_by(order => order.pay) is some(best) {
-    put_centered(edit frame, middle, 13, "to finish a {money(best.pay)} order", good)
+  var lines: List<(Text, Style)> = [need]
+  gain = money(total_pay(trade.finished))
+  match trade.finished.size {
+    0 => {}
+    1 => lines.push(("to finish a {gain} order", gain_style))
+    count => lines.push(("to finish {count} for {gain}", gain_style))
   }
-}
 
-// The orders that buying this cart would make ready.
-fn finished_by(current: Lot, shop: Shop) -> List<Order> {
-  var stocked = copy shop
-  stocked.receive(Sale { cart: current.cart, buyer: :you, price: current.price })
-  already = shop.ready()
-  stocked.ready().filter(order => not already.has(order))
+  if not trade.displaced.is_empty() {
+    lines.push(("in place of {money(total_pay(trade.displaced))}", loss_style))
+  }
+
+  // Row 14 is for the hall's messages, so a third line takes the blank row above the advice.
+  top = min(12, 14 - lines.size)
+  for row, (text, style) in lines { put_centered(edit frame, middle, top + row, text, style) }
 }
 
 test "the advice counts the stems that are needed, and names the pay of an order that they finish" {
