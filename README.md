@@ -51,9 +51,8 @@ The numbers are those of the rules in NOTES.md.
    Each order is still open, was paid once or has lapsed. None lapses before its last day is over,
    or stays open after. The order that you choose is delivered if you hold its stems, and otherwise
    nothing changes. Closing fills just the orders that count as ready. It leaves one unfilled only
-   if it's short of stems, and never for the sake of one that's due later. You're never told that an
-   order is still short once you hold all of its stems.
-   *Only tested:* which goes first of two that are due on the same day.
+   if it's short of stems. You're never told that an order is still short once you hold all of its
+   stems.
 5. **Profit.** A week's profit is what orders have paid since Monday morning, less what that week's
    carts cost. A week ends on every Friday and no other day, and then adds one win just if you made
    more than every rival. Its counts of orders and stems are those since Monday morning, and the
@@ -64,13 +63,23 @@ The numbers are those of the rules in NOTES.md.
    that this is below the opening price. Whenever the report works out a rival's belief, it uses the
    same function and the same sales as the bidding.
    *Only tested:* that the report then prints that price, in the right place.
+7. **Closing.** Every shop's book has the soonest due first, and the dearer first within a day. A new
+   order goes below any that it ties. Closing never leaves an order unfilled for the sake of one
+   that's due later, or of a cheaper one that's due the same day.
+   *Only tested:* that two orders which tie stay in that order overnight, and are filled in it.
+8. **Advice.** The orders that a cart is found to finish are just those that it would make ready, and
+   those that it displaces are just those that would stop being ready. The pay of the first, less
+   that of the second, is exactly what buying the cart would change the takings by, if the shop then
+   closed.
+   *Only tested:* that the hall prints those sums for the cart on the clock, in the right words and
+   colors, and covers nothing else.
 
 The proofs are about calls that finish. They don't rule out a crash, and sums of money and counts
 of stems are checked for overflow as the game runs.
 
 ## What else is only tested
 - The figures on the screens, the keys and the timing.
-- That the hall marks the ready orders, and says truly which one a cart would finish.
+- That the hall marks the ready orders, and shows when each is due.
 - That no text or color in the hall depends on a losing limit.
 - The deal: the sizes of carts, and what orders pay and when they're due.
 - That all four shops agree with a plain version of the rules, over 11 days of random play. That
@@ -80,4 +89,5 @@ of stems are checked for overflow as the game runs.
 ## The code
 src/game.stet runs the auction, with no screen and no timers, from lot.stet (the clock), shop.stet
 and bucket.stet (orders and stems), belief.stet and rival.stet (the rivals), and supply.stet (the
-deal). src/app.stet adds the timing, src/view.stet has the keys, and src/screen/ draws.
+deal). src/trade.stet works out what a cart would finish and displace. src/app.stet adds the timing,
+src/view.stet has the keys, and src/screen/ draws.

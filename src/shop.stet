@@ -82,13 +82,25 @@ pub fn Shop.receive(edit self, sale: Sale) {
   @purchases = proof_only(@purchases + [sale])
 }
 
+// The shop as it would be after this purchase.
+pub fn Shop.after(self, sale: Sale) -> Shop {
+  var stocked = copy self
+  stocked.receive(sale)
+  stocked
+}
+
 pub fn Shop.accept(edit self, order: Order) {
   claim is_permutation(@orders, old @orders + [order])
+
+  // The new order goes just above the first that it outranks, so it stays below any that it ties.
+  spec place = (old @orders).find_where(open => outranks(order, open)) else (old @orders).size
+  claim @orders == (old @orders)[..place] + [order] + (old @orders)[place..]
   claim identical(self, Shop { ..old self, orders: @orders, accepted: proof_only(@accepted) })
 
-  // The sort is stable, so of two orders that tie, the one that came in first stays ahead.
-  @orders.push(order)
-  @orders.sort_by(open => (open.due, -open.pay))
+  position = @orders.partition_point(
+    open => open.due < order.due or open.due == order.due and open.pay >= order.pay
+  )
+  @orders.insert(position, order)
   @accepted = proof_only(@accepted + [order])
 }
 
