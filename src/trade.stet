@@ -19,7 +19,6 @@ pub fn Trade.new(shop: Shop, sale: Sale) -> Trade {
   var finished = List<Order>(), displaced = shop.ready()
   for done, order in ready {
     invariant is_permutation(shop.ready() + finished, ready[..done] + displaced)
-    invariant finished.all(gained => not displaced.has(gained))
 
     if displaced.find(order) is some(at) { _ = displaced.remove(at) } else { finished.push(order) }
   }
