@@ -1,10 +1,7 @@
 # Notes
 
 ## Open questions
-- **Should a rival still value a cart by the order in which its same-day orders came in?** It doesn't.
-  It counts stems toward its orders from the top of its book, which is how closing will use them, so
-  the dearer of two same-day orders is counted first. I took "values a cart as it does now" to mean
-  that method, though the book's order can move a limit.
+None.
 
 ## Rules that must always hold
 1. Rivals can't cheat. Each sets its limit before the price starts to fall, from its own needs and
@@ -58,6 +55,8 @@
   to it. If it can afford to, it sets its limit above where it expects the player: at least 7 steps
   for Vera, 2 for Piet and 4 for Noor. It gloats when that guess is what set the winning price.
   No limit is as high as 180%, so a rival doesn't race if its lead would take it that far.
+- To value a cart, a rival counts its stems toward the orders that are due soonest, and within a day
+  toward the one that came in first, though its closing will fill the dearer one first.
 - A rival doesn't notice that a cart can't finish its order. It asks only whether it holds the
   order's other flowers, and may count those toward two orders. Unless it's racing the player, it
   bids a share of the cart's worth, and sits out if that's under 30%, even for a cart that it needs.

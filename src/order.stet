@@ -27,8 +27,9 @@ pub fn Bouquet.usual_dollars(self) -> Int {
 // Mornings are numbered from 0, and run on from one week to the next.
 pub type Day = Size
 
-// An order can be filled until the end of the morning that it's due.
-pub data Order { bouquet: Bouquet, pay: Cents, due: Day }
+// An order can be filled until the end of the morning that it's due. Of a shop's orders, one that
+// came in later has a higher `arrival`.
+pub data Order { bouquet: Bouquet, pay: Cents, due: Day, arrival: Int = 0 }
 
 expect Bouquet.wedding.takes(:rose) == 6 and Bouquet.wedding.takes(:tulip) == 0
 expect Bouquet.wedding.usual_dollars() == 42

@@ -29,7 +29,9 @@ fn stem_worth(shop: Shop, order: Order, cart: Cart) -> Int {
 // The most that the whole cart is worth to this shop, as a price on the clock.
 fn worth(shop: Shop, cart: Cart) -> Int {
   var in_stock: Int = shop.held(cart.flower), on_cart: Int = cart.stems, total = 0
-  for order in shop.orders {
+
+  // Unlike closing, a rival takes no account of pay when it shares out stems within a day.
+  for order in shop.orders.sorted_by(open => (open.due, open.arrival)) {
     from_stock = min(order.bouquet.takes(cart.flower), in_stock)
     from_cart = min(order.bouquet.takes(cart.flower) - from_stock, on_cart)
     in_stock -= from_stock

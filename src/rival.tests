@@ -43,6 +43,13 @@ test "a stem in stock counts toward one order, and the cart toward the rest" {
   expect worth(shop, roses) == (3 * 180 + 3 * 140 + 3 * 15) / 9
 }
 
+test "of two same-day orders, a cart counts first toward the one that came in first" {
+  var shop = Shop.new()
+  shop.accept(Order { bouquet: :first_date, pay: 2600, due: 2, arrival: 0 })  // 4 daisies, 3 roses
+  shop.accept(Order { bouquet: :apology, pay: 5400, due: 2, arrival: 1 })
+  expect worth(shop, roses) == (3 * 140 + 6 * 180) / 9
+}
+
 test "a cart that won't complete an order is worth less, most of all if it wilts tonight" {
   var shop = Shop.new()
   shop.accept(Order { bouquet: :wreath, pay: 6000, due: 2 })

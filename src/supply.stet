@@ -26,10 +26,12 @@ pub fn carts(seed: Int, today: Day) -> List<Cart> {
 pub fn orders(seed: Int, today: Day, buyer: Buyer, open: [Order]) -> List<Order> {
   var rng = random.stream(seed, today * streams_per_day + 1 + buyer.seat())
   wanted = Bouquet.all.filter(bouquet => open.all(order => order.bouquet != bouquet))
-  rng.sample(wanted, orders_per_shop - open.size).map(bouquet => Order {
-    bouquet,
-    pay: bouquet.usual_dollars() * rng.between(170, 220) / 100 * 100,
+  bouquets = rng.sample(wanted, orders_per_shop - open.size)
+  List.filled_by(bouquets.size, at => Order {
+    bouquet: bouquets[at],
+    pay: bouquets[at].usual_dollars() * rng.between(170, 220) / 100 * 100,
     due: today + rng.between(1, 3),
+    arrival: today * orders_per_shop + at,
   })
 }
 
@@ -47,6 +49,11 @@ test "new orders fill the book, pay more than their stems usually cost, and aren
   book = kept + orders(seed, Day(today), buyer, kept)
   expect Set.of(book.map(order => order.bouquet)).size == 3 and book.size == 3
   expect book.all(order => order.pay > order.bouquet.usual_dollars() * 100 and order.due > today)
+}
+
+test "an order that comes in later has a higher arrival" (seed: Int, today: u16, buyer: Buyer) {
+  dealt = orders(seed, Day(today), buyer, []) + orders(seed, Day(today) + 1, buyer, [])
+  expect every at in 1..dealt.size { dealt[at - 1].arrival < dealt[at].arrival }
 }
 
 test "a cart has 5 to 12 stems, which are at most two days old" {
