@@ -1,7 +1,10 @@
 # Notes
 
 ## Open questions
-None.
+1. Should a week that ends in a loss count as won, once all three rivals are out? It does now, since
+   there's nobody left to beat. It has no bearing on who wins the season.
+2. Should a season that hasn't been played at all be saved? It is now, since leaving always saves. So
+   if you start the game and quit at once, the next start offers that season, even with `--seed`.
 
 ## Rules that must always hold
 1. Rivals can't cheat. Each sets its limit before the price starts to fall, from its own needs and
@@ -16,13 +19,26 @@ None.
    that's due the same day.
 8. What the advice says a cart finishes, less what it says the cart displaces, is exactly how much
    buying it would change the evening's takings, were the auction to end then.
+9. Every till is exactly $100, plus what its orders paid, less its carts and the rent that it paid.
+   It's never below zero.
+10. Quitting and carrying on changes nothing: the same keys at the same prices give the same season
+    as if I'd never left.
 
 ## Other rules
 - A week is five mornings of ten carts, and every flower comes up each morning. A cart has 5 to 12
   stems, which are up to two days old. Fresh daisies last 5 days, roses and lilies 4, and tulips and
   irises 3. Stems, orders and the rivals' memories carry on from Friday to Monday as over one night.
-- Florists buy on account, so a week can end in a loss. Weeks follow until the player quits, and
-  nothing is saved.
+- A cart is paid for when it's bought, and an order pays in when it's delivered. While a cart costs
+  more than the till holds, Space does nothing, and the hall gives the highest price that the player
+  can pay. That's by the till alone, without the orders that are ready. The advice is still shown.
+- The rent is taken between Friday's evening and the report, so the evening shows the till before it.
+  A florist who can't pay it all pays nothing, keeps its till and is out of business.
+- A rival that's out bids no more and gets no new orders. Its stems wilt and its orders lapse as
+  usual. The report lists it last in later weeks, and still shows what it believes.
+- The last screen ranks those in business by till, and then the others, latest out first. Those who
+  went out in the same week go by till. Florists who tie share a place, with the player listed last.
+- A season is finished once its last screen is shown, so one that's left at its last report is still
+  offered. N starts the next season from that screen, so that one Enter too many can't skip it.
 - The clock falls from 180% of a flower's usual price to 30%, by one step every 50 ms. A cart that
   nobody buys at 30% is thrown away.
 - A rival buys the moment that the clock reaches its limit, so the player has to be a step above
@@ -47,14 +63,19 @@ None.
 - An order's number is its place in the book, so those below a delivered order move up at once.
 - "Still to buy" and the advice count every stem that's held, even one that wilts tonight.
 - A week's profit counts a cart when it's bought, and gives no value to stems that are still held.
-  The player wins a week by making more than every rival, and a tie isn't a win.
+  It leaves out the rent. The player wins a week by making more than every rival that began the week
+  in business, even if either of them then can't pay the rent. A tie isn't a win.
 - A rival believes the middle price of the player's buys that it remembers, or the higher of two
   middle ones. Vera remembers the last 3, Piet the last 15, and Noor the last 3 of each flower.
   Letting a cart go teaches them nothing.
 - A rival bids only for flowers that its orders are short of, and never more than the cart is worth
-  to it. If it can afford to, it sets its limit above where it expects the player: at least 7 steps
+  to it. If it's worth enough, it sets its limit above where it expects the player: at least 7 steps
   for Vera, 2 for Piet and 4 for Noor. It gloats when that guess is what set the winning price.
   No limit is as high as 180%, so a rival doesn't race if its lead would take it that far.
+- A rival then lowers its limit to the highest price that its till can pay, and sits out if that's
+  under 30%. It keeps nothing back for rent, never delivers early, and doesn't gloat over a lowered
+  limit.
+- Where several of Noor's marks fall in one column of the report, their count is shown there.
 - To value a cart, a rival counts its stems toward the orders that are due soonest, and within a day
   toward the one that came in first, though its closing will fill the dearer one first.
 - A rival doesn't notice that a cart can't finish its order. It asks only whether it holds the
@@ -62,5 +83,11 @@ None.
   bids a share of the cart's worth, and sits out if that's under 30%, even for a cart that it needs.
   These slips are the player's chances.
 - The clock stops while the game is paused, the help is open or the window is too small. At those
-  times, a single Q quits.
+  times, a single Q quits, unless the season can't be saved.
+- The season is also saved as it begins, and at each morning, report and last screen. After a crash,
+  it carries on from the last save. If two games use one file, the later save replaces the earlier.
+- A failed save is noted at the top of every screen, until one works. Q and Ctrl-C try once more, and
+  if that fails they warn, and quit only if pressed again. After a signal, or when the terminal
+  closes, a failure can only be reported on standard error.
+- Quitting from the offer of a saved season leaves its file alone. Only Y confirms a new season.
 - A seed fixes the carts and the first orders. Later orders also depend on which are still open.
