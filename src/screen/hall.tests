@@ -262,7 +262,7 @@ test "the cart's label and the large digits say what Space would buy, and for ho
   }
 
   game.advance()
-  expect game.carts[1].days == 3 and hall(game).contains("last 3 days")
+  expect game.carts[1].days == 3 and hall(game).contains("good for 3 days")
 }
 
 test "the evening lists what was delivered, missed and wilted" {

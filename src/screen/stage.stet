@@ -22,7 +22,7 @@ pub fn draw(edit frame: Frame, current: Lot, shop: Shop, shift: Int) {
   (life, style) = if cart.days == 1 {
     ("wilt tonight", bad)
   } else {
-    ("last {cart.days} days", plain)
+    ("good for {cart.days} days", plain)
   }
 
   put_centered(edit frame, middle, 9, life, style)
