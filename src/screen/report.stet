@@ -113,7 +113,14 @@ fn draw_belief(edit frame: Frame, game: Game, rival: Rival, row: Int) {
 
   frame.put(6, row + 1, "“It depends on the flower. My notebook says:”", plain)
   for at, (flower, price) in beliefs {
-    frame.put(column_of(price), row, bloom(flower), ink(flower))
+    together = beliefs.count(((_, other)) => column_of(other) == column_of(price))
+    if together == 1 {
+      frame.put(column_of(price), row, bloom(flower), ink(flower))
+    } else {
+      frame.put(column_of(price), row, "{together}", strong)
+      put_right(edit frame, 79, row + 1, "(a number marks several)", faint)
+    }
+
     frame.put(7 + 14 * at, row + 2, "{bloom(flower)} {flower.name} {price}%", ink(flower))
   }
 }

@@ -116,3 +116,22 @@ test "the table ranks every florist's figures, and only the best week is called 
 
   expect outcomes.size == 2
 }
+
+test "where Noor's marks fall together, the scale says how many there are" {
+  // The first three carts are tulips, roses and irises. One column covers 168% to 170%.
+  (prices, shown) = each(
+    ([Percent(171), 170, 167], "✤@Ψ"),
+    ([Percent(171), 170, 168], "·2Ψ"),
+    ([Percent(169), 169, 169], "·3·"),
+  )
+
+  var game = Game.new(1)
+  for price in prices { play_cart(edit game, price) }
+  play_week(edit game, (_, _) => none)
+  page = report(game)
+  expect page.lines()[19].ends_with("··{shown}···")
+  expect page.contains("a number marks several") == (shown != "✤@Ψ")
+  for at, flower in [Flower.tulip, :rose, :iris] {
+    expect shown_belief(page, :noor, flower) == Int(prices[at])
+  }
+}
