@@ -1,3 +1,4 @@
+import ./game { rich_game }
 import ./play { play_cart }
 
 pub fn playing(game: Game) -> App { App { game, mode: :playing } }
@@ -24,7 +25,7 @@ test "a cart stands for 44 beats before its clock starts, and for 36 after its s
 
 test "the order that's chosen is the one delivered, and the farewell gives the profit" {
   // These ten carts have the stems for any of the three orders.
-  var game = Game.new(1)
+  var game = rich_game(1)
   for _ in 0..10 { play_cart(edit game, 180) }
   position = each(0..3)
   chosen = game.player.orders[position]

@@ -93,6 +93,8 @@ pub type Game {
   // Each florist has been charged once for each cart that it won, and for nothing else.
   claim @player.spent == bill(@sales, :you)
   claim every who: Rival { @rivals[Int(who)].spent == bill(@sales, :rival(who)) }
+  // No till is ever overdrawn.
+  claim @player.till >= 0
   // Each florist has received just the carts that it won.
   claim @player.purchases == @sales.filter(sale => sale.buyer is :you)
   claim every who: Rival {
@@ -308,8 +310,9 @@ pub fn Game.tick(edit self) {
 }
 
 pub fn Game.buy(edit self) {
-  // While the price is falling, the player gets the cart at the price on the clock.
-  claim if (old @phase) is :bidding(shown) {
+  // While the price is falling, the player gets the cart at the price on the clock, if the till
+  // holds that much. Otherwise the press leaves no trace.
+  claim if (old @phase) is :bidding(shown) and shown.cart.cost(shown.price) <= old @player.till {
     @sales == old @sales + [Sale { cart: shown.cart, buyer: :you, price: shown.price }]
       and @player.held(shown.cart.flower)
         == (old @player).held(shown.cart.flower) + shown.cart.stems
@@ -317,7 +320,7 @@ pub fn Game.buy(edit self) {
     identical(self, old self)
   }
 
-  if @phase is :bidding(shown) {
+  if @phase is :bidding(shown) and @player.can_pay(shown.cart, shown.price) {
     var current = shown
     current.buy()
     @settle(current)
@@ -342,6 +345,7 @@ pub fn Game.let_go(edit self) {
 fn Game.settle(edit self, take finished: Lot) {
   proved require @phase is :rolling_in(_) | :bidding(_), is_in_tie_order(finished.bids)
   proved require @carts.get(@results.size) == finished.cart
+  proved require if finished.state is :sold(:you) { @player.can_pay(finished.cart, finished.price) }
 
   outcome = finished.sale()
   @phase = :settled(finished)

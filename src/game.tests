@@ -1,6 +1,36 @@
 import ./market { Flower, Percent }
 import ./order { Order }
 import ./play { by_value, play_cart, play_week }
+import ./shop { set_till }
+
+pub fn set_till_of(edit game: Game, buyer: Buyer, till: Int) {
+  match buyer {
+    :you => set_till(edit game.player, till)
+    :rival(who) => set_till(edit game.rivals[Int(who)], till)
+  }
+}
+
+// A Game has no `==`, since its shops keep histories for the proofs.
+pub fn is_same(one: Game, other: Game) -> Bool {
+  (one.seed, one.today, one.phase) == (other.seed, other.today, other.phase)
+    and (one.sales, one.carts, one.results) == (other.sales, other.carts, other.results)
+    and one.weeks_won == other.weeks_won
+    and one.sales_this_week() == other.sales_this_week()
+    and buyers.all(
+      buyer => one.this_week(buyer) == other.this_week(buyer)
+        and totals(one.shop(buyer)) == totals(other.shop(buyer))
+        and one.shop(buyer).till == other.shop(buyer).till
+        and one.shop(buyer).orders == other.shop(buyer).orders
+        and one.shop(buyer).buckets == other.shop(buyer).buckets
+    )
+}
+
+// A game whose player can't run out of money, for tests that are about something else.
+pub fn rich_game(seed: Int) -> Game {
+  var game = Game.new(seed)
+  set_till_of(edit game, :you, 9_999_00)
+  game
+}
 
 // A game whose first cart, of 9 tulips, is rolling in with these bids.
 pub fn with_bids(bids: List<Bid>) -> Game {
@@ -30,6 +60,22 @@ test "a cart can't be bought before its clock starts, or twice" {
   expect game.sales == [Sale { cart: game.carts[0], buyer: :you, price: 179 }]
 }
 
+test "the last cent can be spent, and a press that's a cent short changes nothing" {
+  // The first cart's 9 tulips cost $32.40 at the opening price.
+  var game = Game.new(1)
+  till = each(32_40, 32_39)
+  set_till_of(edit game, :you, till)
+  game.advance()
+  game.advance()
+  before = copy game
+  game.buy()
+  if till == 32_40 {
+    expect game.player.till == 0 and game.sales.size == 1
+  } else {
+    expect is_same(game, before)
+  }
+}
+
 test "equal limits go to Vera, then Piet, then Noor" {
   (absent, winner) =
     each((Rival.noor, Rival.vera), (Rival.piet, Rival.vera), (Rival.vera, Rival.piet))
@@ -50,7 +96,7 @@ test "equal limits go to Vera, then Piet, then Noor" {
 }
 
 test "the shops close after the last cart, and the next morning tops up their orders" {
-  var game = Game.new(1)
+  var game = rich_game(1)
   for _ in 0..10 { play_cart(edit game, 180) }
   game.advance()
   :evening(evening) = game.phase else panic("the auction should be over")
@@ -69,8 +115,9 @@ test "the rivals can't tell what the player needs" (
 ) {
   // The two players do the same in public, but have different orders and fill them differently.
   // They play into a second week, since one of them may have won the first.
-  var one = Game.new(seed), other = Game.new(seed)
+  var one = rich_game(seed), other = Game.new(seed)
   other.player = Shop.new()
+  set_till_of(edit other, :you, 9_000_00)
   other.player.accept(Order { bouquet: :wedding, pay: 9000, due: Day(secret) })
   for target in targets {
     play_cart(edit one, target)

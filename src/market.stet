@@ -33,6 +33,17 @@ pub fn Cart.cost(self, price: Percent) -> Cents {
   @stems * @stem_price(price)
 }
 
+// The highest price on the clock at which this till can pay for the cart.
+pub fn Cart.highest_price(self, till: Cents) -> Percent? {
+  claim if result is some(price) {
+    @cost(price) <= till and (price == opening_price or @cost(price + 1) > till)
+  } else {
+    @cost(lowest_price) > till
+  }
+
+  Percent.of(min(till / (@stems * @flower.dollars), opening_price))
+}
+
 pub type Rival = vera | piet | noor
 pub type Buyer = you | rival(Rival)
 

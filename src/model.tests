@@ -13,7 +13,16 @@ import ./supply
 data Stem { flower: Flower, last_day: Int }
 
 // `orders` are in the order that they came in.
-data Florist { stems: List<Stem> = [], orders: List<Order> = [], week: Accounts = Accounts {} }
+data Florist {
+  stems: List<Stem> = [],
+  orders: List<Order> = [],
+  week: Accounts = Accounts {},
+  till: Int = 10000,
+}
+
+fn Florist.can_pay(self, cart: Cart, price: Int) -> Bool {
+  cart.stems * cart.flower.dollars * price <= @till
+}
 
 // Of the orders that are left, the next is the first to have come in of the dearest of the soonest.
 fn Florist.book(self) -> List<Order> {
@@ -33,6 +42,7 @@ fn Florist.buy(edit self, sale: Sale, today: Day) {
   for _ in 0..stems { @stems.push(Stem { flower, last_day: today + days - 1 }) }
   @week.bought += stems
   @week.spent += stems * flower.dollars * sale.price
+  @till -= stems * flower.dollars * sale.price
 }
 
 fn Florist.deliver(edit self, order: Order) -> Bool {
@@ -46,6 +56,7 @@ fn Florist.deliver(edit self, order: Order) -> Bool {
 
   @week.sold += @stems.size - left.size
   @week.takings += order.pay
+  @till += order.pay
   @week.filled += 1
   @stems = left
   @orders.retain(open => open != order)
@@ -91,7 +102,7 @@ fn Pair.compare(self) {
   first_day = if @game.phase is :evening(_) | :week_over { @today + 1 } else { @today }
   for seat, florist in @florists {
     shop = @game.shop(buyers[seat])
-    expect shop.orders == florist.book()
+    expect shop.orders == florist.book() and shop.till == florist.till
     expect @game.this_week(buyers[seat]) == Accounts { ..florist.week, held: florist.stems.size }
     for flower in Flower.all {
       expect shop.bucket(flower).stems.map(days => first_day + days - 1)
@@ -109,7 +120,10 @@ fn Pair.expected_sale(self, cart: Cart, target: Percent?) -> Sale? {
     }
   }
 
-  if target is some(price) { offers.push(Sale { cart, buyer: :you, price }) }
+  if target is some(price) and @florists[0].can_pay(cart, price) {
+    offers.push(Sale { cart, buyer: :you, price })
+  }
+
   offers.first_where(offer => offers.all(other => other.price <= offer.price))
 }
 
@@ -128,13 +142,14 @@ fn Pair.advance(edit self) {
 
 fn Pair.play_cart(edit self, cart: Cart) {
   target = Percent.of(@rng.between(0, 180))
-  expected = @expected_sale(cart, target)
   @advance()
   @advance()
   @maybe_deliver()
+  expected = @expected_sale(cart, target)
   if target is none { @game.let_go() }
   while @game.phase is :bidding(current) {
-    if current.price == target { @game.buy() } else { @game.tick() }
+    if current.price == target { @game.buy() }
+    @game.tick()
   }
 
   expect @game.results[@game.results.size - 1] == expected

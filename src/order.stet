@@ -29,7 +29,7 @@ pub type Day = Size
 
 // An order can be filled until the end of the morning that it's due. Of a shop's orders, one that
 // came in later has a higher `arrival`.
-pub data Order { bouquet: Bouquet, pay: Cents, due: Day, arrival: Int = 0 }
+pub data Order { bouquet: Bouquet, pay: Cents, due: Day, arrival: Int = 0 } where pay >= 0
 
 expect Bouquet.wedding.takes(:rose) == 6 and Bouquet.wedding.takes(:tulip) == 0
 expect Bouquet.wedding.usual_dollars() == 42

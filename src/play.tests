@@ -2,11 +2,12 @@
 import ./game { Game }
 import ./market { Cart, Percent }
 
-// Plays the next cart, and jumps in if the clock gets down to `target`.
+// Plays the next cart, and tries to jump in if the clock gets down to `target`.
 pub fn play_cart(edit game: Game, target: Percent?) {
   while game.phase is not :bidding(_) { game.advance() }
   while game.phase is :bidding(current) {
-    if current.price == target { game.buy() } else { game.tick() }
+    if current.price == target { game.buy() }
+    game.tick()
   }
 }
 

@@ -3,10 +3,13 @@ import ./bucket { Bucket, a_night_older }
 import ./market { Cart, Cents, Days, Flower, Percent, Sale }
 import ./order { Day, Order }
 
+pub const opening_till = 100_00
+
 pub type Shop {
   pub readonly buckets: [Bucket; 5],
   // The open orders, in the order that closing tries them.
   pub readonly orders: List<Order> = [],
+  pub readonly till: Cents = opening_till,
   pub readonly takings: Cents = 0,
   pub readonly spent: Cents = 0,
   pub readonly filled: Int = 0,
@@ -21,6 +24,8 @@ pub type Shop {
   claim every later in 0..@orders.size, earlier in 0..later {
     not outranks(@orders[later], @orders[earlier])
   }
+  // The till holds $100, plus what the orders paid, less what the carts cost.
+  claim @till == 100_00 + @takings - @spent
   // Money comes in only for an order whose whole recipe has left the buckets.
   claim @takings == @deliveries.sum(order => order.pay) and @filled == @deliveries.size
   claim every flower: Flower {
@@ -62,6 +67,8 @@ pub fn Shop.short_of(self, flower: Flower) -> Int {
   max(@orders.sum(order => order.bouquet.takes(flower)) - @held(flower), 0)
 }
 
+pub fn Shop.can_pay(self, cart: Cart, price: Percent) -> Bool { cart.cost(price) <= @till }
+
 pub fn Shop.receive(edit self, sale: Sale) {
   claim @purchases == old @purchases + [sale]
   claim @held(sale.cart.flower) == (old self).held(sale.cart.flower) + sale.cart.stems
@@ -78,11 +85,12 @@ pub fn Shop.receive(edit self, sale: Sale) {
   }
 
   @buckets[Int(sale.cart.flower)].add(sale.cart.stems, sale.cart.days)
+  @till -= sale.cart.cost(sale.price)
   @spent += sale.cart.cost(sale.price)
   @purchases = proof_only(@purchases + [sale])
 }
 
-// The shop as it would be after this purchase.
+// The shop as it would be after this purchase, whether or not its till could pay.
 pub fn Shop.after(self, sale: Sale) -> Shop {
   var stocked = copy self
   stocked.receive(sale)
@@ -130,6 +138,7 @@ pub fn Shop.fill(edit self, position: Size) -> Bool {
   if not @can_fill(@orders[position]) { return false }
   order = @orders.remove(position)
   for flower in Flower.all { @buckets[Int(flower)].sell(order.bouquet.takes(flower)) }
+  @till += order.pay
   @takings += order.pay
   @filled += 1
   @deliveries = proof_only(@deliveries + [order])

@@ -95,3 +95,6 @@ test "every order is filled, missed or still open" (
     expect shop.orders.all(order => order.due > today and not shop.can_fill(order))
   }
 }
+
+// Puts this much in the till, and leaves the other figures alone.
+pub fn set_till(edit shop: Shop, till: Cents) { shop.till = till }

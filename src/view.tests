@@ -1,7 +1,7 @@
 // A Session runs the view with no terminal.
 
 import ./app { playing }
-import ./game { with_bids }
+import ./game { Game, rich_game, with_bids }
 import ./lot { Bid, Limit }
 import ./market
 import ./screen/hall { advice_on }
@@ -11,6 +11,12 @@ type Player { app: App, session: ui.Session, screen: Text = "" }
 fn Player.new(size: (Int, Int) = (80, 24), seed: Int = 1) -> Player {
   var player = Player { app: App.new(seed), session: ui.Session.new(size) }
   player.press("\r")  // Leaves the help.
+  player
+}
+
+fn Player.in_game(game: Game) -> Player {
+  var player = Player { app: playing(game), session: ui.Session.new((80, 24)) }
+  player.look()
   player
 }
 
@@ -143,7 +149,7 @@ test "N lets one cart go, however often it's pressed" {
 }
 
 test "an order's number delivers it, but only once it's ready" {
-  var player = Player()
+  var player = Player.in_game(rich_game(1))
   player.press("123")
   expect player.app.game.player.orders.size == 3 and player.screen.contains("still short of stems")
   while not player.screen.contains("ready!") {
@@ -265,7 +271,7 @@ test "the advice changes at once if an order is delivered while the price falls"
 }
 
 test "the advice names what a cart displaces, even if the trade is a good one" {
-  var player = Player(seed: 4)
+  var player = Player.in_game(rich_game(4))
   player.buy_carts([2, 3])
   player.wait_for_cart(9)
   expect player.advice()[1..]
@@ -277,7 +283,7 @@ test "the advice names what a cart displaces, even if the trade is a good one" {
 }
 
 test "the advice counts every order that a cart finishes" {
-  var player = Player(seed: 17)
+  var player = Player.in_game(rich_game(17))
   player.buy_carts([1, 4])
   player.wait_for_cart(5)
   expect player.advice()[1..] == [("to finish 2 for $58.00", :green)]
@@ -297,6 +303,68 @@ test "the advice says nothing of an order that would still lose its stems to a d
   player.press(" ")
   player.finish_morning()
   expect player.evening("Delivered") == ["The big apology, for $56.00"]
+}
+
+// The sum that the hall gives for the till.
+fn Player.till(self) -> Text {
+  (_, some(sum)) = @screen.lines()[21].cut_text("Your till") else panic("the till isn't shown")
+  sum.trim()
+}
+
+// Waits until the clock shows this price, or the cart has gone.
+fn Player.wait_for_price(edit self, price: Int) {
+  while @app.game.phase is :bidding(current) and current.price > price { @wait(1) }
+}
+
+// With 9 roses bought at 180%, the sixth cart, of 12 lilies, is rolling in.
+fn player_before_lilies() -> Player {
+  var player = Player(seed: 179)
+  expect player.till() == "$100.00"
+  player.buy_carts([2])
+  expect player.till() == "$51.40"
+  player.wait_for_cart(5)
+  player.press("n")
+  while player.app.game.phase is not :rolling_in(_) { player.wait(1) }
+  expect player.screen.contains("You can pay from 107%") and player.screen.contains("You need")
+  player
+}
+
+test "Space buys nothing that the till can't pay for, and isn't remembered" {
+  var player = player_before_lilies()
+  player.wait_for_clock()
+  player.wait_for_price(108)
+  player.press(" ")
+  expect player.screen.contains("You can pay from 107%") and player.till() == "$51.40"
+  player.wait(1)
+  expect player.screen.contains("107% of usual") and not player.screen.contains("You can pay")
+  player.wait_for_price(30)
+  expect player.screen.contains("Vera buys at 64%.") and player.till() == "$51.40"
+}
+
+test "a cart is paid for at once, and the evening's orders pay in" {
+  var player = player_before_lilies()
+  player.wait_for_clock()
+  player.wait_for_price(108)
+  player.press(" ")
+  player.wait(1)
+  player.press(" ")
+  expect player.screen.contains("Yours! 12 lilies for $51.36.") and player.till() == "$0.04"
+  expect not player.screen.contains("You can")
+  player.wait_for_cart(7)
+  expect player.screen.contains("You can't afford it")
+  player.finish_morning()
+  expect player.evening("Delivered") == ["The big apology, for $51.00"]
+  expect player.till() == "$51.04"
+}
+
+test "delivering early raises the cash for the cart that's in the hall" {
+  var player = player_before_lilies()
+  player.press("2")
+  expect player.screen.contains("Delivered The big apology") and player.till() == "$102.40"
+  expect not player.screen.contains("You can")
+  player.wait_for_clock()
+  player.press(" ")
+  expect player.screen.contains("Yours! 12 lilies") and player.till() == "$16.00"
 }
 
 fn Player.finish_week(edit self) {

@@ -23,6 +23,7 @@ pub fn draw(edit frame: Frame, app: App) {
   put_title(edit frame, "Week {game.week()}, {game.weekday()}", "This week {profit}")
   draw_catalog(edit frame, game)
   order_book.draw(edit frame, game)
+  draw_money(edit frame, game)
   frame.put(0, 15, "─".repeat(paint.page_columns), faint)
   if app.notice is some(notice) { frame.put(2, 15, " {wording(notice)} ", strong) }
   match game.phase {
@@ -47,6 +48,12 @@ fn wording(notice: Notice) -> Text {
     :delivered(order) => "Delivered {order.bouquet.title}, for {money(order.pay)}"
     :short(order) => "{order.bouquet.title} is still short of stems"
   }
+}
+
+// This goes in the corner that the order book leaves free.
+fn draw_money(edit frame: Frame, game: Game) {
+  frame.put(catalog_left + 1, 21, "Your till", strong)
+  put_right(edit frame, catalog_left + 24, 21, money(game.player.till), strong)
 }
 
 fn draw_morning(edit frame: Frame, game: Game) {

@@ -1,7 +1,7 @@
 import random
 import extra/tui
 import ../app { playing }
-import ../game { with_bids, with_shop }
+import ../game { set_till_of, with_bids, with_shop }
 import ../lot { Bid }
 import ../market { Cart, Percent, Sale, Stems }
 import ../order { Bouquet, Order }
@@ -56,7 +56,7 @@ fn check_order_book(page: Str, game: Game) {
   )
   expect words(page, 16) == "Your orders daisies tulips irises roses lilies pays due"
   expect words(page, 20) == "In your buckets {held}"
-  expect words(page, 21) == "wilting tonight {wilting}"
+  expect words(page, 21) == "wilting tonight {wilting} Your till {money(shop.till)}"
   expect words(page, 22) == "Still to buy {wanted}"
 }
 
@@ -163,6 +163,7 @@ fn crowded_game(edit rng: random.Rng) -> Game {
   }
 
   var game = with_shop(shop, List.filled(10, offered))
+  set_till_of(edit game, :you, 30_00)
   game.advance()
   game.advance()
   game.tick()
@@ -188,6 +189,7 @@ fn check_advice(game: Game) -> (Int, Int, Int) {
   var frame = Frame.new((80, 24)), bought = copy game
   draw(edit frame, playing(game))
   advice = advice_on(frame)
+  set_till_of(edit bought, :you, 999_00)  // The advice is the same for a cart that's out of reach.
   bought.buy()
   change = takings_by_evening(bought) - takings_by_evening(game)
   expect cents_after(advice, "to finish") - cents_after(advice, "in place of") == change
@@ -215,7 +217,9 @@ fn check_advice(game: Game) -> (Int, Int, Int) {
   // What's above, beside and below the advice is still there.
   page = frame.text()
   current = game.lot() else panic("a cart should be on the clock")
-  expect page.lines()[10].contains("{money(current.cart.cost(current.price))} the cart")
+  expect page.lines()[9].contains("{money(current.cart.cost(current.price))} the cart")
+  expect page.lines()[10].contains("You can")
+    == (current.cart.cost(current.price) > game.player.till)
   expect page.lines()[3 + game.results.size].contains("▸")
   check_catalog(page.replace("▸", " "), game)
   expect words(page, 14) == if current.price < 180 { "Going, going…" } else { "" }
@@ -255,7 +259,7 @@ test "the cart's label and the large digits say what Space would buy, and for ho
   page = hall(game)
   game.buy()
   expect game.player.spent == 2646 and page.contains("$26.46 the cart")
-  expect page.contains("147% of usual") and page.lines()[8].contains("9 tulips")
+  expect page.contains("147% of usual") and page.lines()[7].contains("9 tulips")
   expect page.contains("wilt tonight") and game.player.bucket(:tulip).wilting_tonight() == 9
   for row, digits in ["  ╺━┓ ┏━┓╻ ╻", "$ ┏━┛ ┗━┫┗━┫", "  ┗━╸▪╺━┛  ╹"] {
     expect page.lines()[5 + row].contains(digits)

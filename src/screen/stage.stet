@@ -16,18 +16,29 @@ pub fn draw(edit frame: Frame, current: Lot, shop: Shop, shift: Int) {
   cart = current.cart
   var floor = Frame.new((columns, 6))
   draw_cart(edit floor, cart, (columns - cart.stems - 4) / 2 + shift)
-  frame.put_frame(left, 2, floor)
+  frame.put_frame(left, 1, floor)
 
-  put_centered(edit frame, middle, 8, stems(cart.stems, cart.flower), ink(cart.flower))
+  put_centered(edit frame, middle, 7, stems(cart.stems, cart.flower), ink(cart.flower))
   (life, style) = if cart.days == 1 {
     ("wilt tonight", bad)
   } else {
     ("good for {cart.days} days", plain)
   }
 
-  put_centered(edit frame, middle, 9, life, style)
-  put_centered(edit frame, middle, 10, "{money(cart.cost(current.price))} the cart", plain)
-  if current.state is :falling { draw_advice(edit frame, current, shop) }
+  put_centered(edit frame, middle, 8, life, style)
+  put_centered(edit frame, middle, 9, "{money(cart.cost(current.price))} the cart", plain)
+  if current.state is not :falling { return }
+
+  if not shop.can_pay(cart, current.price) {
+    warning = match cart.highest_price(shop.till) {
+      some(price) => "You can pay from {price}%"
+      none => "You can't afford it"
+    }
+
+    put_centered(edit frame, middle, 10, warning, bad)
+  }
+
+  draw_advice(edit frame, current, shop)
 }
 
 // There's one bloom for each stem. They droop on their last day.
