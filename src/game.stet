@@ -94,7 +94,7 @@ pub type Game {
   claim @player.spent == bill(@sales, :you)
   claim every who: Rival { @rivals[Int(who)].spent == bill(@sales, :rival(who)) }
   // No till is ever overdrawn.
-  claim @player.till >= 0
+  claim @player.till >= 0 and every who: Rival { @rivals[Int(who)].till >= 0 }
   // Each florist has received just the carts that it won.
   claim @player.purchases == @sales.filter(sale => sale.buyer is :you)
   claim every who: Rival {
@@ -345,7 +345,9 @@ pub fn Game.let_go(edit self) {
 fn Game.settle(edit self, take finished: Lot) {
   proved require @phase is :rolling_in(_) | :bidding(_), is_in_tie_order(finished.bids)
   proved require @carts.get(@results.size) == finished.cart
-  proved require if finished.state is :sold(:you) { @player.can_pay(finished.cart, finished.price) }
+  proved require if finished.state is :sold(buyer) {
+    @shop(buyer).can_pay(finished.cart, finished.price)
+  }
 
   outcome = finished.sale()
   @phase = :settled(finished)

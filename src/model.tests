@@ -1,6 +1,6 @@
 // A plain version of the rules in NOTES.md, played beside the real game. Its stems have a last day
 // and don't age, and it shares none of the real bookkeeping, so one slip can't be in both. It does
-// use the real deal, and asks the real rivals for their limits.
+// use the real deal, and asks the real rivals what they would bid if money were no object.
 import random
 import ./accounts { Accounts }
 import ./game { Game }
@@ -115,8 +115,11 @@ fn Pair.compare(self) {
 fn Pair.expected_sale(self, cart: Cart, target: Percent?) -> Sale? {
   var offers = List<Sale>()
   for who in [Rival.vera, :piet, :noor] {
-    if rival.bid(who, @game.shop(:rival(who)), cart, @sales) is some(bid) {
-      offers.push(Sale { cart, buyer: :rival(who), price: bid.limit })
+    bid = rival.ideal_bid(who, @game.shop(:rival(who)), cart, @sales) else continue
+    var limit: Int = bid.limit
+    while not @florists[1 + Int(who)].can_pay(cart, limit) { limit -= 1 }
+    if limit >= 30 {
+      offers.push(Sale { cart, buyer: :rival(who), price: Percent(limit) })
     }
   }
 

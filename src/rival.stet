@@ -74,8 +74,8 @@ spec fn lead(rival: Rival) -> Int {
   }
 }
 
-// Returns none if the rival sits this cart out.
-pub fn bid(rival: Rival, shop: Shop, cart: Cart, sales: [Sale]) -> Bid? {
+// What the rival would bid if money were no object, or none if it would sit this cart out.
+pub fn ideal_bid(rival: Rival, shop: Shop, cart: Cart, sales: [Sale]) -> Bid? {
   claim if result is some(made) { made.rival == rival }
 
   // A rival never buys just to spite the player.
@@ -85,7 +85,7 @@ pub fn bid(rival: Rival, shop: Shop, cart: Cart, sales: [Sale]) -> Bid? {
   // It bids for a flower that it's short of, unless the cart is worth little to it.
   claim if shop.short_of(cart.flower) > 0 and worth(shop, cart) >= 54 { result is not none }
 
-  // It gets ahead of where it believes that the player will jump in, if it can afford to.
+  // It gets ahead of where it believes that the player will jump in, if the cart is worth it.
   claim if shop.short_of(cart.flower) > 0
       and belief(rival, cart.flower, sales) is some(price)
       and price + lead(rival) <= min(worth(shop, cart), opening_price - 1) {
@@ -100,4 +100,25 @@ pub fn bid(rival: Rival, shop: Shop, cart: Cart, sales: [Sale]) -> Bid? {
 
   if shop.short_of(cart.flower) == 0 { return none }
   choose_bid(rival, worth(shop, cart), belief(rival, cart.flower, sales))
+}
+
+// Returns none if the rival sits this cart out.
+pub fn bid(rival: Rival, shop: Shop, cart: Cart, sales: [Sale]) -> Bid? {
+  // A rival never bids more than it can pay.
+  claim if result is some(made) { made.rival == rival and cart.cost(made.limit) <= shop.till }
+
+  // It lowers its limit only if it has to, and no further, and then it has nothing to gloat over.
+  claim match ideal_bid(rival, shop, cart, sales) {
+    none => result is none
+    some(ideal) if cart.cost(ideal.limit) <= shop.till => result == ideal
+    some(_) if cart.cost(lowest_price) > shop.till => result is none
+    some(ideal) => result is some(made)
+      and made.limit < ideal.limit
+      and cart.cost(made.limit + 1) > shop.till
+      and not made.is_aimed
+  }
+
+  ideal = try ideal_bid(rival, shop, cart, sales)
+  highest = try cart.highest_price(shop.till)
+  if ideal.limit <= highest { ideal } else { Bid { rival, limit: Limit(highest) } }
 }

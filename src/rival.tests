@@ -1,3 +1,5 @@
+import ./shop { set_till }
+
 const roses = Cart { flower: :rose, stems: 9, days: 2 }
 
 // The order takes 9 roses and pays twice their usual price.
@@ -73,4 +75,18 @@ test "a rival that wouldn't bid as much as the lowest price sits the cart out" {
   cart = Cart { ..roses, stems: 12 }
   expect worth(shop, cart) == 46
   expect Rival.all.map(rival => bid(rival, shop, cart, [])?.limit) == [30, none, none]
+}
+
+test "a rival lowers its limit to what its till can pay, and then doesn't gloat" {
+  (till, limit) = each((43_20, 90), (43_19, 89), (30_00, 62), (14_40, 30), (14_39, none), (0, none))
+
+  // Vera expects the player at 83%, so her limit would be 90%.
+  lilies = Cart { flower: :lily, stems: 12, days: 2 }
+  var shop = Shop.new()
+  shop.accept(Order { bouquet: :wreath, pay: 6000, due: 2 })
+  shop.accept(Order { bouquet: :wedding, pay: 8400, due: 2 })
+  set_till(edit shop, till)
+  made = bid(:vera, shop, lilies, [Sale { cart: lilies, buyer: :you, price: 83 }])
+  expect made.map(offer => Int(offer.limit)) == limit
+  if made is some(offer) { expect offer.is_aimed == (limit == 90) }
 }
