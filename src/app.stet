@@ -29,6 +29,16 @@ pub type App {
 
 pub fn App.new(seed: Int) -> App { App { game: Game.new(seed) } }
 
+pub fn App.start_season(edit self, seed: Int) {
+  self = App { game: Game.new(seed), mode: :playing }
+}
+
+// A random seed that isn't the one given.
+pub fn seed_other_than(seed: Int) -> Int {
+  drawn = Random.below(1_000_000)
+  if drawn == seed { drawn + 1 } else { drawn }
+}
+
 // Whether a cart is in the hall, so that the game moves on by itself.
 pub fn App.is_running(self) -> Bool { @game.lot() is not none }
 
@@ -41,7 +51,7 @@ pub fn App.beat(edit self) {
       @beats = 0
     }
     :settled(_) => if @beats >= beats_after_sale { @advance() }
-    :morning | :evening(_) | :week_over => {}
+    :morning | :evening(_) | :week_over | :season_over => {}
   }
 }
 

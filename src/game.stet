@@ -9,6 +9,7 @@ import ./shop { Evening, Shop }
 import ./supply
 
 pub const weekdays: List<Text> = ["Monday", "Tuesday", "Wednesday", "Thursday", "Friday"]
+pub const weeks_per_season = 4
 
 pub type Phase =
   // The player looks over the day's carts and orders.
@@ -20,6 +21,7 @@ pub type Phase =
   | settled(Lot)
   | evening(Evening)
   | week_over
+  | season_over
 
 pub type Game {
   pub readonly seed: Int,
@@ -42,7 +44,7 @@ pub type Game {
   claim match @phase {
     :rolling_in(current) | :bidding(current) =>
       current.state is :falling and current.bids == sealed_bids(@rivals, current.cart, @sales)
-    :morning | :settled(_) | :evening(_) | :week_over => true
+    :morning | :settled(_) | :evening(_) | :week_over | :season_over => true
   }
   // No limit moves once the cart has rolled in.
   claim every pub method {
@@ -67,7 +69,7 @@ pub type Game {
       @carts.get(@results.size) == current.cart and current.price == opening_price
     :bidding(current) => @carts.get(@results.size) == current.cart
     :settled(ended) => @carts.get(@results.size - 1) == ended.cart
-    :evening(_) | :week_over => @results.size == @carts.size
+    :evening(_) | :week_over | :season_over => @results.size == @carts.size
   }
   // The catalog stands all day, and a cart is crossed off as it ends, so it can't come up again.
   claim every pub method {
@@ -88,7 +90,7 @@ pub type Game {
         or ended.state is :sold(:rival(winner))
           and (winner == made.rival or wins_tie(winner, made.rival))
     )
-    :morning | :evening(_) | :week_over => true
+    :morning | :evening(_) | :week_over | :season_over => true
   }
   // Each florist has been charged once for each cart that it won, and for nothing else.
   claim @player.spent == bill(@sales, :you)
@@ -102,7 +104,8 @@ pub type Game {
   }
   // Every shop has closed once for each auction that's over. So stems age once a night, even from
   // Friday to Monday, and no order lapses early.
-  claim @player.nights == @today + if @phase is :evening(_) | :week_over { 1 } else { 0 }
+  claim @player.nights
+    == @today + if @phase is :evening(_) | :week_over | :season_over { 1 } else { 0 }
   claim every who: Rival { @rivals[Int(who)].nights == @player.nights }
   // No day is skipped.
   claim every pub method {
@@ -111,7 +114,7 @@ pub type Game {
         + if (old @phase) is :evening(_) | :week_over and @phase is :morning { 1 } else { 0 }
   }
   // A week ends on Friday, with a report. Its figures start again when Monday comes, and only then.
-  claim if @phase is :week_over { @today % 5 == 4 }
+  claim if @phase is :week_over | :season_over { @today % 5 == 4 }
   claim every pub method {
     if @today != old @today and @today % 5 == 0 {
       (old @phase) is :week_over
@@ -125,6 +128,13 @@ pub type Game {
     start.spent == bill(@sales[..@sales_before_monday], buyers[seat])
       and is_balanced(start)
       and start.carried_in == 0
+  }
+  // The season ends after the fourth report, and stays ended.
+  claim @today < 20
+  claim every pub method {
+    (@phase is :season_over)
+      == ((old @phase) is :season_over
+        or (old @phase) is :week_over and @phase is not :week_over and old @today == 19)
   }
   // A win is counted once, as the week ends.
   claim every pub method {
@@ -173,11 +183,14 @@ pub fn Game.new(seed: Int) -> Game {
 pub fn Game.week(self) -> Int { @today / weekdays.size + 1 }
 pub fn Game.weekday(self) -> Str { weekdays[@today % weekdays.size] }
 
+// Whether the season ends after this week's report.
+pub fn Game.is_last_week(self) -> Bool { @week() == weeks_per_season }
+
 // The cart that's in the hall.
 pub fn Game.lot(self) -> read Lot? {
   match @phase {
     :rolling_in(current) | :bidding(current) | :settled(current) => current
-    :morning | :evening(_) | :week_over => none
+    :morning | :evening(_) | :week_over | :season_over => none
   }
 }
 
@@ -258,7 +271,8 @@ fn top_up(edit shop: Shop, seed: Int, today: Day, buyer: Buyer) {
   }
 }
 
-// Moves on from any phase but the bidding, which only a sale or the lowest price can end.
+// Moves on from any phase but the last, and the bidding, which only a sale or the lowest price
+// ends.
 pub fn Game.advance(edit self) {
   claim @sales == old @sales
   claim if (old @phase) is :rolling_in(shown) | :bidding(shown) { @phase == :bidding(shown) }
@@ -271,12 +285,13 @@ pub fn Game.advance(edit self) {
       for edit shop in @rivals { _ = shop.close(@today) }
     }
     :rolling_in(current) => @phase = :bidding(current)
-    :bidding(_) => {}
+    :bidding(_) | :season_over => {}
     :evening(_) if (@today + 1) % weekdays.size == 0 => {
       @phase = :week_over
       if @has_won_week() { @weeks_won += 1 }
     }
     :evening(_) => @open_morning(@today + 1)
+    :week_over if @is_last_week() => @phase = :season_over
     :week_over => {
       var opening = [Accounts {}; 4]
       for seat, buyer in buyers { opening[seat] = totals(@shop(buyer)) }

@@ -1,7 +1,8 @@
 // Which screen is shown, and what each key does.
 import extra/term_ui as ui
 import extra/tui { Frame }
-import ./app { App, beat_time }
+import ./app { App, beat_time, seed_other_than }
+import ./screen/ending
 import ./screen/hall
 import ./screen/help
 import ./screen/paint { page_columns, page_rows, put_keys }
@@ -38,6 +39,9 @@ fn play(edit app: App) {
     if ui.is_pressed(:char(' ')) { app.buy() }
     if is_typed('n') { app.let_go() }
     if ui.every("beat", beat_time) { app.beat() }
+  } else if app.game.phase is :season_over {
+    // This isn't Enter, so that one press too many can't skip the last screen.
+    if is_typed('n') { app.start_season(seed_other_than(app.game.seed)) }
   } else if ui.is_pressed(:enter) {
     app.advance()
   }
@@ -63,6 +67,8 @@ fn page(app: App) -> Frame {
     help.draw(edit frame)
   } else if app.game.phase is :week_over {
     report.draw(edit frame, app.game)
+  } else if app.game.phase is :season_over {
+    ending.draw(edit frame, app.game)
   } else {
     hall.draw(edit frame, app)
   }
@@ -86,7 +92,9 @@ fn keys(app: App) -> List<(Str, Str)> {
       ("P", "pause"),
     ]
     :evening(_) => [("Enter", "go on")]
+    :week_over if app.game.is_last_week() => [("Enter", "see how the season ended")]
     :week_over => [("Enter", "start the next week")]
+    :season_over => [("N", "start a new season")]
   }
 
   main_keys + [("H", "help"), ("Q", "quit")]

@@ -1,9 +1,10 @@
 // A Session runs the view with no terminal.
 
 import ./app { playing }
-import ./game { Game, rich_game, with_bids }
+import ./game { Game, is_same, rich_game, with_bids }
 import ./lot { Bid, Limit }
 import ./market
+import ./play { play_week }
 import ./screen/hall { advice_on }
 
 type Player { app: App, session: ui.Session, screen: Text = "" }
@@ -81,7 +82,7 @@ test "the morning waits for Enter, and shows the carts and the orders" {
   var player = Player()
   player.wait(200)
   player.press(" n")
-  expect player.app.game.phase is :morning and player.screen.contains("Week 1, Monday")
+  expect player.app.game.phase is :morning and player.screen.contains("Week 1 of 4, Monday")
   expect player.app.game.carts.all(
     cart => player.screen.contains("{cart.stems} {cart.flower.plural}")
   )
@@ -390,7 +391,7 @@ test "the week's report shows the profit, the stems and each rival's belief" {
   expect ["tulip 180%", "rose 160%", "iris 170%"].all(note => player.screen.contains(note))
 
   player.press("\r")
-  expect player.screen.contains("Week 2, Monday") and player.screen.contains("This week $0.00")
+  expect player.screen.contains("Week 2 of 4, Monday") and player.screen.contains("This week $0.00")
 }
 
 test "rivals have no beliefs about a player who never buys" {
@@ -398,6 +399,20 @@ test "rivals have no beliefs about a player who never buys" {
   player.finish_week()
   expect player.screen.count("I've never seen you buy") == 3
   expect player.screen.contains("You made a profit of $0.00.")
+}
+
+test "the season ends after the fourth report, and N starts one with a new seed" {
+  var game = rich_game(7)
+  for _ in 0..4 { play_week(edit game, (_, _) => none) }
+  var player = Player.in_game(game)
+  expect player.screen.contains("The end of week 4")
+  player.press("\r\r\r")
+  expect player.screen.contains("You won the season!")
+  expect player.screen.contains("N start a new season")
+
+  player.press("n")
+  expect player.screen.contains("Week 1 of 4, Monday") and player.till() == "$100.00"
+  expect player.app.game.seed != 7 and is_same(player.app.game, Game.new(player.app.game.seed))
 }
 
 test "nothing moves or can be bought during a pause or the help" {

@@ -30,7 +30,7 @@ fn main() {
   var screen = tui.Pane.new(80, 24, 0)
   wait_for(terminal, edit screen, "To win")
   terminal.add("\r".bytes)
-  wait_for(terminal, edit screen, "Week 1, Monday")
+  wait_for(terminal, edit screen, "Week 1 of 4, Monday")
   terminal.add("\r".bytes)
   wait_for(terminal, edit screen, "Going")
   terminal.add(" ".bytes)

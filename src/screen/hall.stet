@@ -1,7 +1,7 @@
 // The auction hall, from the morning's catalog to the evening's deliveries.
 import extra/tui { Frame }
 import ../app { App, Notice }
-import ../game { Game }
+import ../game { Game, weeks_per_season }
 import ../lot { Lot }
 import ../market { Flower, Rival, money, opening_price }
 import ../shop { Evening }
@@ -20,7 +20,8 @@ const beats_to_leave = 26
 pub fn draw(edit frame: Frame, app: App) {
   game = app.game
   profit = signed(game.this_week(:you).profit())
-  put_title(edit frame, "Week {game.week()}, {game.weekday()}", "This week {profit}")
+  date = "Week {game.week()} of {weeks_per_season}, {game.weekday()}"
+  put_title(edit frame, date, "This week {profit}")
   draw_catalog(edit frame, game)
   order_book.draw(edit frame, game)
   draw_money(edit frame, game)
@@ -35,7 +36,7 @@ pub fn draw(edit frame: Frame, app: App) {
     :bidding(current) => draw_lot(edit frame, game, current, 0)
     :settled(current) => draw_lot(edit frame, game, current, min(beats_to_leave - app.beats, 0) * 2)
     :evening(evening) => draw_evening(edit frame, evening)
-    :week_over => {}
+    :week_over | :season_over => {}
   }
 
   if app.mode is :paused {

@@ -78,7 +78,7 @@ fn check_catalog(page: Str, game: Game) {
 fn check_title(page: Str, game: Game) {
   weekday = ["Monday", "Tuesday", "Wednesday", "Thursday", "Friday"][game.today]
   profit = signed(game.player.takings - game.player.spent)
-  expect words(page, 0) == "Flowers on the Clock Week 1, {weekday} This week {profit}"
+  expect words(page, 0) == "Flowers on the Clock Week 1 of 4, {weekday} This week {profit}"
 }
 
 test "the hall shows the game as it stands, after each cart of a week" {

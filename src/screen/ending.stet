@@ -1,0 +1,30 @@
+// The season's last screen: who won, and how everyone ranks.
+import extra/tui { Frame }
+import ../game { Game }
+import ../market { money }
+import ../standings { has_won_season, place, ranking }
+import ./paint { bad, faint, good, name, plain, put_centered, put_right, put_title, strong }
+
+const middle = paint.page_columns / 2
+
+pub fn draw(edit frame: Frame, game: Game) {
+  put_title(edit frame, "The end of the season", "")
+  (headline, style) = if has_won_season(game) {
+    ("You won the season!", good)
+  } else if place(game, :you) == 1 {
+    ("You tied for first, and a tie isn't a win.", strong)
+  } else {
+    ("You lost the season.", bad)
+  }
+
+  put_centered(edit frame, middle, 4, headline, style)
+  put_right(edit frame, 40, 7, "till", faint)
+  for at, buyer in ranking(game) {
+    row = 8 + at
+    row_style = if buyer is :you { strong } else { plain }
+    frame.put(20, row, "{place(game, buyer)}. {name(buyer)}", row_style)
+    put_right(edit frame, 40, row, money(game.shop(buyer).till), row_style)
+  }
+
+  put_centered(edit frame, middle, 14, "Weeks won: {game.weeks_won} of {game.week()}", plain)
+}
