@@ -5,6 +5,7 @@ import ./shop { Shop }
 pub data Accounts {
   takings: Cents = 0,
   spent: Cents = 0,
+  rent: Cents = 0,
   // Orders.
   filled: Int = 0,
   missed: Int = 0,
@@ -29,6 +30,7 @@ pub spec fn is_balanced(books: Accounts) -> Bool {
 pub spec fn is_total(books: Accounts, shop: Shop) -> Bool {
   books.takings == shop.takings
     and books.spent == shop.spent
+    and books.rent == shop.rent
     and books.filled == shop.filled
     and books.missed == shop.missed
     and books.sold == shop.buckets.sum(bucket => bucket.sold)
@@ -43,6 +45,7 @@ pub fn totals(shop: Shop) -> Accounts {
   var books = Accounts {
     takings: shop.takings,
     spent: shop.spent,
+    rent: shop.rent,
     filled: shop.filled,
     missed: shop.missed,
   }
@@ -68,6 +71,7 @@ pub fn Accounts.since(self, start: Accounts) -> Accounts {
   Accounts {
     takings: @takings - start.takings,
     spent: @spent - start.spent,
+    rent: @rent - start.rent,
     filled: @filled - start.filled,
     missed: @missed - start.missed,
     carried_in: start.held,

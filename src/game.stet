@@ -2,7 +2,7 @@
 // when the clock ticks and when to move on.
 import ./accounts { Accounts, is_balanced, is_total, totals }
 import ./lot { Bid, Lot }
-import ./market { Buyer, Cart, Rival, Sale, buyers, lowest_price, opening_price }
+import ./market { Buyer, Cart, Cents, Rival, Sale, buyers, lowest_price, opening_price }
 import ./order { Day }
 import ./rival
 import ./shop { Evening, Shop }
@@ -10,6 +10,7 @@ import ./supply
 
 pub const weekdays: List<Text> = ["Monday", "Tuesday", "Wednesday", "Thursday", "Friday"]
 pub const weeks_per_season = 4
+const rents: [Cents; weeks_per_season] = [40_00, 60_00, 80_00, 100_00]
 
 pub type Phase =
   // The player looks over the day's carts and orders.
@@ -129,12 +130,17 @@ pub type Game {
       and is_balanced(start)
       and start.carried_in == 0
   }
-  // The season ends after the fourth report, and stays ended.
-  claim @today < 20
+  // Each florist has paid the rent once for each week that has ended, until it went out.
+  claim is_paid_up(@player, weeks_ended(@today, @phase))
+  claim every who: Rival { is_paid_up(@rivals[Int(who)], weeks_ended(@today, @phase)) }
+  // The season ends after the fourth report, or the one in which the player goes out.
+  claim @today < 20 and (@player.out_in is none or @phase is :week_over | :season_over)
   claim every pub method {
     (@phase is :season_over)
       == ((old @phase) is :season_over
-        or (old @phase) is :week_over and @phase is not :week_over and old @today == 19)
+        or (old @phase) is :week_over
+          and @phase is not :week_over
+          and (old @today == 19 or (old @player).out_in is not none))
   }
   // A win is counted once, as the week ends.
   claim every pub method {
@@ -144,6 +150,29 @@ pub type Game {
 
 spec fn bill(sales: [Sale], buyer: Buyer) -> Int {
   sales.sum(sale => if sale.buyer == buyer { sale.cart.cost(sale.price) } else { 0 })
+}
+
+spec fn weeks_ended(today: Day, phase: Phase) -> Int {
+  today / 5 + if phase is :week_over | :season_over { 1 } else { 0 }
+}
+
+// This has its own numbers, so that it checks `rents`.
+spec fn rent_for(week: Int) -> Int { 20_00 + 20_00 * week }
+
+spec fn is_paid_up(shop: Shop, weeks: Int) -> Bool {
+  paid = if shop.out_in is some(week) { week - 1 } else { weeks }
+  0 <= paid <= 4
+    and (shop.out_in is none or paid < weeks)
+    and shop.rent == [0, 40_00, 100_00, 180_00, 280_00][paid]
+}
+
+// A florist that's in business pays in full if its till holds enough, or else nothing, and is out.
+spec fn has_faced_rent(before: Shop, after: Shop, week: Int) -> Bool {
+  if before.out_in is none and before.till >= rent_for(week) {
+    after.till == before.till - rent_for(week) and after.out_in is none
+  } else {
+    after.till == before.till and after.out_in == (before.out_in else week)
+  }
 }
 
 // Equal limits go to Vera, then Piet, then Noor.
@@ -184,7 +213,17 @@ pub fn Game.week(self) -> Int { @today / weekdays.size + 1 }
 pub fn Game.weekday(self) -> Str { weekdays[@today % weekdays.size] }
 
 // Whether the season ends after this week's report.
-pub fn Game.is_last_week(self) -> Bool { @week() == weeks_per_season }
+pub fn Game.is_last_week(self) -> Bool {
+  @week() == weeks_per_season or not @player.is_in_business()
+}
+
+// What every florist has to pay this Friday.
+pub fn Game.rent(self) -> Cents { rents[@week() - 1] }
+
+// Whether a florist was already out of business when this week began.
+pub fn Game.was_out(self, buyer: Buyer) -> Bool {
+  @shop(buyer).out_in is some(week) and week < @week()
+}
 
 // The cart that's in the hall.
 pub fn Game.lot(self) -> read Lot? {
@@ -208,7 +247,7 @@ pub fn Game.this_week(self, buyer: Buyer) -> Accounts {
   spec shop = @shop(buyer)
   spec start = @on_monday[buyer.seat()]
   claim result.filled == shop.filled - start.filled and result.missed == shop.missed - start.missed
-  claim result.carried_in == start.held
+  claim result.rent == shop.rent - start.rent and result.carried_in == start.held
   claim result.sold == shop.buckets.sum(bucket => bucket.sold) - start.sold
   claim result.wilted == shop.buckets.sum(bucket => bucket.wilted) - start.wilted
   claim result.held == shop.buckets.sum(bucket => bucket.stems.size)
@@ -229,24 +268,36 @@ spec fn Game.earned(self, buyer: Buyer) -> Int {
     - bill(@sales[@sales_before_monday..], buyer)
 }
 
-// A tie isn't a win.
+// A tie isn't a win. A rival that went out in an earlier week doesn't count.
 spec fn Game.is_ahead(self) -> Bool {
-  not Rival.all.any(who => @earned(:rival(who)) >= @earned(:you))
+  not Rival.all.any(
+    who => (@rivals[Int(who)].out_in else 4) > @today / 5 and @earned(:rival(who)) >= @earned(:you)
+  )
 }
 
 pub fn Game.has_won_week(self) -> Bool {
   claim result == @is_ahead()
 
-  Rival.all.all(who => @this_week(:rival(who)).profit() < @this_week(:you).profit())
+  Rival.all.all(
+    who => @was_out(:rival(who)) or @this_week(:rival(who)).profit() < @this_week(:you).profit()
+  )
 }
 
 fn Game.open_morning(edit self, today: Day) {
   proved require today == @player.nights
 
   // A rival's new orders follow from its own deal and its own book, and not from the player's.
+  // One that's out gets none.
   claim every who: Rival {
     kept = (old @rivals)[Int(who)].orders
-    is_permutation(@rivals[Int(who)].orders, kept + supply.orders(@seed, today, :rival(who), kept))
+    if (old @rivals)[Int(who)].out_in is none {
+      is_permutation(
+        @rivals[Int(who)].orders,
+        kept + supply.orders(@seed, today, :rival(who), kept),
+      )
+    } else {
+      @rivals[Int(who)].orders == kept
+    }
   }
 
   @today = today
@@ -258,11 +309,16 @@ fn Game.open_morning(edit self, today: Day) {
 }
 
 fn top_up(edit shop: Shop, seed: Int, today: Day, buyer: Buyer) {
-  claim is_permutation(
-    shop.orders,
-    old shop.orders + supply.orders(seed, today, buyer, old shop.orders),
-  )
+  claim if (old shop).out_in is none {
+    is_permutation(
+      shop.orders,
+      old shop.orders + supply.orders(seed, today, buyer, old shop.orders),
+    )
+  } else {
+    shop.orders == old shop.orders
+  }
 
+  if not shop.is_in_business() { return }
   dealt = supply.orders(seed, today, buyer, shop.orders)
   for at, order in dealt {
     invariant is_permutation(shop.orders, old shop.orders + dealt[..at])
@@ -276,6 +332,11 @@ fn top_up(edit shop: Shop, seed: Int, today: Day, buyer: Buyer) {
 pub fn Game.advance(edit self) {
   claim @sales == old @sales
   claim if (old @phase) is :rolling_in(shown) | :bidding(shown) { @phase == :bidding(shown) }
+  claim if (old @phase) is :evening(_) and @phase is :week_over {
+    has_faced_rent(old @player, @player, @week()) and every who: Rival {
+      has_faced_rent((old @rivals)[Int(who)], @rivals[Int(who)], @week())
+    }
+  }
 
   match @phase {
     :morning | :settled(_) => if @carts.get(@results.size) is some(cart) {
@@ -287,6 +348,9 @@ pub fn Game.advance(edit self) {
     :rolling_in(current) => @phase = :bidding(current)
     :bidding(_) | :season_over => {}
     :evening(_) if (@today + 1) % weekdays.size == 0 => {
+      (week, rent) = (@week(), @rent())
+      @player.pay_rent(week, rent)
+      for edit shop in @rivals { shop.pay_rent(week, rent) }
       @phase = :week_over
       if @has_won_week() { @weeks_won += 1 }
     }

@@ -15,6 +15,7 @@ pub fn is_same(one: Game, other: Game) -> Bool {
   (one.seed, one.today, one.phase) == (other.seed, other.today, other.phase)
     and (one.sales, one.carts, one.results) == (other.sales, other.carts, other.results)
     and one.weeks_won == other.weeks_won
+    and buyers.all(buyer => one.shop(buyer).out_in == other.shop(buyer).out_in)
     and one.sales_this_week() == other.sales_this_week()
     and buyers.all(
       buyer => one.this_week(buyer) == other.this_week(buyer)
@@ -28,7 +29,7 @@ pub fn is_same(one: Game, other: Game) -> Bool {
 // A game whose player can't run out of money, for tests that are about something else.
 pub fn rich_game(seed: Int) -> Game {
   var game = Game.new(seed)
-  set_till_of(edit game, :you, 9_999_00)
+  set_till_of(edit game, :you, 5_000_00)
   game
 }
 
@@ -117,7 +118,7 @@ test "the rivals can't tell what the player needs" (
   // They play into a second week, since one of them may have won the first.
   var one = rich_game(seed), other = Game.new(seed)
   other.player = Shop.new()
-  set_till_of(edit other, :you, 9_000_00)
+  set_till_of(edit other, :you, 4_000_00)
   other.player.accept(Order { bouquet: :wedding, pay: 9000, due: Day(secret) })
   for target in targets {
     play_cart(edit one, target)
@@ -145,7 +146,7 @@ fn if_needed(game: Game, cart: Cart, price: Percent) -> Percent? {
 }
 
 test "each week's accounts cover just its own five mornings" {
-  var game = Game.new(each(1..4)), profit = 0, held = 0, wins = 0
+  var game = rich_game(each(1..4)), profit = 0, held = 0, wins = 0
   for week in 1..=3 {
     sales_before = game.sales.size
     play_week(edit game, (now, cart) => if_needed(now, cart, 105))
@@ -157,7 +158,12 @@ test "each week's accounts cover just its own five mornings" {
     expect books.spent == mine.sum(sale => sale.cart.stems * sale.cart.flower.dollars * sale.price)
     expect books.bought == mine.sum(sale => sale.cart.stems) and books.carried_in == held
     expect books.carried_in + books.bought == books.held + books.sold + books.wilted
-    if buyers[1..].all(other => game.this_week(other).profit() < books.profit()) { wins += 1 }
+    if buyers[1..].all(
+      other => game.was_out(other) or game.this_week(other).profit() < books.profit()
+    ) {
+      wins += 1
+    }
+
     profit += books.profit()
     held = books.held
   }
@@ -183,20 +189,48 @@ test "a week is won by a cent more than the best rival made, and a tie isn't a w
   var game = Game.new(1)
   game.set_up_sale(:you, pay)
   game.set_up_sale(:rival(each(Rival.all)), 5000)
-  while game.phase is not :week_over {
-    game.carts = []  // Nothing else is sold all week.
-    game.advance()
-  }
-
+  pass_idle_week(edit game)
   expect game.this_week(:you).profit() == pay - 810
   expect game.weeks_won == wins and game.has_won_week() == (wins == 1)
+}
+
+// Plays from a morning or a report to the next report, with nothing for sale.
+pub fn pass_idle_week(edit game: Game) {
+  if game.phase is :week_over { game.advance() }
+  while game.phase is not :week_over {
+    game.carts = []
+    game.advance()
+  }
+}
+
+test "the rent can be paid with the last cent, and a florist who's a cent short pays nothing" {
+  (till, left, rent, out_in) = each((40_00, 0, 40_00, none), (39_99, 39_99, 0, 1))
+  buyer = each(buyers)
+  var game = Game.new(1)
+  set_till_of(edit game, buyer, till)
+  pass_idle_week(edit game)
+  expect game.shop(buyer).till == left and game.shop(buyer).out_in == out_in
+  expect game.this_week(buyer).rent == rent and game.this_week(buyer).profit() == 0
+}
+
+test "a rival that's out has to be beaten that week, but not in a later one" {
+  // The player makes nothing, which beats neither an idle rival nor one that's about to go out.
+  var game = rich_game(1)
+  for who in Rival.all { set_till_of(edit game, :rival(who), 0) }
+  pass_idle_week(edit game)
+  expect game.weeks_won == 0
+  for week, rent in [60_00, 80_00, 100_00] {
+    play_week(edit game, (_, _) => none)
+    expect game.weeks_won == week + 1 and game.this_week(:you).rent == rent
+    expect game.sales.is_empty() and game.rivals.all(shop => shop.orders.is_empty())
+  }
 }
 
 // The profit and the wins over 60 weeks.
 fn record(choose: fn(Game, Cart) -> Percent?) -> (Int, Int) {
   var profit = 0, wins = 0
   for seed in 0..20 {
-    var game = Game.new(seed)
+    var game = rich_game(seed)
     for _ in 0..3 { play_week(edit game, choose) }
     profit += totals(game.player).profit()
     wins += game.weeks_won

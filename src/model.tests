@@ -3,9 +3,10 @@
 // use the real deal, and asks the real rivals what they would bid if money were no object.
 import random
 import ./accounts { Accounts }
-import ./game { Game }
+import ./game { Game, set_till_of }
 import ./market { Buyer, Cart, Flower, Percent, Rival, Sale, buyers }
 import ./order { Day, Order }
+import ./play { by_value }
 import ./rival
 import ./shop { Evening }
 import ./supply
@@ -18,6 +19,7 @@ data Florist {
   orders: List<Order> = [],
   week: Accounts = Accounts {},
   till: Int = 10000,
+  is_out: Bool = false,
 }
 
 fn Florist.can_pay(self, cart: Cart, price: Int) -> Bool {
@@ -89,6 +91,8 @@ fn Florist.close(edit self, today: Day) -> Evening {
 type Pair {
   game: Game,
   rng: random.Rng,
+  // How many carts in ten the player bids on by their value.
+  care: Int,
   florists: List<Florist> = List.filled(4, Florist {}),
   sales: List<Sale> = [],
   today: Day = 0,
@@ -103,6 +107,7 @@ fn Pair.compare(self) {
   for seat, florist in @florists {
     shop = @game.shop(buyers[seat])
     expect shop.orders == florist.book() and shop.till == florist.till
+    expect shop.is_in_business() == not florist.is_out
     expect @game.this_week(buyers[seat]) == Accounts { ..florist.week, held: florist.stems.size }
     for flower in Flower.all {
       expect shop.bucket(flower).stems.map(days => first_day + days - 1)
@@ -115,6 +120,7 @@ fn Pair.compare(self) {
 fn Pair.expected_sale(self, cart: Cart, target: Percent?) -> Sale? {
   var offers = List<Sale>()
   for who in [Rival.vera, :piet, :noor] {
+    if @florists[1 + Int(who)].is_out { continue }
     bid = rival.ideal_bid(who, @game.shop(:rival(who)), cart, @sales) else continue
     var limit: Int = bid.limit
     while not @florists[1 + Int(who)].can_pay(cart, limit) { limit -= 1 }
@@ -144,7 +150,14 @@ fn Pair.advance(edit self) {
 }
 
 fn Pair.play_cart(edit self, cart: Cart) {
-  target = Percent.of(@rng.between(0, 180))
+  // A player who buys at random seldom lasts, so some are careful.
+  price = @rng.between(0, 180)
+  target = if @rng.below(10) < @care {
+    by_value(@game, cart, 90 + price / 4)
+  } else {
+    Percent.of(price)
+  }
+
   @advance()
   @advance()
   @maybe_deliver()
@@ -164,6 +177,7 @@ fn Pair.play_cart(edit self, cart: Cart) {
 fn Pair.play_day(edit self) {
   for seat, buyer in buyers {
     edit florist = @florists[seat]
+    if florist.is_out { continue }
     florist.orders += supply.orders(@game.seed, @today, buyer, florist.orders)
   }
 
@@ -183,8 +197,19 @@ fn Pair.play_day(edit self) {
 }
 
 fn Pair.end_week(edit self) {
-  profits = @florists.map(florist => florist.week.takings - florist.week.spent)
+  profits = @florists
+    .filter(florist => not florist.is_out)
+    .map(florist => florist.week.takings - florist.week.spent)
   if profits.count(profit => profit >= profits[0]) == 1 { @wins += 1 }
+
+  rent = [4000, 6000, 8000, 10000][@today / 5]
+  for edit florist in @florists {
+    if florist.till < rent { florist.is_out = true }
+    if florist.is_out { continue }
+    florist.till -= rent
+    florist.week.rent = rent
+  }
+
   expect @game.phase is :week_over
   @compare()
 
@@ -192,7 +217,28 @@ fn Pair.end_week(edit self) {
   for edit florist in @florists { florist.week = Accounts { carried_in: florist.stems.size } }
 }
 
-test "every shop agrees with the plain rules, into a third week" (seed: u32, choices: u32) {
-  var pair = Pair { game: Game.new(Int(seed)), rng: random.new(Int(choices)) }
-  for _ in 0..11 { pair.play_day() }
+// Rivals seldom go out, so this can start them with less.
+fn compare_season(seed: Int, choices: Int, care: Int, rival_till: Int) -> Game {
+  var pair = Pair { game: Game.new(seed), rng: random.new(choices), care }
+  for seat in 1..4 {
+    set_till_of(edit pair.game, buyers[seat], rival_till)
+    pair.florists[seat].till = rival_till
+  }
+
+  while pair.today < 20 and not pair.florists[0].is_out { pair.play_day() }
+  expect pair.game.phase is :season_over
+  pair.game
+}
+
+test "every shop agrees with the plain rules, to the end of the season" (seed: u32, choices: u32) {
+  for (care, rival_till) in [(0, 100_00), (10, 100_00), (9, 30_00)] {
+    _ = compare_season(Int(seed), Int(choices), care, rival_till)
+  }
+}
+
+test "the comparison reaches a fourth rent, and rivals that have gone out" {
+  games = List.filled_by(30, seed => compare_season(seed, seed, 9, 30_00))
+  expect games.any(game => game.player.rent == 280_00)
+  expect games.any(game => Rival.all.any(who => game.was_out(:rival(who))))
+  expect games.any(game => not game.player.is_in_business())
 }

@@ -15,6 +15,7 @@ pub fn play_cart(edit game: Game, target: Percent?) {
 pub fn play_week(edit game: Game, choose: fn(Game, Cart) -> Percent?) {
   if game.phase is :week_over { game.advance() }
   while game.phase is not :week_over {
+    if game.phase is :season_over { panic("there are no more weeks") }
     match game.phase {
       :rolling_in(current) => play_cart(edit game, choose(game, current.cart))
       else => game.advance()

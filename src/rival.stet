@@ -107,9 +107,11 @@ pub fn bid(rival: Rival, shop: Shop, cart: Cart, sales: [Sale]) -> Bid? {
   // A rival never bids more than it can pay.
   claim if result is some(made) { made.rival == rival and cart.cost(made.limit) <= shop.till }
 
-  // It lowers its limit only if it has to, and no further, and then it has nothing to gloat over.
+  // One that's out bids no more. Any other lowers its limit only if it has to, and no further, and
+  // then it has nothing to gloat over.
   claim match ideal_bid(rival, shop, cart, sales) {
     none => result is none
+    some(_) if shop.out_in is not none => result is none
     some(ideal) if cart.cost(ideal.limit) <= shop.till => result == ideal
     some(_) if cart.cost(lowest_price) > shop.till => result is none
     some(ideal) => result is some(made)
@@ -118,6 +120,7 @@ pub fn bid(rival: Rival, shop: Shop, cart: Cart, sales: [Sale]) -> Bid? {
       and not made.is_aimed
   }
 
+  if not shop.is_in_business() { return none }
   ideal = try ideal_bid(rival, shop, cart, sales)
   highest = try cart.highest_price(shop.till)
   if ideal.limit <= highest { ideal } else { Bid { rival, limit: Limit(highest) } }

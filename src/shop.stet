@@ -12,6 +12,10 @@ pub type Shop {
   pub readonly till: Cents = opening_till,
   pub readonly takings: Cents = 0,
   pub readonly spent: Cents = 0,
+  // All the rent that it has paid.
+  pub readonly rent: Cents = 0,
+  // The week whose rent it couldn't pay, if it's out of business.
+  pub readonly out_in: Int? = none,
   pub readonly filled: Int = 0,
   pub readonly missed: Int = 0,
   // How many times the shop has closed.
@@ -24,8 +28,9 @@ pub type Shop {
   claim every later in 0..@orders.size, earlier in 0..later {
     not outranks(@orders[later], @orders[earlier])
   }
-  // The till holds $100, plus what the orders paid, less what the carts cost.
-  claim @till == 100_00 + @takings - @spent
+  // The till holds $100, plus what the orders paid, less the carts and the rent.
+  claim @till == 100_00 + @takings - @spent - @rent
+  claim every method except [pay_rent] { @rent == old @rent and @out_in == old @out_in }
   // Money comes in only for an order whose whole recipe has left the buckets.
   claim @takings == @deliveries.sum(order => order.pay) and @filled == @deliveries.size
   claim every flower: Flower {
@@ -65,6 +70,21 @@ pub fn Shop.short_of(self, flower: Flower) -> Int {
   claim result >= 0
 
   max(@orders.sum(order => order.bouquet.takes(flower)) - @held(flower), 0)
+}
+
+pub fn Shop.is_in_business(self) -> Bool { @out_in is none }
+
+// A shop that can't pay it all pays nothing, and goes out of business.
+pub fn Shop.pay_rent(edit self, week: Int, amount: Cents) {
+  claim identical(self, Shop { ..old self, till: @till, rent: @rent, out_in: @out_in })
+
+  if not @is_in_business() { return }
+  if amount <= @till {
+    @till -= amount
+    @rent += amount
+  } else {
+    @out_in = week
+  }
 }
 
 pub fn Shop.can_pay(self, cart: Cart, price: Percent) -> Bool { cart.cost(price) <= @till }

@@ -3,7 +3,12 @@ import ./game { Game }
 import ./market { Buyer, Rival, buyers }
 import ./shop { Shop }
 
-fn is_above(shop: Shop, other: Shop) -> Bool { shop.till > other.till }
+// Those in business come first, and then the latest out. Otherwise the fuller till is higher.
+fn is_above(shop: Shop, other: Shop) -> Bool {
+  if shop.out_in == other.out_in { return shop.till > other.till }
+  week = shop.out_in else return true
+  other.out_in is some(other_week) and week > other_week
+}
 
 // First place is 1. Florists who tie share a place.
 pub fn place(game: Game, buyer: Buyer) -> Int {
@@ -16,7 +21,11 @@ pub fn ranking(game: Game) -> List<Buyer> {
 }
 
 pub fn has_won_season(game: Game) -> Bool {
-  claim result == every who: Rival { game.rivals[Int(who)].till < game.player.till }
+  claim result
+    == (game.player.out_in is none and every who: Rival {
+      game.rivals[Int(who)].out_in is not none or game.rivals[Int(who)].till < game.player.till
+    })
 
-  Rival.all.all(who => is_above(game.player, game.shop(:rival(who))))
+  game.player.is_in_business()
+    and Rival.all.all(who => is_above(game.player, game.shop(:rival(who))))
 }

@@ -377,7 +377,7 @@ fn Player.finish_week(edit self) {
 
 test "the week's report shows the profit, the stems and each rival's belief" {
   // The first three carts are 9 tulips, 5 roses and 5 irises, which fill no order.
-  var player = Player()
+  var player = Player.in_game(rich_game(1))
   for steps in [0, 20, 10] {
     player.wait_for_clock()
     player.wait(steps)
@@ -399,6 +399,40 @@ test "rivals have no beliefs about a player who never buys" {
   player.finish_week()
   expect player.screen.count("I've never seen you buy") == 3
   expect player.screen.contains("You made a profit of $0.00.")
+}
+
+// The player's row of the report, from its profit on.
+fn Player.report_row(self) -> Text {
+  row = @screen.lines()[5..9].first_where(line => line.starts_with(" You")) else panic("no row")
+  row.words().list()[5..].join(" ")
+}
+
+test "a player who can't pay the rent pays nothing, and has lost the season" {
+  var player = Player(seed: 179)
+  player.buy_carts([1, 3])
+  player.finish_week()
+  expect player.screen.contains("You lost $72.00.")
+  expect player.report_row() == "-$72.00 -$72.00 none $28.00"
+  expect player.screen.contains("You can't pay the rent of $40.00, so you're out of business.")
+  player.press("\r")
+  expect player.screen.contains("You lost the season.")
+}
+
+test "a player who buys nothing pays two rents, and goes out in the third week" (seed: u32) {
+  var game = Game.new(Int(seed))
+  for row in ["$0.00 $0.00 $40.00 $60.00", "$0.00 $0.00 $60.00 $0.00"] {
+    play_week(edit game, (_, _) => none)
+    player = Player.in_game(game)
+    expect player.report_row() == row and not player.screen.contains("you're out")
+  }
+
+  while game.phase is not :rolling_in(_) { game.advance() }
+  expect Player.in_game(game).screen.contains("You can't afford it")
+  play_week(edit game, (_, _) => market.lowest_price)
+  var last = Player.in_game(game)
+  expect game.week() == 3 and game.player.spent == 0 and last.screen.contains("you're out")
+  last.press("\r")
+  expect last.screen.contains("You lost the season.")
 }
 
 test "the season ends after the fourth report, and N starts one with a new seed" {

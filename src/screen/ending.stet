@@ -11,7 +11,7 @@ pub fn draw(edit frame: Frame, game: Game) {
   put_title(edit frame, "The end of the season", "")
   (headline, style) = if has_won_season(game) {
     ("You won the season!", good)
-  } else if place(game, :you) == 1 {
+  } else if game.player.is_in_business() and place(game, :you) == 1 {
     ("You tied for first, and a tie isn't a win.", strong)
   } else {
     ("You lost the season.", bad)
@@ -24,6 +24,9 @@ pub fn draw(edit frame: Frame, game: Game) {
     row_style = if buyer is :you { strong } else { plain }
     frame.put(20, row, "{place(game, buyer)}. {name(buyer)}", row_style)
     put_right(edit frame, 40, row, money(game.shop(buyer).till), row_style)
+    if game.shop(buyer).out_in is some(week) {
+      frame.put(43, row, "out of business in week {week}", plain)
+    }
   }
 
   put_centered(edit frame, middle, 14, "Weeks won: {game.weeks_won} of {game.week()}", plain)

@@ -23,6 +23,7 @@ pub fn draw(edit frame: Frame, app: App) {
   date = "Week {game.week()} of {weeks_per_season}, {game.weekday()}"
   put_title(edit frame, date, "This week {profit}")
   draw_catalog(edit frame, game)
+  draw_absent(edit frame, game)
   order_book.draw(edit frame, game)
   draw_money(edit frame, game)
   frame.put(0, 15, "─".repeat(paint.page_columns), faint)
@@ -55,6 +56,20 @@ fn wording(notice: Notice) -> Text {
 fn draw_money(edit frame: Frame, game: Game) {
   frame.put(catalog_left + 1, 21, "Your till", strong)
   put_right(edit frame, catalog_left + 24, 21, money(game.player.till), strong)
+  frame.put(catalog_left + 1, 22, "Friday's rent", plain)
+  put_right(edit frame, catalog_left + 24, 22, money(game.rent()), plain)
+}
+
+fn draw_absent(edit frame: Frame, game: Game) {
+  absent = Rival.all.filter(who => game.was_out(:rival(who))).map(who => name(:rival(who)))
+  words = match absent {
+    [] => return
+    [one] => "{one} is out of business"
+    [one, other] => "{one} and {other} are out"
+    else => "All your rivals are out"
+  }
+
+  frame.put(catalog_left + 1, 13, words, plain)
 }
 
 fn draw_morning(edit frame: Frame, game: Game) {

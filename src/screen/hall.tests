@@ -1,7 +1,7 @@
 import random
 import extra/tui
 import ../app { playing }
-import ../game { set_till_of, with_bids, with_shop }
+import ../game { pass_idle_week, set_till_of, with_bids, with_shop }
 import ../lot { Bid }
 import ../market { Cart, Percent, Sale, Stems }
 import ../order { Bouquet, Order }
@@ -57,7 +57,7 @@ fn check_order_book(page: Str, game: Game) {
   expect words(page, 16) == "Your orders daisies tulips irises roses lilies pays due"
   expect words(page, 20) == "In your buckets {held}"
   expect words(page, 21) == "wilting tonight {wilting} Your till {money(shop.till)}"
-  expect words(page, 22) == "Still to buy {wanted}"
+  expect words(page, 22) == "Still to buy {wanted} Friday's rent $40.00"
 }
 
 fn check_catalog(page: Str, game: Game) {
@@ -283,4 +283,22 @@ test "the evening lists what was delivered, missed and wilted" {
     "Wilted 1 iris",
     "Wilted 4 lilies",
   ]
+}
+
+test "the hall gives this Friday's rent, and says which rivals are out" {
+  (count, absent) = each(
+    (0, ""),
+    (1, "Vera is out of business"),
+    (2, "Vera and Piet are out"),
+    (3, "All your rivals are out"),
+  )
+
+  var game = Game.new(1)
+  for who in Rival.all[..count] { set_till_of(edit game, :rival(who), 0) }
+  pass_idle_week(edit game)
+  game.advance()
+  page = hall(game)
+  expect words(page, 0).contains("Week 2 of 4")
+    and words(page, 22).ends_with("Friday's rent $60.00")
+  expect words(page, 13).ends_with(absent) and page.contains(" out") == (count > 0)
 }

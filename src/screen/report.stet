@@ -5,8 +5,8 @@ import ../belief { belief, memory }
 import ../game { Game }
 import ../market { Flower, Percent, Rival, buyers, lowest_price, money, opening_price }
 import ./paint {
-  bloom, faint, good, ink, name, plain, profit_style, put_centered, put_right, put_title, signed,
-  strong,
+  bad, bloom, faint, good, ink, name, plain, profit_style, put_centered, put_right, put_title,
+  signed, strong,
 }
 
 // Prices are marked on scales that start at this column.
@@ -48,8 +48,21 @@ fn draw_profits(edit frame: Frame, game: Game) {
   ending = if game.has_won_week() { ", and won the week!" } else { "." }
   frame.put(1, 2, headline + ending, profit_style(mine.profit()))
 
-  put_figures(edit frame, 4, ["orders", "missed", "takings", "spent", "profit", "all weeks"], faint)
-  for place, buyer in buyers.sorted_by(buyer => -game.this_week(buyer).profit()) {
+  if not game.player.is_in_business() {
+    frame.put(
+      1,
+      3,
+      "You can't pay the rent of {money(game.rent())}, so you're out of business.",
+      bad,
+    )
+  }
+
+  headings: [Text; 8] = [
+    "orders", "missed", "takings", "spent", "profit", "all weeks", "rent", "till",
+  ]
+  put_figures(edit frame, 4, headings, faint)
+  ranked = buyers.sorted_by(buyer => (game.was_out(buyer), -game.this_week(buyer).profit()))
+  for place, buyer in ranked {
     week = game.this_week(buyer)
     style = if buyer is :you { strong } else { plain }
     frame.put(1, 5 + place, name(buyer), style)
@@ -63,17 +76,28 @@ fn draw_profits(edit frame: Frame, game: Game) {
         money(week.spent),
         signed(week.profit()),
         signed(totals(game.shop(buyer)).profit()),
+        if week.rent == 0 { "none" } else { money(week.rent) },
+        money(game.shop(buyer).till),
       ],
       style,
     )
+  }
+
+  gone = Rival.all.filter_map(
+    who => game.shop(:rival(who)).out_in.map(week => "{name(:rival(who))} in week {week}")
+  )
+  if not gone.is_empty() {
+    frame.put(1, 9, "Out of business: {gone.join(", ")}", strong)
   }
 
   frame.put(1, 10, "Your stems: {mine.carried_in} carried in + {mine.bought} bought", plain)
   frame.append(" = {mine.sold} sold + {mine.wilted} wilted + {mine.held} held", plain)
 }
 
-fn put_figures(edit frame: Frame, row: Int, figures: [Text; 6], style: Style) {
-  for at, end in [16, 25, 37, 49, 61, 78] { put_right(edit frame, end, row, figures[at], style) }
+fn put_figures(edit frame: Frame, row: Int, figures: [Text; 8], style: Style) {
+  for at, end in [12, 20, 30, 39, 49, 60, 69, 79] {
+    put_right(edit frame, end, row, figures[at], style)
+  }
 }
 
 fn column_of(price: Int) -> Int { scale_left + (price - lowest_price) / percent_per_column }

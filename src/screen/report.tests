@@ -1,3 +1,4 @@
+import ../game { pass_idle_week, rich_game, set_till_of }
 import ../market { Buyer }
 import ../play { by_value, play_cart, play_week }
 
@@ -26,7 +27,7 @@ fn shown_belief(page: Str, rival: Rival, flower: Flower) -> Int? {
 test "on Monday, each rival aims at the price that Friday's report showed" {
   var aimed = Set<Rival>()
   for seed in 0..6 {
-    var game = Game.new(seed)
+    var game = rich_game(seed)
 
     // The player buys nothing in the second week, so the beliefs date from the first.
     play_carefully(edit game, 120)
@@ -60,7 +61,7 @@ fn marks(page: Str, row: Int) -> Set<Int> {
 fn places(prices: [Percent]) -> Set<Int> { Set.of(prices.map(price => 16 + price / 3)) }
 
 test "beliefs go by every week so far, and the player's marks by this week alone" {
-  var game = Game.new(each(1..4))
+  var game = rich_game(each(1..4))
   for price in [150, 70, 0] {
     play_carefully(edit game, price)
     page = report(game)
@@ -87,12 +88,13 @@ fn figures(game: Game, buyer: Buyer) -> Text {
   shop = game.shop(buyer)
   "{name(buyer)} {week.filled} {week.missed} {money(week.takings)} {money(week.spent)}"
     + " {signed(week.takings - week.spent)} {signed(shop.takings - shop.spent)}"
+    + " {money(20_00 + 20_00 * game.week())} {money(shop.till)}"
 }
 
 test "the table ranks every florist's figures, and only the best week is called a win" {
   var outcomes = Set<Bool>()
   for seed in 0..4 {
-    var game = Game.new(seed), wins = 0
+    var game = rich_game(seed), wins = 0
     for week in 1..=3 {
       play_carefully(edit game, 120)
       page = report(game)
@@ -134,4 +136,17 @@ test "where Noor's marks fall together, the scale says how many there are" {
   for at, flower in [Flower.tulip, :rose, :iris] {
     expect shown_belief(page, :noor, flower) == Int(prices[at])
   }
+}
+
+test "the report says which rivals are out, and that they paid no rent" {
+  var game = Game.new(1)
+  set_till_of(edit game, :rival(:vera), 39_99)
+  set_till_of(edit game, :rival(:noor), 99_99)
+  for _ in 0..2 { pass_idle_week(edit game) }
+  rows = report(game).lines()[4..10].map(line => line.words().list().join(" "))
+  expect rows[0] == "orders missed takings spent profit all weeks rent till"
+  expect rows[1].starts_with("You") and rows[1].ends_with(" $60.00 $0.00")
+  expect rows[3].starts_with("Noor") and rows[3].ends_with(" none $59.99")
+  expect rows[4].starts_with("Vera") and rows[4].ends_with(" none $39.99")
+  expect rows[5] == "Out of business: Vera in week 1, Noor in week 2"
 }
