@@ -2,7 +2,9 @@
 import ./accounts { totals }
 import ./game { Game }
 import ./market { money }
+import ./moves { Move, make_move, replay }
 import ./order { Order }
+import ./save { Save }
 
 // The price falls by one step in each beat.
 pub const beat_time = 50ms
@@ -17,9 +19,11 @@ pub type Notice = delivered(Order) | short(Order)
 
 pub type App {
   pub readonly game: Game,
+  // Every move that has been made in this game.
+  moves: List<Move> = [],
   pub mode: Mode = :reading_help,
   // How long the current phase has lasted.
-  pub readonly beats: Int = 0,
+  pub readonly beats: Size = 0,
   // The answer to the player's last try at a delivery. It stays until the next cart, if it's
   // still true.
   pub readonly notice: Notice? = none,
@@ -28,6 +32,12 @@ pub type App {
   claim if @notice is some(:short(order)) { not @game.player.can_fill(order) }
 
 pub fn App.new(seed: Int) -> App { App { game: Game.new(seed) } }
+
+pub fn App.to_save(self) -> Save { Save { seed: @game.seed, moves: @moves, beats: @beats } }
+
+pub fn App.from_save(save: Save) -> App {
+  App { game: replay(save.seed, save.moves), moves: save.moves, beats: save.beats }
+}
 
 pub fn App.start_season(edit self, seed: Int) {
   self = App { game: Game.new(seed), mode: :playing }
@@ -42,12 +52,19 @@ pub fn seed_other_than(seed: Int) -> Int {
 // Whether a cart is in the hall, so that the game moves on by itself.
 pub fn App.is_running(self) -> Bool { @game.lot() is not none }
 
+// The game changes only here, so no move is left out of a save.
+fn App.make(edit self, move: Move) {
+  make_move(edit @game, move)
+  @moves.push(move)
+  if @notice is some(:short(order)) and @game.player.can_fill(order) { @notice = none }
+}
+
 pub fn App.beat(edit self) {
   @beats += 1
   match @game.phase {
     :rolling_in(_) => if @beats >= beats_to_roll_in { @advance() }
     :bidding(_) => {
-      @game.tick()
+      @make(:tick)
       @beats = 0
     }
     :settled(_) => if @beats >= beats_after_sale { @advance() }
@@ -57,24 +74,26 @@ pub fn App.beat(edit self) {
 
 pub fn App.advance(edit self) {
   if @game.phase is not :rolling_in(_) { @notice = none }
-  @game.advance()
+  @make(:advance)
   @beats = 0
 }
 
-pub fn App.buy(edit self) {
-  @game.buy()
-  if @notice is some(:short(order)) and @game.player.can_fill(order) { @notice = none }
-}
+pub fn App.buy(edit self) { @make(:buy) }
 
 pub fn App.let_go(edit self) {
   if @game.phase is :settled(_) { return }
-  @game.let_go()
+  @make(:let_go)
   @beats = 0
 }
 
 pub fn App.fill(edit self, position: Size) {
   order = @game.player.orders.get(position) else return
-  @notice = if @game.fill(position) { :delivered(order) } else { :short(order) }
+  if @game.player.can_fill(order) {
+    @make(:fill(u8(position)))
+    @notice = :delivered(order)
+  } else {
+    @notice = :short(order)
+  }
 }
 
 // What's left on the terminal after the game.

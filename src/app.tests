@@ -1,5 +1,6 @@
-import ./game { rich_game }
-import ./play { play_cart }
+import random
+import ./game { is_same, rich_game }
+import ./play { by_value, play_cart }
 
 pub fn playing(game: Game) -> App { App { game, mode: :playing } }
 
@@ -35,4 +36,62 @@ test "the order that's chosen is the one delivered, and the farewell gives the p
 
   cost = game.carts.sum(cart => cart.stems * cart.flower.dollars * 180)
   expect app.farewell().contains("Profit in all: {money(chosen.pay - cost)}.")
+}
+
+// Does one thing, as a player might who buys with some care, and now and then presses a stray key.
+pub fn act(edit app: App, edit rng: random.Rng) {
+  match rng.below(400) {
+    0 => app.buy()
+    1 => app.let_go()
+    2..=20 => app.fill(rng.below(3))
+    else => if app.game.phase is :bidding(current)
+        and by_value(app.game, current.cart, 110) is some(price)
+        and current.price <= price
+        and app.game.player.can_pay(current.cart, current.price) {
+      app.buy()
+    } else if app.game.phase is :bidding(_) or app.is_running() and rng.below(4) > 0 {
+      app.beat()
+    } else {
+      app.advance()
+    }
+  }
+}
+
+pub fn reloaded(app: App) -> App {
+  App.from_save(Save.from_file(app.to_save().to_file()) else panic("the save should read back"))
+}
+
+test "a season that's saved and loaded again and again stays the same as one that never was" {
+  var phases = Set<Text>(), weeks = Set<Int>()
+  for seed in 0..8 {
+    var stayed = App.new(seed), left = App.new(seed)
+    var one = random.new(seed), other = random.new(seed), breaks = random.new(-seed)
+    while stayed.game.phase is not :season_over {
+      act(edit stayed, edit one)
+      act(edit left, edit other)
+      if breaks.below(if stayed.is_running() { 1500 } else { 4 }) > 0 { continue }
+
+      left = reloaded(left)
+      expect is_same(left.game, stayed.game) and left.beats == stayed.beats
+      phases.add(phase_name(left.game))
+      weeks.add(left.game.week())
+    }
+
+    expect is_same(left.game, stayed.game) and is_same(reloaded(left).game, stayed.game)
+    phases.add(phase_name(left.game))
+  }
+
+  expect phases.size == 7 and weeks.size == 4
+}
+
+fn phase_name(game: Game) -> Text {
+  match game.phase {
+    :morning => "morning"
+    :rolling_in(_) => "rolling in"
+    :bidding(_) => "bidding"
+    :settled(_) => "settled"
+    :evening(_) => "evening"
+    :week_over => "report"
+    :season_over => "last screen"
+  }
 }
