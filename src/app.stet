@@ -1,4 +1,5 @@
 // The game as it's played in real time.
+import io
 import ./accounts { totals }
 import ./game { Game }
 import ./market { money }
@@ -13,7 +14,13 @@ pub const beat_time = 50ms
 const beats_to_roll_in = 44
 const beats_after_sale = 36
 
-pub type Mode = playing | paused | reading_help
+pub type Mode =
+  | playing
+  | paused
+  | reading_help
+  // A saved season has been loaded. If the player confirms, one with this seed replaces it.
+  | offering(new_seed: Int)
+  | confirming(new_seed: Int)
 
 pub type Notice = delivered(Order) | short(Order)
 
@@ -27,6 +34,9 @@ pub type App {
   // The answer to the player's last try at a delivery. It stays until the next cart, if it's
   // still true.
   pub readonly notice: Notice? = none,
+  pub readonly is_save_due: Bool = true,
+  // Why the last save failed, if it did.
+  pub readonly save_problem: Text? = none,
 }
   // The player is never told that an order is short of stems while the buckets hold all of them.
   claim if @notice is some(:short(order)) { not @game.player.can_fill(order) }
@@ -35,8 +45,25 @@ pub fn App.new(seed: Int) -> App { App { game: Game.new(seed) } }
 
 pub fn App.to_save(self) -> Save { Save { seed: @game.seed, moves: @moves, beats: @beats } }
 
-pub fn App.from_save(save: Save) -> App {
-  App { game: replay(save.seed, save.moves), moves: save.moves, beats: save.beats }
+// Offers to carry on with this save, or else to start a season with `new_seed`.
+pub fn App.from_save(save: Save, new_seed: Int) -> App {
+  App {
+    game: replay(save.seed, save.moves),
+    moves: save.moves,
+    mode: :offering(new_seed),
+    beats: save.beats,
+    is_save_due: false,
+  }
+}
+
+// Until the player has chosen, the save file is left as it is.
+pub fn App.is_choosing(self) -> Bool { @mode is :offering(_) | :confirming(_) }
+
+// `store` writes the save file. A failure is noted, and isn't tried again until a save is next due.
+pub fn App.save(edit self, store: fn([u8]) fails io.Error) {
+  @is_save_due = false
+  @save_problem = none
+  store(@to_save().to_file()) catch e { @save_problem = e.unquoted() }
 }
 
 pub fn App.start_season(edit self, seed: Int) {
@@ -56,6 +83,9 @@ pub fn App.is_running(self) -> Bool { @game.lot() is not none }
 fn App.make(edit self, move: Move) {
   make_move(edit @game, move)
   @moves.push(move)
+
+  // A save takes a moment, so only a delivery causes one while a cart is for sale.
+  if move is :fill(_) or @game.phase is not :rolling_in(_) | :bidding(_) { @is_save_due = true }
   if @notice is some(:short(order)) and @game.player.can_fill(order) { @notice = none }
 }
 
@@ -78,7 +108,9 @@ pub fn App.advance(edit self) {
   @beats = 0
 }
 
-pub fn App.buy(edit self) { @make(:buy) }
+pub fn App.buy(edit self) {
+  if @game.phase is :bidding(_) { @make(:buy) }
+}
 
 pub fn App.let_go(edit self) {
   if @game.phase is :settled(_) { return }

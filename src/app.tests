@@ -58,7 +58,7 @@ pub fn act(edit app: App, edit rng: random.Rng) {
 }
 
 pub fn reloaded(app: App) -> App {
-  App.from_save(Save.from_file(app.to_save().to_file()) else panic("the save should read back"))
+  App.from_save(Save.from_file(app.to_save().to_file()) else panic("it should read back"), 0)
 }
 
 test "a season that's saved and loaded again and again stays the same as one that never was" {

@@ -7,27 +7,42 @@ import screen_io { ScreenIo }
 import terminal
 import extra/term_ui as ui
 import ./app { App }
+import ./save { Save }
 import ./view
 
 // An auction game: buy flowers as their price falls, before your rivals do.
 data Options {
-  seed: u32?,  // deal the same carts as another game with this seed
+  seed: u32?,       // deal the same carts as another game with this seed
+  save: cli.File?,  // keep the season in this file, and not in flowers.save
 }
 
-Options is cli.Cli { seed as "--seed N" }
+Options is cli.Cli { seed as "--seed N", save as "--save FILE" }
 
 // How long the program has to finish after a signal such as SIGTERM.
 const time_to_stop = 5s
 
+type Damaged {}
+
+// Offers the unfinished season that's saved here, if there is one.
+fn open_season(path: Path, new_seed: Int) -> App {
+  file = io.read(path) catch io.Error { reason: :missing, .. } { return App.new(new_seed) }
+  saved = App.from_save(Save.from_file(file) else fail Damaged {}, new_seed)
+  if saved.game.phase is :season_over { App.new(new_seed) } else { saved }
+}
+
 // Takes over the terminal, runs the view until it ends, and then puts the terminal back.
-fn run_on_screen(edit app: App) -> ui.Ending {
+fn run_on_screen(edit app: App, path: Path) -> ui.Ending {
   (ending, received) = terminal.full_screen(time_to_stop, screen => with ScreenIo = screen.io() {
     ui.run(
       edit app,
       ui.Options { uses_mouse: false },
-      (edit draft, edit provider) => with ui.View = edit provider { view.show(edit draft) },
+      (edit draft, edit provider) => with ui.View = edit provider {
+        view.show(edit draft, file => io.save(path, file))
+      },
     )
   })
+
+  if not app.is_choosing() { app.save(file => io.save(path, file)) }
 
   // If a signal stopped the program, it exits by that signal once main has returned.
   if received is some(signal) { Signals.exit_with_signal(signal) }
@@ -36,11 +51,20 @@ fn run_on_screen(edit app: App) -> ui.Ending {
 
 fn main() -> u8 {
   options = cli.read<Options>("flowers") catch e { return cli.report(e) }
-  var app = App.new(if options.seed is some(seed) { Int(seed) } else { Random.below(1_000_000) })
-  ending = run_on_screen(edit app) catch e {
+  path: Path = if options.save is some(file) { file.path() } else { "flowers.save" }
+  new_seed = if options.seed is some(seed) { Int(seed) } else { Random.below(1_000_000) }
+  var app = open_season(path, new_seed) catch e {
+    return match e {
+      io.Error(problem) => io.report(1, "flowers: can't read the save: {problem}")
+      Damaged(_) => io.report(1, "flowers: {path.display()} isn't a whole, undamaged save")
+    }
+  }
+
+  ending = run_on_screen(edit app, path) catch e {
     return io.report(1, "flowers: can't use the terminal: {e}")
   }
 
+  if app.save_problem is some(problem) { io.print_error("flowers: couldn't save: {problem}") }
   Console.print(app.farewell())
   match ending {
     :quit => 0

@@ -1,15 +1,18 @@
 // Which screen is shown, and what each key does.
+import io
 import extra/term_ui as ui
-import extra/tui { Frame }
+import extra/tui { Frame, Style }
 import ./app { App, beat_time, seed_other_than }
 import ./screen/ending
 import ./screen/hall
 import ./screen/help
+import ./screen/offer
 import ./screen/paint { page_columns, page_rows, put_keys }
 import ./screen/report
 
-// This runs again after every key or timer, so the state changes only inside a handler.
-pub fn show(edit app: App) {
+// This runs again after every key or timer, so the state changes only inside a handler, or when one
+// has made a save due. `store` writes the save file.
+pub fn show(edit app: App, store: fn([u8]) fails io.Error) {
   ui.with_size((columns, rows) => {
     if columns < page_columns or rows < page_rows {
       // The clock stops, since it isn't fair to sell a cart that the player can't see.
@@ -18,7 +21,14 @@ pub fn show(edit app: App) {
       return
     }
 
-    if app.mode is :playing { play(edit app) } else { wait(edit app) }
+    match app.mode {
+      :playing => play(edit app)
+      :paused | :reading_help => wait(edit app)
+      :offering(new_seed) => choose(edit app, new_seed)
+      :confirming(new_seed) => confirm(edit app, new_seed)
+    }
+
+    if app.is_save_due { app.save(store) }
     ui.canvas(
       (edit frame) => frame.put_frame(
         (columns - page_columns) / 2,
@@ -50,7 +60,7 @@ fn play(edit app: App) {
     if ui.is_pressed(:char(digit)) { app.fill(position) }
   }
 
-  // Q is next to 1 and 2, and a game isn't saved, so the first Q only pauses.
+  // Q is next to 1 and 2, so the first Q only pauses.
   if is_typed('p') or is_typed('q') { app.mode = :paused }
   if is_typed('h') { app.mode = :reading_help }
 }
@@ -61,9 +71,30 @@ fn wait(edit app: App) {
   if is_typed('q') { ui.quit() }
 }
 
+fn choose(edit app: App, new_seed: Int) {
+  if ui.is_pressed(:enter) {
+    app.mode = if app.is_running() { :paused } else { :playing }
+  }
+
+  if is_typed('n') { app.mode = :confirming(new_seed) }
+  if is_typed('q') { ui.quit() }
+}
+
+// Only Y confirms, so no key that's pressed twice can lose a season.
+fn confirm(edit app: App, new_seed: Int) {
+  if is_typed('y') { app.start_season(new_seed) }
+  if is_typed('n') or ui.is_pressed(:enter) or ui.is_pressed(:escape) {
+    app.mode = :offering(new_seed)
+  }
+
+  if is_typed('q') { ui.quit() }
+}
+
 fn page(app: App) -> Frame {
   var frame = Frame.new((page_columns, page_rows))
-  if app.mode is :reading_help {
+  if app.is_choosing() {
+    offer.draw(edit frame, app.game, app.mode is :confirming(_))
+  } else if app.mode is :reading_help {
     help.draw(edit frame)
   } else if app.game.phase is :week_over {
     report.draw(edit frame, app.game)
@@ -73,14 +104,21 @@ fn page(app: App) -> Frame {
     hall.draw(edit frame, app)
   }
 
+  if app.save_problem is not none {
+    frame.put(0, 0, " Couldn't save the season ", Style { ..paint.bad, reverse: true })
+  }
+
   put_keys(edit frame, keys(app))
   frame
 }
 
 fn keys(app: App) -> List<(Str, Str)> {
-  if app.mode is :reading_help { return [("Enter", "play"), ("Q", "quit")] }
-  if app.mode is :paused {
-    return [("Enter", "carry on"), ("Q", "quit without saving"), ("H", "help")]
+  match app.mode {
+    :offering(_) => return [("Enter", "carry on"), ("N", "start a new season"), ("Q", "quit")]
+    :confirming(_) => return [("Y", "yes, lose it"), ("N", "no, keep it"), ("Q", "quit")]
+    :reading_help => return [("Enter", "play"), ("Q", "quit")]
+    :paused => return [("Enter", "carry on"), ("Q", "save and quit"), ("H", "help")]
+    :playing => {}
   }
 
   main_keys: List<(Str, Str)> = match app.game.phase {

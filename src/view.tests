@@ -5,9 +5,11 @@ import ./game { Game, is_same, rich_game, with_bids }
 import ./lot { Bid, Limit }
 import ./market
 import ./play { play_week }
+import ./save { Save }
 import ./screen/hall { advice_on }
 
-type Player { app: App, session: ui.Session, screen: Text = "" }
+// `file` is what was last saved.
+type Player { app: App, session: ui.Session, screen: Text = "", file: List<u8> = [] }
 
 fn Player.new(size: (Int, Int) = (80, 24), seed: Int = 1) -> Player {
   var player = Player { app: App.new(seed), session: ui.Session.new(size) }
@@ -23,8 +25,12 @@ fn Player.in_game(game: Game) -> Player {
 
 fn Player.look(edit self) {
   edit app = @app
-  @screen =
-    @session.render((edit provider) => with ui.View = edit provider { show(edit app) }).text()
+  edit file = @file
+  @screen = @session
+    .render((edit provider) => with ui.View = edit provider {
+      show(edit app, contents => { file = copy contents })
+    })
+    .text()
 }
 
 fn Player.press(edit self, keys: Str) {
@@ -466,7 +472,7 @@ test "nothing moves or can be bought during a pause or the help" {
 test "it takes a second Q to quit" {
   var player = Player()
   player.press("q")
-  expect not player.session.has_quit() and player.screen.contains("quit without saving")
+  expect not player.session.has_quit() and player.screen.contains("save and quit")
   player.press("q")
   expect player.session.has_quit()
 }
@@ -509,4 +515,56 @@ test "only Space spends money, whatever else is pressed" (seed: u32, choices: [u
 
     expect key == " " or player.app.game.player.spent == spent
   }
+}
+
+// Starts again from what was last saved, with `--seed 5`.
+fn Player.restarted(self) -> Player {
+  app = App.from_save(Save.from_file(@file) else panic("there's no whole save"), 5)
+  var player = Player { app, session: ui.Session.new((80, 24)), file: @file }
+  player.look()
+  player
+}
+
+test "the season is saved after every cart, delivery and evening" {
+  var player = Player(seed: 179)
+  player.buy_carts([2])
+  expect is_same(player.restarted().app.game, player.app.game)
+  player.wait_for_cart(3)
+  player.wait(7)
+  player.press("2")
+  expect player.till() == "$102.40" and is_same(player.restarted().app.game, player.app.game)
+
+  // The carts that follow go to rivals or to nobody, in their own time or at N.
+  while player.app.game.results.size < 10 {
+    player.wait_for_clock()
+    if player.app.game.results.size % 2 == 0 { player.press("n") } else { player.wait_for_price(0) }
+    expect is_same(player.restarted().app.game, player.app.game)
+  }
+
+  player.finish_morning()
+  expect player.restarted().app.game.phase is :evening(_)
+}
+
+test "a saved season is replaced only once the player has confirmed it" {
+  var before = Player(seed: 179)
+  before.buy_carts([2])
+  var player = before.restarted()
+  expect player.screen.contains("Week 1 of 4, Monday") and player.screen.contains("$51.40")
+  player.press("y 1hn")
+  expect player.screen.contains("This one will be lost")
+  player.press(each("n", "\r"))
+  player.wait(100)
+  expect player.screen.contains("Press Enter to carry on") and player.file == before.file
+  expect is_same(player.app.game, before.app.game)
+
+  player.press("ny")
+  expect player.till() == "$100.00" and is_same(player.restarted().app.game, Game.new(5))
+}
+
+test "a season that was left in the evening comes back as it was, and isn't paused" {
+  var before = Player()
+  before.finish_morning()
+  var player = before.restarted()
+  player.press("\r")
+  expect player.screen == before.screen
 }

@@ -2,6 +2,7 @@
 //
 // Keep this to starting, a key or two and quitting. Test whole screens with a ui.Session.
 import exec
+import io
 import net
 import settings
 import tasks
@@ -15,11 +16,13 @@ fn wait_for(terminal: net.Conn, edit screen: tui.Pane, text: Str) {
   }
 }
 
-fn main() {
+// Runs the program in `folder`. Each step waits for some text, and then types some keys.
+fn play(folder: Path, steps: [(Str, Str)]) {
   program = settings.program("PROGRAM") else panic("PROGRAM isn't set")
   options = exec.Start {
     input: :terminal,
     output: :terminal,
+    folder,
     rows: 24,
     columns: 80,
     input_permit: exec.any_input(),
@@ -28,16 +31,25 @@ fn main() {
   :started(child) = exec.start(program, options) else panic("it didn't start")
   terminal = Exec.stream(child, :input) else panic("it has no terminal")
   var screen = tui.Pane.new(80, 24, 0)
-  wait_for(terminal, edit screen, "To win")
-  terminal.add("\r".bytes)
-  wait_for(terminal, edit screen, "Week 1 of 4, Monday")
-  terminal.add("\r".bytes)
-  wait_for(terminal, edit screen, "Going")
-  terminal.add(" ".bytes)
-  wait_for(terminal, edit screen, "Yours!")
-  terminal.add("qq".bytes)
+  for (text, keys) in steps {
+    wait_for(terminal, edit screen, text)
+    terminal.add(keys.bytes)
+  }
 
   // Read to the end, since it can't end while the terminal's buffer is full.
   while tasks.limit_waits(10s, () => terminal.next()) is not none {}
   if not exec.wait_for_end(child) is :exited(0) { panic("it didn't end cleanly") }
+}
+
+fn main() {
+  io.with_temp_folder(folder => {
+    play(folder, [
+      ("To win", "\r"),
+      ("Week 1 of 4, Monday", "\r"),
+      ("Going", " "),
+      ("Yours!", "qq"),
+    ])
+    if not io.exists("{folder}/flowers.save") { panic("it didn't save") }
+    play(folder, [("a season under way", "\r"), ("Paused.", "q")])
+  })
 }

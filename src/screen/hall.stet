@@ -1,13 +1,15 @@
 // The auction hall, from the morning's catalog to the evening's deliveries.
 import extra/tui { Frame }
 import ../app { App, Notice }
-import ../game { Game, weeks_per_season }
+import ../game { Game }
 import ../lot { Lot }
 import ../market { Flower, Rival, money, opening_price }
 import ../shop { Evening }
 import ./dial
 import ./order_book
-import ./paint { bad, faint, good, ink, name, plain, put_right, put_title, signed, stems, strong }
+import ./paint {
+  bad, date, faint, good, ink, name, plain, put_right, put_title, signed, stems, strong,
+}
 import ./stage
 
 const catalog_left = 55
@@ -20,8 +22,7 @@ const beats_to_leave = 26
 pub fn draw(edit frame: Frame, app: App) {
   game = app.game
   profit = signed(game.this_week(:you).profit())
-  date = "Week {game.week()} of {weeks_per_season}, {game.weekday()}"
-  put_title(edit frame, date, "This week {profit}")
+  put_title(edit frame, date(game), "This week {profit}")
   draw_catalog(edit frame, game)
   draw_absent(edit frame, game)
   order_book.draw(edit frame, game)

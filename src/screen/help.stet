@@ -23,7 +23,7 @@ const lines: List<(Text, Text)> = [
   ("To win", "Make more than any of them between Monday and Friday."),
 ]
 
-pub fn draw(edit frame: Frame) {
+pub fn draw_banner(edit frame: Frame) {
   for column in 0..page_columns by 3 {
     flower = Flower.all[column / 3 % Flower.all.size]
     head = column / 3 % 2
@@ -33,6 +33,10 @@ pub fn draw(edit frame: Frame) {
 
   frame.put(0, 3, "▔".repeat(page_columns), Style { color: :green })
   put_centered(edit frame, page_columns / 2, 5, "F L O W E R S   O N   T H E   C L O C K", strong)
+}
+
+pub fn draw(edit frame: Frame) {
+  draw_banner(edit frame)
   for row, (heading, line) in lines {
     frame.put(2, 7 + row, heading, paint.good)
     frame.put(15, 7 + row, line, plain)

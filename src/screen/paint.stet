@@ -1,5 +1,6 @@
 // The colors, names and small drawing helpers that the screens share.
 import extra/tui { Frame, Style }
+import ../game { Game, weeks_per_season }
 import ../market { Buyer, Cents, Flower, money }
 
 // Every screen is laid out on a page of this size.
@@ -38,6 +39,8 @@ pub table name(buyer: Buyer) -> Str {
 pub fn stems(count: Int, flower: Flower) -> Text {
   "{count} {if count == 1 { flower.name } else { flower.plural }}"
 }
+
+pub fn date(game: Game) -> Text { "Week {game.week()} of {weeks_per_season}, {game.weekday()}" }
 
 pub fn signed(profit: Cents) -> Text {
   if profit > 0 { "+{money(profit)}" } else { money(profit) }
