@@ -18,6 +18,8 @@ pub type Mode =
   | playing
   | paused
   | reading_help
+  // The player has asked to quit, but the season couldn't be saved.
+  | warning
   // A saved season has been loaded. If the player confirms, one with this seed replaces it.
   | offering(new_seed: Int)
   | confirming(new_seed: Int)
@@ -37,6 +39,8 @@ pub type App {
   pub readonly is_save_due: Bool = true,
   // Why the last save failed, if it did.
   pub readonly save_problem: Text? = none,
+  // Whether the player left by Ctrl-C.
+  pub is_interrupted: Bool = false,
 }
   // The player is never told that an order is short of stems while the buckets hold all of them.
   claim if @notice is some(:short(order)) { not @game.player.can_fill(order) }
@@ -68,6 +72,15 @@ pub fn App.save(edit self, store: fn([u8]) fails io.Error) {
 
 pub fn App.start_season(edit self, seed: Int) {
   self = App { game: Game.new(seed), mode: :playing }
+}
+
+// Saves, and says whether the player may now leave. If that fails, they're warned first.
+pub fn App.try_to_leave(edit self, store: fn([u8]) fails io.Error) -> Bool {
+  if @is_choosing() { return true }
+  @save(store)
+  if @save_problem is none or @mode is :warning { return true }
+  @mode = :warning
+  false
 }
 
 // A random seed that isn't the one given.

@@ -4,6 +4,7 @@
 import cli
 import io
 import screen_io { ScreenIo }
+import system
 import terminal
 import extra/term_ui as ui
 import ./app { App }
@@ -42,7 +43,8 @@ fn run_on_screen(edit app: App, path: Path) -> ui.Ending {
     )
   })
 
-  if not app.is_choosing() { app.save(file => io.save(path, file)) }
+  // The view saves before it quits, but it isn't told of a signal or of the end of the input.
+  if ending is :interrupted and not app.is_choosing() { app.save(file => io.save(path, file)) }
 
   // If a signal stopped the program, it exits by that signal once main has returned.
   if received is some(signal) { Signals.exit_with_signal(signal) }
@@ -64,10 +66,10 @@ fn main() -> u8 {
     return io.report(1, "flowers: can't use the terminal: {e}")
   }
 
-  if app.save_problem is some(problem) { io.print_error("flowers: couldn't save: {problem}") }
-  Console.print(app.farewell())
-  match ending {
-    :quit => 0
-    :interrupted => 130  // as a shell reports Ctrl-C
+  if app.save_problem is some(problem) {
+    Log.line("flowers: couldn't save: {system.unquoted_line(problem)}")
   }
+
+  Console.print(app.farewell())
+  if ending is :interrupted or app.is_interrupted { 130 } else { 0 }  // as a shell reports Ctrl-C
 }

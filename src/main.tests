@@ -180,3 +180,18 @@ test "a power cut at any point in a save leaves the last one whole, or the new o
   game = saved_game("flowers.save")
   expect game.seed == 179 and game.phase is :morning | :settled(_)
 }
+
+test "with a save in a folder that doesn't exist, the game plays, and says that it couldn't save" {
+  run_as_written()
+  Env.arguments = ["--save", "nowhere/game"]
+  Stdin.after(1s, "\r\r")
+  Stdin.after(3300ms, " ")
+  Stdin.after(4s, "qq")
+  Stdin.after(5s, "q")
+  expect main() == 0 and Fs.files.is_empty()
+  for text in ["Yours!", "Couldn't save the season", "will be lost"] {
+    expect Stdout.out.contains(text)
+  }
+
+  expect Log.lines == ["flowers: couldn't save: nowhere/game: no such file or folder"]
+}

@@ -9,21 +9,33 @@ import ./screen/help
 import ./screen/offer
 import ./screen/paint { page_columns, page_rows, put_keys }
 import ./screen/report
+import ./screen/warning
 
 // This runs again after every key or timer, so the state changes only inside a handler, or when one
 // has made a save due. `store` writes the save file.
 pub fn show(edit app: App, store: fn([u8]) fails io.Error) {
   ui.with_size((columns, rows) => {
-    if columns < page_columns or rows < page_rows {
+    is_too_small = columns < page_columns or rows < page_rows
+    if is_too_small or app.mode is not :playing {
+      if is_typed('q') and app.try_to_leave(store) { ui.quit() }
+    }
+
+    if ui.is_pressed(:char('c'), mods: :ctrl) and app.try_to_leave(store) {
+      app.is_interrupted = true
+      ui.quit()
+    }
+
+    if is_too_small {
+      if app.mode is :warning { ui.text("Couldn't save! Press Q to quit anyway.") }
+
       // The clock stops, since it isn't fair to sell a cart that the player can't see.
       ui.text("Make the window at least {page_columns} by {page_rows} to play, or press Q to quit.")
-      if is_typed('q') { ui.quit() }
       return
     }
 
     match app.mode {
       :playing => play(edit app)
-      :paused | :reading_help => wait(edit app)
+      :paused | :reading_help | :warning => wait(edit app)
       :offering(new_seed) => choose(edit app, new_seed)
       :confirming(new_seed) => confirm(edit app, new_seed)
     }
@@ -68,7 +80,6 @@ fn play(edit app: App) {
 fn wait(edit app: App) {
   if ui.is_pressed(:enter) or is_typed('p') { app.mode = :playing }
   if is_typed('h') { app.mode = :reading_help }
-  if is_typed('q') { ui.quit() }
 }
 
 fn choose(edit app: App, new_seed: Int) {
@@ -77,7 +88,6 @@ fn choose(edit app: App, new_seed: Int) {
   }
 
   if is_typed('n') { app.mode = :confirming(new_seed) }
-  if is_typed('q') { ui.quit() }
 }
 
 // Only Y confirms, so no key that's pressed twice can lose a season.
@@ -86,14 +96,14 @@ fn confirm(edit app: App, new_seed: Int) {
   if is_typed('n') or ui.is_pressed(:enter) or ui.is_pressed(:escape) {
     app.mode = :offering(new_seed)
   }
-
-  if is_typed('q') { ui.quit() }
 }
 
 fn page(app: App) -> Frame {
   var frame = Frame.new((page_columns, page_rows))
   if app.is_choosing() {
     offer.draw(edit frame, app.game, app.mode is :confirming(_))
+  } else if app.mode is :warning and app.save_problem is some(problem) {
+    warning.draw(edit frame, problem)
   } else if app.mode is :reading_help {
     help.draw(edit frame)
   } else if app.game.phase is :week_over {
@@ -118,6 +128,7 @@ fn keys(app: App) -> List<(Str, Str)> {
     :confirming(_) => return [("Y", "yes, lose it"), ("N", "no, keep it"), ("Q", "quit")]
     :reading_help => return [("Enter", "play"), ("Q", "quit")]
     :paused => return [("Enter", "carry on"), ("Q", "save and quit"), ("H", "help")]
+    :warning => return [("Enter", "carry on"), ("Q", "quit without saving")]
     :playing => {}
   }
 

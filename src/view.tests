@@ -9,7 +9,13 @@ import ./save { Save }
 import ./screen/hall { advice_on }
 
 // `file` is what was last saved.
-type Player { app: App, session: ui.Session, screen: Text = "", file: List<u8> = [] }
+type Player {
+  app: App,
+  session: ui.Session,
+  screen: Text = "",
+  file: List<u8> = [],
+  is_disk_full: Bool = false,
+}
 
 fn Player.new(size: (Int, Int) = (80, 24), seed: Int = 1) -> Player {
   var player = Player { app: App.new(seed), session: ui.Session.new(size) }
@@ -26,9 +32,13 @@ fn Player.in_game(game: Game) -> Player {
 fn Player.look(edit self) {
   edit app = @app
   edit file = @file
+  is_disk_full = @is_disk_full
   @screen = @session
     .render((edit provider) => with ui.View = edit provider {
-      show(edit app, contents => { file = copy contents })
+      show(edit app, contents => {
+        if is_disk_full { fail io.error("flowers.save", :full) }
+        file = copy contents
+      })
     })
     .text()
 }
@@ -567,4 +577,53 @@ test "a season that was left in the evening comes back as it was, and isn't paus
   var player = before.restarted()
   player.press("\r")
   expect player.screen == before.screen
+}
+
+test "a failed save is noted while play goes on, until one works" {
+  var player = Player(seed: 179)
+  player.is_disk_full = true
+  player.buy_carts([2])
+  player.wait_for_cart(4)
+  expect player.screen.contains("Couldn't save the season") and player.advice().size == 3
+  expect player.screen.contains("Week 1 of 4, Monday") and player.till() == "$51.40"
+
+  player.is_disk_full = false
+  player.press("n")
+  expect not player.screen.contains("Couldn't save")
+  expect is_same(player.restarted().app.game, player.app.game)
+}
+
+test "every way of quitting warns first if the season can't be saved, even if it last could" {
+  (keys, size) = each(
+    ("qq", (80, 24)),
+    ("pq", (80, 24)),
+    ("hq", (80, 24)),
+    ("\x03", (80, 24)),
+    ("q", (79, 24)),
+    ("\x03", (79, 24)),
+  )
+
+  var player = Player()
+  player.wait_for_clock()
+  player.session.resize(size)
+  player.look()
+  player.is_disk_full = true
+  player.press(keys)
+  player.wait(20)
+  expect player.screen.contains("Couldn't save") and not player.session.has_quit()
+  expect player.app.game.lot()?.price == 180
+
+  player.press(each("q", "\x03"))
+  expect player.session.has_quit()
+}
+
+test "a player who carries on after a warning is warned again the next time" {
+  var player = Player()
+  player.is_disk_full = true
+  for _ in 0..2 {
+    player.press("qq")
+    expect player.screen.contains("will be lost") and player.screen.contains("flowers.save")
+    player.press("\r")
+    expect player.screen.contains("Your orders") and not player.session.has_quit()
+  }
 }
