@@ -10,17 +10,20 @@ const lines: List<(Text, Text)> = [
   ),
   ("", "Press Space to buy the whole cart, or N to let it go. The"),
   ("", "first florist to jump in gets it, so how long dare you wait?"),
-  ("", ""),
   ("Your shop", "An order pays only when you have every stem for it. Orders that"),
   ("", "are ready go out after the auction, or at once if you press"),
   ("", "their number. Stems wilt, and you pay for the spare ones too."),
-  ("", ""),
   ("Your rivals", "They can't see your orders, but they remember what you paid,"),
   ("", "and try to jump in just ahead of you. Vera goes by your last"),
   ("", "few buys, Piet has a long memory, and Noor keeps notes on each"),
   ("", "flower. A few cheap buys may lull them into waiting longer."),
-  ("", ""),
-  ("To win", "Make more than any of them between Monday and Friday."),
+  ("Your till", "You start with $100, and can't bid more than you have. To raise"),
+  ("", "cash, deliver early. Each Friday brings rent: $40, $60, $80 and"),
+  ("", "then $100. A florist who can't pay it goes out of business."),
+  ("To win", "Pay all four rents, and end with more in your till than any"),
+  ("", "rival that's left. The best profit of a week wins that week."),
+  ("Coming back", "The season is saved as you play and when you quit, in"),
+  ("", "flowers.save or the file that you name with --save."),
 ]
 
 pub fn draw_banner(edit frame: Frame) {
@@ -32,13 +35,19 @@ pub fn draw_banner(edit frame: Frame) {
   }
 
   frame.put(0, 3, "▔".repeat(page_columns), Style { color: :green })
-  put_centered(edit frame, page_columns / 2, 5, "F L O W E R S   O N   T H E   C L O C K", strong)
+  put_centered(edit frame, page_columns / 2, 4, "F L O W E R S   O N   T H E   C L O C K", strong)
 }
 
 pub fn draw(edit frame: Frame) {
   draw_banner(edit frame)
   for row, (heading, line) in lines {
-    frame.put(2, 7 + row, heading, paint.good)
-    frame.put(15, 7 + row, line, plain)
+    frame.put(2, 6 + row, heading, paint.good)
+    frame.put(15, 6 + row, line, plain)
   }
+}
+
+test "the whole help fits above the keys" {
+  var frame = Frame.new((page_columns, paint.page_rows - 1))
+  draw(edit frame)
+  expect lines.all(((heading, line)) => frame.text().contains("  {heading.pad_end(13)}{line}"))
 }
