@@ -3,9 +3,9 @@ import io
 import ./accounts { totals }
 import ./game { Game }
 import ./market { money }
-import ./moves { Move, make_move, replay }
+import ./moves { Move, after_move, played, replay }
 import ./order { Order }
-import ./save { Save }
+import ./save { Save, reads_back }
 
 // The price falls by one step in each beat.
 pub const beat_time = 50ms
@@ -42,6 +42,8 @@ pub type App {
   // Whether the player left by Ctrl-C.
   pub is_interrupted: Bool = false,
 }
+  // The seed and the moves, which are what's saved, always give the game as it stands.
+  claim identical(played(@game.seed, @moves), some(@game))
   // The player is never told that an order is short of stems while the buckets hold all of them.
   claim if @notice is some(:short(order)) { not @game.player.can_fill(order) }
 
@@ -94,7 +96,7 @@ pub fn App.is_running(self) -> Bool { @game.lot() is not none }
 
 // The game changes only here, so no move is left out of a save.
 fn App.make(edit self, move: Move) {
-  make_move(edit @game, move)
+  @game = after_move(@game, move)
   @moves.push(move)
 
   // A save takes a moment, so only a delivery causes one while a cart is for sale.
@@ -146,4 +148,15 @@ pub fn App.farewell(self) -> Text {
   profit = money(totals(@game.player).profit())
   "Week {@game.week()}, {@game.weekday()}. Profit in all: {profit}. Weeks won: {@game.weeks_won}.\n"
     + "To be dealt the same carts again, add --seed {@game.seed}"
+}
+
+// Nothing calls this. It saves and loads, so that its claim is about the real file's bytes. They
+// give back the very same game, in which the same keys then do the same things.
+pub fn comes_back(app: App, new_seed: Int) -> App? {
+  claim result is some(back) and identical(back.game, app.game) and back.beats == app.beats
+
+  save = app.to_save()
+  file = save.to_file()
+  proof reads_back(save)
+  App.from_save(try Save.from_file(file), new_seed)
 }

@@ -284,7 +284,8 @@ pub fn Game.has_won_week(self) -> Bool {
 }
 
 fn Game.open_morning(edit self, today: Day) {
-  proved require today == @player.nights
+  proved require today == @player.nights and today < 20 and @player.out_in is none
+  proved require today / 5 == weeks_ended(@today, @phase)
 
   // A rival's new orders follow from its own deal and its own book, and not from the player's.
   // One that's out gets none.
@@ -350,7 +351,7 @@ pub fn Game.advance(edit self) {
     :evening(_) if (@today + 1) % weekdays.size == 0 => {
       (week, rent) = (@week(), @rent())
       @player.pay_rent(week, rent)
-      for edit shop in @rivals { shop.pay_rent(week, rent) }
+      for who in Rival.all { @rivals[Int(who)].pay_rent(week, rent) }
       @phase = :week_over
       if @has_won_week() { @weeks_won += 1 }
     }
@@ -359,6 +360,7 @@ pub fn Game.advance(edit self) {
     :week_over => {
       var opening = [Accounts {}; 4]
       for seat, buyer in buyers { opening[seat] = totals(@shop(buyer)) }
+      prove buyers.all(buyer => is_total(opening[buyer.seat()], @shop(buyer)))
       @on_monday = opening
       @sales_before_monday = @sales.size
       @open_morning(@today + 1)

@@ -52,6 +52,10 @@ fn run_on_screen(edit app: App, path: Path) -> ui.Ending {
 }
 
 fn main() -> u8 {
+  // A file that can't be read, or is damaged, is left untouched.
+  claim before io.save(_, _) { open_season returned _ }
+  claim never uses files except [io.read, io.save]
+
   options = cli.read<Options>("flowers") catch e { return cli.report(e) }
   path: Path = if options.save is some(file) { file.path() } else { "flowers.save" }
   new_seed = if options.seed is some(seed) { Int(seed) } else { Random.below(1_000_000) }

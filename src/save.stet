@@ -24,6 +24,8 @@ pub fn Save.from_file(file: [u8]) -> Save? {
   bytes.try_decode<Save>(file[..end])
 }
 
+pub proof fn reads_back(save: Save) { claim Save.from_file(save.to_file()) == save }
+
 test "a save reads back" (save: Save) { expect Save.from_file(save.to_file()) == save }
 
 test "a save that's cut short, added to or changed in any one byte is refused" {

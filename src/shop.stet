@@ -193,11 +193,12 @@ fn Shop.fill_all(edit self) -> List<Order> {
   }
 
   claim @orders.all(order => is_short(old self, result, order))
+  claim @till >= old @till
 
   var filled = List<Order>(), position: Size = 0
   while position < @orders.size {
     invariant is_permutation(old @orders, filled + @orders)
-    invariant @filled == old @filled + filled.size
+    invariant @filled == old @filled + filled.size and @till >= old @till
     invariant every flower: Flower {
       @held(flower) == (old self).held(flower) - filled.sum(done => done.bouquet.takes(flower))
         and @bucket(flower).stems == stems_left(old self, filled, flower)
@@ -237,7 +238,7 @@ pub fn Shop.close(edit self, today: Day) -> Evening {
   claim @nights == today + 1
 
   // Closing the shop costs nothing, and no order outlives its last day.
-  claim @spent == old @spent and @orders.all(order => order.due > today)
+  claim @spent == old @spent and @till >= old @till and @orders.all(order => order.due > today)
 
   // Each order is filled, missed or kept, and none is missed before its last day.
   claim is_permutation(old @orders, result.filled + result.missed + @orders)
