@@ -1,3 +1,4 @@
+import codec
 import random
 import ./game { is_same, rich_game }
 import ./play { by_value, play_cart }
@@ -94,4 +95,23 @@ fn phase_name(game: Game) -> Text {
     :week_over => "report"
     :season_over => "last screen"
   }
+}
+
+// A save holds only moves, so a change to the rules or the deal changes the seasons that players
+// have saved. If either of these two tests fails, old saves need to be converted or refused.
+test "a file that the first release with saves wrote still opens" {
+  hex = "8334071e0ae9ec783ec0b154c0474ec0b154c0b154c0f26b"
+    + "c0be12c0b154c0474ec0b154c0474ec0b154c0474ec0b154c0b154"
+    + "c0f26b".repeat(48)
+    + "0018b3a668c17e"
+  file = codec.from_hex(hex) else panic("it should be hex")
+  game = App.from_save(Save.from_file(file) else panic("it should open"), 0).game
+  expect game.seed == 179 and game.player.till == 51_67 and game.lot()?.price == 132
+}
+
+test "the same moves give the season that they did in that release" {
+  var app = App.new(6), rng = random.new(6)
+  while app.game.phase is not :season_over { act(edit app, edit rng) }
+  expect app.game.week() == 4
+  expect market.buyers.map(buyer => app.game.shop(buyer).till) == [218, 19415, 24263, 23702]
 }

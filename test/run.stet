@@ -7,6 +7,7 @@ import net
 import settings
 import tasks
 import extra/tui
+import /src/app { App }
 
 // Plays the program's output on `screen`, which is a terminal emulator, until that shows `text`.
 fn wait_for(terminal: net.Conn, edit screen: tui.Pane, text: Str) {
@@ -41,6 +42,26 @@ fn play(folder: Path, steps: [(Str, Str)]) {
   if not exec.wait_for_end(child) is :exited(0) { panic("it didn't end cleanly") }
 }
 
+// A season at its fourth report, in which no cart was let go, so its save is about as long as any.
+fn long_season() -> App {
+  for seed in 0..100 {
+    var app = App.new(seed)
+    while app.game.phase is not :week_over or not app.game.is_last_week() {
+      if app.game.phase is :bidding(current)
+          and current.price <= 100
+          and app.game.player.short_of(current.cart.flower) * 2 >= current.cart.stems {
+        app.buy()
+      }
+
+      if app.is_running() { app.beat() } else { app.advance() }
+    }
+
+    if app.game.week() == 4 { return app }
+  }
+
+  panic("no season lasted four weeks")
+}
+
 fn main() {
   io.with_temp_folder(folder => {
     play(folder, [
@@ -51,5 +72,13 @@ fn main() {
     ])
     if not io.exists("{folder}/flowers.save") { panic("it didn't save") }
     play(folder, [("a season under way", "\r"), ("Paused.", "q")])
+
+    io.save("{folder}/flowers.save", long_season().to_save().to_file())
+    play(folder, [
+      ("Week 4 of 4, Friday", "\r"),
+      ("end of week 4", "\r"),
+      ("end of the season", "qq"),
+    ])
+    play(folder, [("To win", "q")])
   })
 }
