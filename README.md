@@ -3,22 +3,24 @@
 An auction game for the terminal. Each cart of flowers starts dear and gets cheaper until someone
 buys it. You need its stems for your bouquet orders, before they wilt. So do three rival florists,
 who remember the prices at which you jumped in, and try to get there first. Every Friday you see
-your profit, and what each of them has come to believe about you. A week takes about five minutes.
+your profit, and what each of them has come to believe about you. A week takes about five minutes,
+and a season has four.
 
     stet build
-    tmp/main              # a new game
-    tmp/main --seed 11    # the same carts every time
+    tmp/main                  # a new season, or the one that's saved
+    tmp/main --seed 11        # a new season has the same carts every time
+    tmp/main --save my.save   # keep the season in this file
 
 It needs a terminal of at least 80 by 24 that shows Unicode.
 
 | Key | What it does |
 |-|-|
-| Space | Buys the whole cart at the price on the clock |
-| N | Lets the cart go |
+| Space | Buys the whole cart at the price on the clock, if your till can pay |
+| N | Lets the cart go. On the last screen, or when a saved season is offered, starts a new one |
 | 1, 2, 3 | Delivers that order now. Otherwise, orders that are ready go out after the auction |
 | Enter | Goes on to the next screen |
 | P, H | Pauses, or shows the help |
-| Q | Pauses, and quits if you press it again |
+| Q | Pauses, and saves and quits if you press it again |
 
 After the auction, orders go out from the top of your book: the soonest due first, then the one that
 pays more, and then the one that came in first. Closing doesn't search for the best mix, so one dear
@@ -29,6 +31,27 @@ The advice beside the clock says what a cart would finish, as in "to finish a $2
 would take the stems of an order that's ready, it adds "in place of $51.00", which is red if the
 evening would pay no more for the trade.
 
+## The season
+**The till.** Every florist starts with $100.00. You pay for a cart when you buy it, and an order
+pays when it's delivered, so delivering early raises cash during the auction. While a cart costs
+more than you have, Space does nothing, and the hall says "You can pay from 107%" or "You can't
+afford it". Rivals can't bid more than their tills hold, either.
+
+**The rent.** After each Friday's closing, everyone pays rent: $40, $60, $80 and then $100. A
+florist who can't pay it all pays nothing, and goes out of business. A rival that's out bids no
+more, and you needn't beat it in later weeks. A week's profit, and its win, leave the rent out.
+
+**The end.** The season ends after the fourth report, or the one in which you go out. You win if
+you're still in business, with more in your till than every rival that is. A tie isn't a win.
+
+**Coming back.** The season is saved in flowers.save in the current folder, or the file that
+`--save` names. That happens after every cart, delivery and evening, and when you leave by Q,
+Ctrl-C, SIGTERM or closing the terminal. Next time, Enter carries on, with any cart paused at the
+same price. N starts a new season, with `--seed` if you gave one, once you've confirmed with Y. If
+the file can't be read or is damaged, the game names it, leaves it alone and exits with 1, so move
+it or name another. If saving fails, the top of the screen says so, play goes on, and quitting warns
+you first.
+
 NOTES.md has the finer rules.
 
 ## What's proved
@@ -37,13 +60,16 @@ The numbers are those of the rules in NOTES.md.
 1. **Limits.** A cart's limits are worked out before its clock starts, each from that rival's own
    shop, the cart and the earlier sales. No bid is left out, and none moves afterward. A rival bids
    only for a flower that it's short of, and no more than it thinks the cart is worth. It always
-   bids for such a cart if it puts that at 54% or more. Its new orders are dealt without regard to
-   yours, and a delivery of yours changes nothing outside your shop.
+   bids for such a cart if it puts that at 54% or more, is in business and can pay 30%. It lowers
+   its limit only to the most that its till can pay, and that bid isn't one to gloat over. A rival
+   that's out makes no bid and gets no new order. Its new orders are dealt without regard to yours,
+   and a delivery of yours changes nothing outside your shop.
    *Only tested:* how it values a cart, and that your orders have no other roundabout effect on it.
 2. **Sales.** Each cart in the catalog comes up once, in order, and is sold once at most. Its price
    starts at the top and falls one step a tick. If you buy while it's falling, it's yours at that
-   price. A rival buys just when the clock reaches its limit, and equal limits go to Vera, then
-   Piet, then Noor. Each florist receives, and is charged for, exactly the carts that it won.
+   price if your till can pay, and otherwise nothing changes. A rival buys just when the clock
+   reaches its limit, and equal limits go to Vera, then Piet, then Noor. Each florist receives, and
+   is charged for, exactly the carts that it won.
 3. **Stems.** In every shop, each stem bought is held, sold or wilted. It arrives with the days that
    its cart said, and those that would wilt first are used first. Every shop closes exactly once a
    day, Friday included. That wilts only the stems on their last day, and ages the rest by one.
@@ -55,24 +81,35 @@ The numbers are those of the rules in NOTES.md.
    stems.
 5. **Profit.** A week's profit is what orders have paid since Monday morning, less what that week's
    carts cost. A week ends on every Friday and no other day, and then adds one win just if you made
-   more than every rival. Its counts of orders and stems are those since Monday morning, and the
-   stems add up: those carried in or bought are sold, wilted or held.
+   more than every rival that began it in business. Its counts of orders and stems are those since
+   Monday morning, and the stems add up: those carried in or bought are sold, wilted or held.
 6. **Beliefs.** What a rival believes is a price at which you really bought: the middle one, or the
    higher of two, of your last 3 buys for Vera, 15 for Piet, and 3 of that flower for Noor. If it
-   needs the flower, it bids at least 7, 2 or 4 steps above that, provided that it can afford to and
-   that this is below the opening price. Whenever the report works out a rival's belief, it uses the
-   same function and the same sales as the bidding.
+   needs the flower, it bids at least 7, 2 or 4 steps above that, provided that the cart is worth
+   that much to it, its till can pay and this is below the opening price. Whenever the report works
+   out a rival's belief, it uses the same function and the same sales as the bidding.
    *Only tested:* that the report then prints that price, in the right place.
-7. **Closing.** Every shop's book has the soonest due first, and the dearer first within a day. A new
-   order goes below any that it ties. Closing never leaves an order unfilled for the sake of one
+7. **Closing.** Every shop's book has the soonest due first, and the dearer first within a day. A
+   new order goes below any that it ties. Closing never leaves an order unfilled for the sake of one
    that's due later, or of a cheaper one that's due the same day.
    *Only tested:* that two orders which tie stay in that order overnight, and are filled in it.
-8. **Advice.** The orders that a cart is found to finish are just those that it would make ready, and
-   those that it displaces are just those that would stop being ready. The pay of the first, less
-   that of the second, is exactly what buying the cart would change the takings by, if the shop then
-   closed.
+8. **Advice.** The orders that a cart is found to finish are just those that it would make ready,
+   and those that it displaces are just those that would stop being ready. The pay of the first,
+   less that of the second, is exactly what buying the cart would change the takings by, if the shop
+   then closed. A cart that your till can't pay for is judged as if it could.
    *Only tested:* that the hall prints those sums for the cart on the clock, in the right words and
    colors, and covers nothing else.
+9. **Tills.** Every till is exactly $100, plus what its orders paid, less its carts and its rent,
+   and is never below zero. Each florist pays $40, $60, $80 and $100, once each, as those weeks end.
+   If its till is short, it pays nothing and is out for good. The highest price that a till is found
+   to cover is one that it can pay, and no higher one is. The season ends after the fourth report or
+   the one in which you go out, and no other. It counts as won just if you're in business, with more
+   than every rival that is.
+   *Only tested:* the last screen's ranking, and that the screens print these figures and verdicts.
+10. **Saves.** Turning a season into a save's bytes and loading those gives back exactly the same
+    game, at any point. Nothing is saved unless the file was first opened without a failure.
+    *Only tested:* when the game saves, that a damaged file is refused, that a power cut leaves a
+    whole save, and the offer and the warnings.
 
 The proofs are about calls that finish. They don't rule out a crash, and sums of money and counts
 of stems are checked for overflow as the game runs.
@@ -82,12 +119,18 @@ of stems are checked for overflow as the game runs.
 - That the hall marks the ready orders, and shows when each is due.
 - That no text or color in the hall depends on a losing limit.
 - The deal: the sizes of carts, and what orders pay and when they're due.
-- That all four shops agree with a plain version of the rules, over 11 days of random play. That
-  version, src/model.tests, takes the deal and the rivals' limits from the real code.
-- That careful buying beats both haste and greed, and wins some weeks but not all.
+- That all four shops agree with a plain version of the rules, over whole seasons of random play.
+  That version, src/model.tests, takes from the real code the deal, and what each rival would bid if
+  money were no object.
+- That careful buying beats both haste and greed, and wins some weeks but not all, for a player
+  whose till never runs out.
 
 ## The code
 src/game.stet runs the auction, with no screen and no timers, from lot.stet (the clock), shop.stet
 and bucket.stet (orders and stems), belief.stet and rival.stet (the rivals), and supply.stet (the
-deal). src/trade.stet works out what a cart would finish and displace. src/app.stet adds the timing,
-src/view.stet has the keys, and src/screen/ draws.
+deal). src/trade.stet works out what a cart would finish and displace. src/standings.stet ranks the
+season. src/app.stet adds the timing, src/view.stet has the keys, and src/screen/ draws.
+
+A save (src/save.stet) holds the seed and every move (src/moves.stet), and loading plays them again.
+So a change to the rules or the deal also changes the seasons that are already saved. Two tests in
+src/app.tests are there to notice that.
