@@ -3,8 +3,8 @@
 ## Open questions
 1. Should a week that ends in a loss count as won, once all three rivals are out? It does now, since
    there's nobody left to beat. It has no bearing on who wins the season.
-2. Should a season that hasn't been played at all be saved? It is now, since leaving always saves. So
-   if you start the game and quit at once, the next start offers that season, even with `--seed`.
+2. Should a season that hasn't been played at all be saved? It is now, since leaving always saves.
+   So if you start the game and quit at once, the next start offers that season, even with `--seed`.
 
 ## Rules that must always hold
 1. Rivals can't cheat. Each sets its limit before the price starts to fall, from its own needs and
@@ -31,8 +31,8 @@
 - A cart is paid for when it's bought, and an order pays in when it's delivered. While a cart costs
   more than the till holds, Space does nothing, and the hall gives the highest price that the player
   can pay. That's by the till alone, without the orders that are ready. The advice is still shown.
-- The rent is taken between Friday's evening and the report, so the evening shows the till before it.
-  A florist who can't pay it all pays nothing, keeps its till and is out of business.
+- The rent is taken between Friday's evening and the report, so the evening shows the till before
+  it. A florist who can't pay it all pays nothing, keeps its till and is out of business.
 - A rival that's out bids no more and gets no new orders. Its stems wilt and its orders lapse as
   usual. The report lists it last in later weeks, and still shows what it believes.
 - The last screen ranks those in business by till, and then the others, latest out first. Those who
@@ -45,14 +45,14 @@
   it. Equal limits go to Vera, then Piet, then Noor. Losing limits are never shown.
 - Every shop is topped up to three orders each morning. An order pays about 170% to 220% of its
   stems' usual prices, and is due one to three days later. Missing one costs nothing but its pay.
-- Every shop's book lists the soonest due first. Of orders that are due on the same day, the one that
-  pays more goes first, and if they pay the same, the one that came in first. So a new order can go
-  above an old one.
+- Every shop's book lists the soonest due first. Of orders that are due on the same day, the one
+  that pays more goes first, and if they pay the same, the one that came in first. So a new order
+  can go above an old one.
 - After the auction, every order that can be filled is, in the book's order, and none can be held
   back. Only then do orders lapse and stems wilt. The stems that would wilt first are used first.
 - An order is marked ready only if it would go out were the auction to end now, and a cart is said
-  to finish an order only if it would make it ready. An order that would lose its stems to an earlier
-  one isn't ready, but its number still delivers it, at that one's expense.
+  to finish an order only if it would make it ready. An order that would lose its stems to an
+  earlier one isn't ready, but its number still delivers it, at that one's expense.
 - The advice gives the total pay of the orders that a cart would make ready, with their count if
   there are several. If any ready orders would stop being ready, it adds "in place of" and their
   total pay. If that's as much as the cart finishes or more, the warning is red and none of the
@@ -86,8 +86,8 @@
   times, a single Q quits, unless the season can't be saved.
 - The season is also saved as it begins, and at each morning, report and last screen. After a crash,
   it carries on from the last save. If two games use one file, the later save replaces the earlier.
-- A failed save is noted at the top of every screen, until one works. Q and Ctrl-C try once more, and
-  if that fails they warn, and quit only if pressed again. After a signal, or when the terminal
+- A failed save is noted at the top of every screen, until one works. Q and Ctrl-C try once more,
+  and if that fails they warn, and quit only if pressed again. After a signal, or when the terminal
   closes, a failure can only be reported on standard error.
 - Quitting from the offer of a saved season leaves its file alone. Only Y confirms a new season.
 - A seed fixes the carts and the first orders. Later orders also depend on which are still open.
