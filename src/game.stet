@@ -333,6 +333,8 @@ fn top_up(edit shop: Shop, seed: Int, today: Day, buyer: Buyer) {
 pub fn Game.advance(edit self) {
   claim @sales == old @sales
   claim if (old @phase) is :rolling_in(shown) | :bidding(shown) { @phase == :bidding(shown) }
+  claim if (old @phase) is :week_over { @phase is :morning | :season_over }
+  claim if (old @phase) is :evening(_) { @phase is :morning | :week_over }
   claim if (old @phase) is :evening(_) and @phase is :week_over {
     has_faced_rent(old @player, @player, @week()) and every who: Rival {
       has_faced_rent((old @rivals)[Int(who)], @rivals[Int(who)], @week())
