@@ -1,10 +1,7 @@
 # Notes
 
 ## Open questions
-1. Should a week that ends in a loss count as won, once all three rivals are out? It does now, since
-   there's nobody left to beat. It has no bearing on who wins the season.
-2. Should a season that hasn't been played at all be saved? It is now, since leaving always saves.
-   So if you start the game and quit at once, the next start offers that season, even with `--seed`.
+None.
 
 ## Rules that must always hold
 1. Rivals can't cheat. Each sets its limit before the price starts to fall, from its own needs and
@@ -23,6 +20,9 @@
    It's never below zero.
 10. Quitting and carrying on changes nothing: the same keys at the same prices give the same season
     as if I'd never left.
+11. A bid that I leave, and that wins, is exactly the purchase that Space would have made at that
+    price.
+12. A bid that I leave, and that doesn't win, costs nothing and changes nothing for anyone.
 
 ## Other rules
 - A week is five mornings of ten carts, and every flower comes up each morning. A cart has 5 to 12
@@ -43,6 +43,15 @@
   nobody buys at 30% is thrown away.
 - A rival buys the moment that the clock reaches its limit, so the player has to be a step above
   it. Equal limits go to Vera, then Piet, then Noor. Losing limits are never shown.
+- The arrows work wherever the hall is shown, from the morning to the evening. Neither they nor B do
+  anything on another screen, such as the help or the report, or while the window is too small.
+- A step that would take the player's price past 30% or 180% stops there. The price also stays from
+  week to week.
+- A bid that's left buys the moment that it can, without waiting for the clock's next step. So it
+  buys at once if it's left or raised at or above the running clock, if a delivery raises the cash,
+  or if the player carries on from a pause or the help.
+- A bid can be left on a cart that the till can't pay for, and a Space that buys nothing leaves it
+  standing. During a pause, N still does nothing, so only B withdraws it.
 - Every shop is topped up to three orders each morning. An order pays about 170% to 220% of its
   stems' usual prices, and is due one to three days later. Missing one costs nothing but its pay.
 - Every shop's book lists the soonest due first. Of orders that are due on the same day, the one
@@ -64,7 +73,8 @@
 - "Still to buy" and the advice count every stem that's held, even one that wilts tonight.
 - A week's profit counts a cart when it's bought, and gives no value to stems that are still held.
   It leaves out the rent. The player wins a week by making more than every rival that began the week
-  in business, even if either of them then can't pay the rent. A tie isn't a win.
+  in business, even if either of them then can't pay the rent. A tie isn't a win. Once all three
+  rivals are out, even a week with a loss is won.
 - A rival believes the middle price of the player's buys that it remembers, or the higher of two
   middle ones. Vera remembers the last 3, Piet the last 15, and Noor the last 3 of each flower.
   Letting a cart go teaches them nothing.
@@ -86,6 +96,10 @@
   times, a single Q quits, unless the season can't be saved.
 - The season is also saved as it begins, and at each morning, report and last screen. After a crash,
   it carries on from the last save. If two games use one file, the later save replaces the earlier.
+- Leaving saves even a season that hasn't been played, so the next start offers it, even with
+  `--seed`.
+- A save holds the player's price and any bid, though changing them doesn't cause one. A save from
+  before there were bids opens at 100%, with no bid.
 - A failed save is noted at the top of every screen, until one works. Q and Ctrl-C try once more,
   and if that fails they warn, and quit only if pressed again. After a signal, or when the terminal
   closes, a failure can only be reported on standard error.
