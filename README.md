@@ -122,8 +122,8 @@ of stems are checked for overflow as the game runs.
 - That all four shops agree with a plain version of the rules, over whole seasons of random play.
   That version, src/model.tests, takes from the real code the deal, and what each rival would bid if
   money were no object.
-- That careful buying beats both haste and greed, and wins some weeks but not all, for a player
-  whose till never runs out.
+- That careful buying beats both haste and greed, and wins some weeks but not all, over whole
+  seasons with the real $100 and rent.
 
 ## The code
 src/game.stet runs the auction, with no screen and no timers, from lot.stet (the clock), shop.stet

@@ -226,12 +226,24 @@ test "a rival that's out has to be beaten that week, but not in a later one" {
   }
 }
 
-// The profit and the wins over 60 weeks.
-fn record(choose: fn(Game, Cart) -> Percent?) -> (Int, Int) {
+test "a week with a loss is won once all three rivals are out" {
+  var game = Game.new(1)
+  for who in Rival.all { set_till_of(edit game, :rival(who), 0) }
+  pass_idle_week(edit game)
+  play_cart(edit game, 30)
+  play_week(edit game, (_, _) => none)
+  expect game.this_week(:you).profit() < 0 and game.weeks_won == 1
+}
+
+// The profit and the wins over the first weeks of 20 seasons. A player who goes out stops there.
+fn record(is_rich: Bool, weeks: Int, choose: fn(Game, Cart) -> Percent?) -> (Int, Int) {
   var profit = 0, wins = 0
   for seed in 0..20 {
-    var game = rich_game(seed)
-    for _ in 0..3 { play_week(edit game, choose) }
+    var game = if is_rich { rich_game(seed) } else { Game.new(seed) }
+    for _ in 0..weeks {
+      if game.player.is_in_business() { play_week(edit game, choose) }
+    }
+
     profit += totals(game.player).profit()
     wins += game.weeks_won
   }
@@ -240,9 +252,11 @@ fn record(choose: fn(Game, Cart) -> Percent?) -> (Int, Int) {
 }
 
 test "it pays to be neither hasty nor greedy, and the rivals can be beaten but not always" {
-  (careful, wins) = record((game, cart) => by_value(game, cart, 120))
-  (hasty, _) = record((game, cart) => if_needed(game, cart, 175))
-  (greedy, _) = record((game, cart) => by_value(game, cart, 50))
+  // Whole seasons on the real $100 and rent, and then three weeks with a till that can't run out.
+  (is_rich, weeks) = each((false, 4), (true, 3))
+  (careful, wins) = record(is_rich, weeks, (game, cart) => by_value(game, cart, 120))
+  (hasty, _) = record(is_rich, weeks, (game, cart) => if_needed(game, cart, 175))
+  (greedy, _) = record(is_rich, weeks, (game, cart) => by_value(game, cart, 50))
   expect hasty < 0 < careful and greedy * 2 < careful
-  expect 6 <= wins <= 45
+  expect 2 * weeks <= wins <= 15 * weeks  // From a tenth of the weeks to three quarters.
 }
