@@ -2,7 +2,7 @@
 import io
 import ./accounts { totals }
 import ./game { Game }
-import ./market { money }
+import ./market { Percent, lowest_price, money, opening_price }
 import ./moves { Move, after_move, played, replay }
 import ./order { Order }
 import ./save { Save, reads_back }
@@ -33,6 +33,8 @@ pub type App {
   pub mode: Mode = :reading_help,
   // How long the current phase has lasted.
   pub readonly beats: Size = 0,
+  // The price that the player has named.
+  pub readonly price: Percent = 100,
   // The answer to the player's last try at a delivery. It stays until the next cart, if it's
   // still true.
   pub readonly notice: Notice? = none,
@@ -49,7 +51,9 @@ pub type App {
 
 pub fn App.new(seed: Int) -> App { App { game: Game.new(seed) } }
 
-pub fn App.to_save(self) -> Save { Save { seed: @game.seed, moves: @moves, beats: @beats } }
+pub fn App.to_save(self) -> Save {
+  Save { seed: @game.seed, moves: @moves, beats: @beats, price: @price }
+}
 
 // Offers to carry on with this save, or else to start a season with `new_seed`.
 pub fn App.from_save(save: Save, new_seed: Int) -> App {
@@ -58,6 +62,7 @@ pub fn App.from_save(save: Save, new_seed: Int) -> App {
     moves: save.moves,
     mode: :offering(new_seed),
     beats: save.beats,
+    price: save.price,
     is_save_due: false,
   }
 }
@@ -93,6 +98,11 @@ pub fn seed_other_than(seed: Int) -> Int {
 
 // Whether a cart is in the hall, so that the game moves on by itself.
 pub fn App.is_running(self) -> Bool { @game.lot() is not none }
+
+// Whether the hall is on the screen, in play or in a pause.
+pub fn App.is_in_hall(self) -> Bool {
+  @mode is :playing | :paused and @game.phase is not :week_over | :season_over
+}
 
 // The game changes only here, so no move is left out of a save.
 fn App.make(edit self, move: Move) {
@@ -131,6 +141,10 @@ pub fn App.let_go(edit self) {
   if @game.phase is :settled(_) { return }
   @make(:let_go)
   @beats = 0
+}
+
+pub fn App.move_price(edit self, steps: Int) {
+  @price = (@price + steps).clamp(lowest_price, opening_price)
 }
 
 pub fn App.fill(edit self, position: Size) {

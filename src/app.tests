@@ -105,8 +105,10 @@ test "a file that the first release with saves wrote still opens" {
     + "c0f26b".repeat(48)
     + "0018b3a668c17e"
   file = codec.from_hex(hex) else panic("it should be hex")
-  game = App.from_save(Save.from_file(file) else panic("it should open"), 0).game
+  app = App.from_save(Save.from_file(file) else panic("it should open"), 0)
+  game = app.game
   expect game.seed == 179 and game.player.till == 51_67 and game.lot()?.price == 132
+  expect app.price == 100
 }
 
 test "the same moves give the season that they did in that release" {

@@ -233,6 +233,11 @@ pub fn Game.lot(self) -> read Lot? {
   }
 }
 
+// The cart that's rolling in, or whose price is falling.
+pub fn Game.cart_for_sale(self) -> Cart? {
+  if @phase is :rolling_in(current) | :bidding(current) { current.cart } else { none }
+}
+
 pub fn Game.shop(self, buyer: Buyer) -> read Shop {
   match buyer {
     :you => @player

@@ -2,10 +2,12 @@
 // the rules have led to. A change to the rules would change the seasons that are already saved.
 import bytes { Bytes }
 import crc
+import ./market { Percent }
 import ./moves { Move }
 
-// `beats` is how long the last phase had lasted.
-pub data Save { seed: Int, moves: List<Move>, beats: Size }
+// `beats` is how long the last phase had lasted. The defaults are for saves from before those
+// fields.
+pub data Save { seed: Int, moves: List<Move>, beats: Size, price: Percent = 100 }
 pub Save is Bytes { is_saved = true }
 
 const checksum_size = 4

@@ -33,6 +33,7 @@ pub fn show(edit app: App, store: fn([u8]) fails io.Error) {
       return
     }
 
+    if app.is_in_hall() { name_price(edit app) }
     match app.mode {
       :playing => play(edit app)
       :paused | :reading_help | :warning => wait(edit app)
@@ -53,6 +54,14 @@ pub fn show(edit app: App, store: fn([u8]) fails io.Error) {
 
 fn is_typed(letter: Char) -> Bool {
   ui.is_pressed(:char(letter)) or ui.is_pressed(:char(letter.upper_ascii()))
+}
+
+// These keys work during a pause too.
+fn name_price(edit app: App) {
+  if ui.is_pressed(:up) { app.move_price(5) }
+  if ui.is_pressed(:down) { app.move_price(-5) }
+  if ui.is_pressed(:right) { app.move_price(1) }
+  if ui.is_pressed(:left) { app.move_price(-1) }
 }
 
 // Space does nothing but buy, so a press that comes just too late can't skip a screen.
@@ -133,7 +142,7 @@ fn keys(app: App) -> List<(Str, Str)> {
   }
 
   main_keys: List<(Str, Str)> = match app.game.phase {
-    :morning => [("Enter", "start the auction"), ("1-3", "deliver")]
+    :morning => [("Enter", "start the auction"), ("↑↓←→", "your price"), ("1-3", "deliver")]
     :rolling_in(_) | :bidding(_) | :settled(_) => [
       ("Space", "buy"),
       ("N", "let it go"),

@@ -8,6 +8,12 @@ import ./play { play_week }
 import ./save { Save }
 import ./screen/hall { advice_on }
 
+// What a terminal sends for the arrows.
+const up = "\x1b[A"
+const down = "\x1b[B"
+const right = "\x1b[C"
+const left = "\x1b[D"
+
 // `file` is what was last saved.
 type Player {
   app: App,
@@ -516,7 +522,7 @@ test "only Space spends money, whatever else is pressed" (seed: u32, choices: [u
   var player = Player()
   player.app = App.new(Int(seed))
   for choice in choices {
-    key = ["\r", "\r", " ", "n", "1", "2", "3", "p", "h", "x"][choice % 10]
+    key = ["\r", "\r", " ", "n", "1", "2", "3", "p", "h", "x", up, down, left, right][choice % 14]
     spent = player.app.game.player.spent
     player.press(key)
     if player.app.mode is :playing {
@@ -626,4 +632,67 @@ test "a player who carries on after a warning is warned again the next time" {
     player.press("\r")
     expect player.screen.contains("Your orders") and not player.session.has_quit()
   }
+}
+
+// What the hall says after "Your price".
+fn Player.price(self) -> Text {
+  (_, some(rest)) = @screen.lines()[15].cut_text("Your price") else panic("the price isn't shown")
+  rest.replace("─", "").trim()
+}
+
+// Monday morning of seed 179. The first cart is 8 irises, and Noor's 77% is the highest limit.
+fn player_at_78() -> Player {
+  var player = Player(seed: 179)
+  expect player.price() == "100%"
+  player.press(down.repeat(4) + left.repeat(2))
+  expect player.price() == "78%"
+  player
+}
+
+test "the arrows move the price by 5 and by 1, and stop at 30% and 180%" {
+  var player = Player()
+  for (keys, price) in [
+    (left.repeat(2) + up.repeat(16), "178%"),
+    (up.repeat(1), "180%"),
+    (right.repeat(1), "180%"),
+    (down.repeat(31), "30%"),
+    (left + right, "31%"),
+    (down.repeat(1), "30%"),
+  ] {
+    player.press(keys)
+    expect player.price() == price
+  }
+}
+
+test "a cart shows its cost at the player's price for as long as it's for sale" {
+  var player = player_at_78()
+  player.press("\r")
+  expect player.price() == "78%: $12.48 the cart"
+  player.wait_for_clock()
+  player.press("p" + right)
+  expect player.price() == "79%: $12.64 the cart"
+  player.press("\r" + right + "n")
+  expect player.price() == "80%"
+  player.wait_for_clock()
+  expect player.price() == "80%: $21.60 the cart"
+}
+
+test "the price stays from day to day and from week to week, and moves only in the hall" {
+  var player = player_at_78()
+  player.finish_morning()
+  player.press(up)
+  expect player.app.game.phase is :evening(_) and player.price() == "83%"
+  player.press("h" + up + "\r")
+  player.finish_week()
+  player.press(up + "p" + up + "p\r")
+  expect player.screen.contains("Week 2 of 4, Monday") and player.price() == "83%"
+}
+
+test "a saved season keeps its price, and a new one starts at 100%" {
+  var before = player_at_78()
+  before.press("qq")
+  var player = before.restarted()
+  (keys, price) = each(("\r", "78%"), ("ny", "100%"))
+  player.press(up + keys)
+  expect player.price() == price
 }

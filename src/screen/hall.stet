@@ -29,6 +29,7 @@ pub fn draw(edit frame: Frame, app: App) {
   draw_money(edit frame, game)
   frame.put(0, 15, "─".repeat(paint.page_columns), faint)
   if app.notice is some(notice) { frame.put(2, 15, " {wording(notice)} ", strong) }
+  draw_price(edit frame, app)
   match game.phase {
     :morning => draw_morning(edit frame, game)
     :rolling_in(current) => {
@@ -51,6 +52,16 @@ fn wording(notice: Notice) -> Text {
     :delivered(order) => "Delivered {order.bouquet.title}, for {money(order.pay)}"
     :short(order) => "{order.bouquet.title} is still short of stems"
   }
+}
+
+// This goes on the line above the order book, clear of the longest notice.
+fn draw_price(edit frame: Frame, app: App) {
+  frame.put(45, 15, " Your price {app.price}%", strong)
+  if app.game.cart_for_sale() is some(cart) {
+    frame.append(": {money(cart.cost(app.price))} the cart", plain)
+  }
+
+  frame.append(" ", plain)
 }
 
 // This goes in the corner that the order book leaves free.

@@ -302,3 +302,15 @@ test "the hall gives this Friday's rent, and says which rivals are out" {
     and words(page, 22).ends_with("Friday's rent $60.00")
   expect words(page, 13).ends_with(absent) and page.contains(" out") == (count > 0)
 }
+
+test "the longest notice and the dearest cart fit side by side" {
+  var shop = Shop.new()
+  shop.accept(Order { bouquet: each(Bouquet.all), pay: 9900, due: 0 })
+  var app = playing(with_shop(shop, [Cart { ..lilies, stems: 12 }])), frame = Frame.new((80, 24))
+  app.advance()
+  app.move_price(80)
+  app.fill(0)
+  draw(edit frame, app)
+  expect frame.text().contains(" {shop.orders[0].bouquet.title} is still short of stems ─")
+  expect frame.text().contains("─ Your price 180%: $86.40 the cart ─")
+}
