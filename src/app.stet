@@ -30,11 +30,13 @@ pub type App {
   pub readonly game: Game,
   // Every move that has been made in this game.
   moves: List<Move> = [],
-  pub mode: Mode = :reading_help,
+  pub readonly mode: Mode = :reading_help,
   // How long the current phase has lasted.
   pub readonly beats: Size = 0,
   // The price that the player has named.
   pub readonly price: Percent = 100,
+  // Whether a bid at that price stands on the cart that's for sale.
+  pub readonly has_bid: Bool = false,
   // The answer to the player's last try at a delivery. It stays until the next cart, if it's
   // still true.
   pub readonly notice: Notice? = none,
@@ -52,19 +54,26 @@ pub type App {
 pub fn App.new(seed: Int) -> App { App { game: Game.new(seed) } }
 
 pub fn App.to_save(self) -> Save {
-  Save { seed: @game.seed, moves: @moves, beats: @beats, price: @price }
+  Save { seed: @game.seed, moves: @moves, beats: @beats, price: @price, has_bid: @has_bid }
 }
 
 // Offers to carry on with this save, or else to start a season with `new_seed`.
 pub fn App.from_save(save: Save, new_seed: Int) -> App {
+  game = replay(save.seed, save.moves)
   App {
-    game: replay(save.seed, save.moves),
+    game,
     moves: save.moves,
     mode: :offering(new_seed),
     beats: save.beats,
     price: save.price,
+    has_bid: save.has_bid and game.cart_for_sale() is not none,
     is_save_due: false,
   }
+}
+
+pub fn App.set_mode(edit self, mode: Mode) {
+  @mode = mode
+  @act_on_bid()
 }
 
 // Until the player has chosen, the save file is left as it is.
@@ -105,13 +114,31 @@ pub fn App.is_in_hall(self) -> Bool {
 }
 
 // The game changes only here, so no move is left out of a save.
-fn App.make(edit self, move: Move) {
+fn App.record(edit self, move: Move) {
   @game = after_move(@game, move)
   @moves.push(move)
+  if @game.cart_for_sale() is none { @has_bid = false }
 
   // A save takes a moment, so only a delivery causes one while a cart is for sale.
   if move is :fill(_) or @game.phase is not :rolling_in(_) | :bidding(_) { @is_save_due = true }
   if @notice is some(:short(order)) and @game.player.can_fill(order) { @notice = none }
+}
+
+fn App.make(edit self, move: Move) {
+  @record(move)
+  @act_on_bid()
+}
+
+// A bid presses Space for the player, so the game itself never hears of one that doesn't win. Call
+// this after any change that could let it buy. A rival wins a tie, since it buys within the tick.
+fn App.act_on_bid(edit self) {
+  if @has_bid
+      and @mode is :playing
+      and @game.phase is :bidding(current)
+      and current.price <= @price
+      and @game.player.can_pay(current.cart, current.price) {
+    @record(:buy)
+  }
 }
 
 pub fn App.beat(edit self) {
@@ -145,6 +172,14 @@ pub fn App.let_go(edit self) {
 
 pub fn App.move_price(edit self, steps: Int) {
   @price = (@price + steps).clamp(lowest_price, opening_price)
+  @act_on_bid()
+}
+
+// Leaves a bid on the cart that's for sale, or withdraws it.
+pub fn App.toggle_bid(edit self) {
+  if @game.cart_for_sale() is none { return }
+  @has_bid = not @has_bid
+  @act_on_bid()
 }
 
 pub fn App.fill(edit self, position: Size) {

@@ -108,7 +108,7 @@ test "a file that the first release with saves wrote still opens" {
   app = App.from_save(Save.from_file(file) else panic("it should open"), 0)
   game = app.game
   expect game.seed == 179 and game.player.till == 51_67 and game.lot()?.price == 132
-  expect app.price == 100
+  expect app.price == 100 and not app.has_bid
 }
 
 test "the same moves give the season that they did in that release" {

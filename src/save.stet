@@ -7,7 +7,14 @@ import ./moves { Move }
 
 // `beats` is how long the last phase had lasted. The defaults are for saves from before those
 // fields.
-pub data Save { seed: Int, moves: List<Move>, beats: Size, price: Percent = 100 }
+pub data Save {
+  seed: Int,
+  moves: List<Move>,
+  beats: Size,
+  price: Percent = 100,
+  has_bid: Bool = false,
+}
+
 pub Save is Bytes { is_saved = true }
 
 const checksum_size = 4

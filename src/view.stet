@@ -33,7 +33,7 @@ pub fn show(edit app: App, store: fn([u8]) fails io.Error) {
       return
     }
 
-    if app.is_in_hall() { name_price(edit app) }
+    if app.is_in_hall() { bid(edit app) }
     match app.mode {
       :playing => play(edit app)
       :paused | :reading_help | :warning => wait(edit app)
@@ -57,11 +57,12 @@ fn is_typed(letter: Char) -> Bool {
 }
 
 // These keys work during a pause too.
-fn name_price(edit app: App) {
+fn bid(edit app: App) {
   if ui.is_pressed(:up) { app.move_price(5) }
   if ui.is_pressed(:down) { app.move_price(-5) }
   if ui.is_pressed(:right) { app.move_price(1) }
   if ui.is_pressed(:left) { app.move_price(-1) }
+  if is_typed('b') { app.toggle_bid() }
 }
 
 // Space does nothing but buy, so a press that comes just too late can't skip a screen.
@@ -82,28 +83,28 @@ fn play(edit app: App) {
   }
 
   // Q is next to 1 and 2, so the first Q only pauses.
-  if is_typed('p') or is_typed('q') { app.mode = :paused }
-  if is_typed('h') { app.mode = :reading_help }
+  if is_typed('p') or is_typed('q') { app.set_mode(:paused) }
+  if is_typed('h') { app.set_mode(:reading_help) }
 }
 
 fn wait(edit app: App) {
-  if ui.is_pressed(:enter) or is_typed('p') { app.mode = :playing }
-  if is_typed('h') { app.mode = :reading_help }
+  if ui.is_pressed(:enter) or is_typed('p') { app.set_mode(:playing) }
+  if is_typed('h') { app.set_mode(:reading_help) }
 }
 
 fn choose(edit app: App, new_seed: Int) {
   if ui.is_pressed(:enter) {
-    app.mode = if app.is_running() { :paused } else { :playing }
+    app.set_mode(if app.is_running() { :paused } else { :playing })
   }
 
-  if is_typed('n') { app.mode = :confirming(new_seed) }
+  if is_typed('n') { app.set_mode(:confirming(new_seed)) }
 }
 
 // Only Y confirms, so no key that's pressed twice can lose a season.
 fn confirm(edit app: App, new_seed: Int) {
   if is_typed('y') { app.start_season(new_seed) }
   if is_typed('n') or ui.is_pressed(:enter) or ui.is_pressed(:escape) {
-    app.mode = :offering(new_seed)
+    app.set_mode(:offering(new_seed))
   }
 }
 
@@ -136,6 +137,13 @@ fn keys(app: App) -> List<(Str, Str)> {
     :offering(_) => return [("Enter", "carry on"), ("N", "start a new season"), ("Q", "quit")]
     :confirming(_) => return [("Y", "yes, lose it"), ("N", "no, keep it"), ("Q", "quit")]
     :reading_help => return [("Enter", "play"), ("Q", "quit")]
+    :paused if app.game.cart_for_sale() is not none => return [
+      ("Enter", "carry on"),
+      ("↑↓←→", "your price"),
+      ("B", "bid"),
+      ("Q", "save and quit"),
+      ("H", "help"),
+    ]
     :paused => return [("Enter", "carry on"), ("Q", "save and quit"), ("H", "help")]
     :warning => return [("Enter", "carry on"), ("Q", "quit without saving")]
     :playing => {}
@@ -145,6 +153,7 @@ fn keys(app: App) -> List<(Str, Str)> {
     :morning => [("Enter", "start the auction"), ("↑↓←→", "your price"), ("1-3", "deliver")]
     :rolling_in(_) | :bidding(_) | :settled(_) => [
       ("Space", "buy"),
+      ("B", "bid"),
       ("N", "let it go"),
       ("1-3", "deliver"),
       ("P", "pause"),

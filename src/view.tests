@@ -518,7 +518,7 @@ test "a screen of any size can be drawn" (columns: u8, rows: u8) {
   expect player.screen.contains("Your orders") == (columns >= 80 and rows >= 24)
 }
 
-test "only Space spends money, whatever else is pressed" (seed: u32, choices: [u8; 40]) {
+test "without B, only Space spends money, whatever else is pressed" (seed: u32, choices: [u8; 40]) {
   var player = Player()
   player.app = App.new(Int(seed))
   for choice in choices {
@@ -695,4 +695,155 @@ test "a saved season keeps its price, and a new one starts at 100%" {
   (keys, price) = each(("\r", "78%"), ("ny", "100%"))
   player.press(up + keys)
   expect player.price() == price
+}
+
+// The line of the hall that says how the cart is going, and whether a bid stands.
+fn Player.message(self) -> Text { @screen.lines()[14].words().list().join(" ") }
+
+fn Player.wait_for_sale(edit self) {
+  while @app.game.phase is not :settled(_) { @wait(1) }
+}
+
+test "a bid buys its cart at the player's price, and no other cart" {
+  var player = player_at_78()
+  player.press("\r" + each("b", "B"))
+  expect player.message() == "Your rivals have set their limits. Get ready… Bid left at 78%"
+  while player.app.game.results.is_empty() {
+    expect player.message().ends_with("Bid left at 78%")
+    player.wait(1)
+  }
+
+  expect player.message() == "Yours! 8 irises for $12.48." and player.till() == "$87.52"
+  expect player.screen.contains("78% of usual")
+  expect is_same(player.restarted().app.game, player.app.game)
+
+  player.wait_for_clock()
+  expect player.price().starts_with("78%") and not player.screen.contains("Bid left")
+  player.wait_for_sale()
+  expect player.message().starts_with("Noor buys at 100%.")
+}
+
+test "a bid moves with the price, and a rival wins a tie" {
+  var player = player_at_78()
+  player.press("\rb")
+  player.wait_for_clock()
+  player.wait_for_price(120)
+  player.press(left)
+  expect player.message() == "Going, going… Bid left at 77%"
+  player.wait_for_sale()
+  expect player.message() == "Noor buys at 77%." and player.till() == "$100.00"
+}
+
+test "no bid, an early one, or one that's withdrawn by B or N, leaves the cart to a rival" {
+  var player = player_at_78()
+  player.press(each("\r", "b\r", "\rbb", "\rbn", "\rbpbp", "\rhb\r"))
+  expect not player.screen.contains("Bid left")
+  player.wait_for_sale()
+  expect player.message() == "Noor buys at 77%." and player.till() == "$100.00"
+
+  // Nor does a late B carry over to the next cart.
+  player.press("b")
+  player.wait_for_clock()
+  expect not player.screen.contains("Bid left")
+}
+
+test "Space still buys at once, and the bid then buys nothing more" {
+  var player = player_at_78()
+  player.press("\rb")
+  player.wait_for_clock()
+  player.wait_for_price(150)
+  player.press(" ")
+  expect player.message() == "Yours! 8 irises for $24.00."
+  player.press(up.repeat(20))
+  player.wait_for_cart(3)
+  expect player.till() == "$76.00" and player.app.game.player.held(:iris) == 8
+}
+
+// The first cart of seed 179 is paused at 90%, with a bid at 100%.
+fn player_paused_with_bid() -> Player {
+  var player = Player(seed: 179)
+  player.wait_for_clock()
+  player.wait_for_price(90)
+  player.press("pb")
+  player
+}
+
+test "a bid buys nothing while the clock is stopped, and buys as soon as it runs again" {
+  var player = player_paused_with_bid()
+  player.wait(100)
+  expect player.message() == "Paused. Bid left at 100%" and player.till() == "$100.00"
+  if each(false, true) {
+    player.press("h")
+    player.wait(100)
+    expect player.app.game.results.is_empty()
+  }
+
+  player.press(each("\r", "p"))
+  expect player.message() == "Yours! 8 irises for $14.40." and player.till() == "$85.60"
+}
+
+test "a bid that's left or raised above the running clock buys at once, at the clock's price" {
+  var player = player_at_78()
+  player.wait_for_clock()
+  player.wait_for_price(80)
+  player.press(each("b" + up, up + "b"))
+  expect player.message() == "Yours! 8 irises for $12.80."
+}
+
+test "a bid at the opening price waits for the clock to start" {
+  var player = Player(seed: 179)
+  player.press(left.repeat(2) + up.repeat(17) + "\rb")
+  player.wait(43)
+  expect player.message().ends_with("Get ready… Bid left at 180%") and player.till() == "$100.00"
+  player.wait(1)
+  expect player.message() == "Yours! 8 irises for $28.80."
+  player.press(down.repeat(31))
+  expect player.price() == "30%"
+}
+
+test "a bid at the lowest price gets a cart that nobody else wants" {
+  var player = Player.in_game(with_bids([]))
+  player.press(down.repeat(14) + "b")
+  player.wait_for_sale()
+  expect player.message() == "Yours! 9 tulips for $5.40."
+}
+
+test "a bid waits until the till can pay, or until a delivery raises the cash" {
+  var player = player_before_lilies()
+  player.press(up.repeat(4) + "b")
+  player.wait_for_clock()
+  player.wait_for_price(115)
+  player.press(" ")
+  expect player.message() == "Going, going… Bid left at 120%"
+  if each(false, true) {
+    player.press("2")
+    expect player.screen.contains("Delivered The big apology")
+    expect player.message() == "Yours! 12 lilies for $55.20." and player.till() == "$47.20"
+  } else {
+    player.wait_for_sale()
+    expect player.message() == "Yours! 12 lilies for $51.36." and player.till() == "$0.04"
+  }
+}
+
+test "a saved season keeps its bid, which waits until the player carries on" {
+  var before = player_paused_with_bid()
+  before.press("q")
+  var player = before.restarted()
+  player.press("b\r")
+  player.wait(100)
+  expect player.message() == "Paused. Bid left at 100%"
+  player.press("\r")
+  expect player.message() == "Yours! 8 irises for $14.40."
+}
+
+test "the price, the bid, the advice and the keys are all shown at once" {
+  var player = Player(seed: 179)
+  player.buy_carts([2])
+  player.wait_for_cart(4)
+  advice = player.advice()
+  player.press("b" + each("", "p"))
+  expect advice.size == 3 and player.advice() == advice
+  expect player.price() == "100%: $5.00 the cart" and player.message().ends_with("Bid left at 100%")
+  keys = player.screen.lines()[23]
+  expect keys.contains("B bid") and keys.contains("H help") and keys.contains("quit")
 }

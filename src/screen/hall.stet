@@ -45,6 +45,10 @@ pub fn draw(edit frame: Frame, app: App) {
   if app.mode is :paused {
     frame.put(1, message_row, "Paused.".pad_end(paint.page_columns), strong)
   }
+
+  if app.has_bid {
+    frame.put(catalog_left + 1, message_row, "Bid left at {app.price}%", good)
+  }
 }
 
 fn wording(notice: Notice) -> Text {
