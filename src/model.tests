@@ -3,6 +3,7 @@
 // use the real deal, and asks the real rivals what they would bid if money were no object.
 import random
 import ./accounts { Accounts }
+import ./app { playing }
 import ./game { Game, set_till_of }
 import ./market { Buyer, Cart, Flower, Percent, Rival, Sale, buyers }
 import ./order { Day, Order }
@@ -149,6 +150,22 @@ fn Pair.advance(edit self) {
   @game.advance()
 }
 
+// Where a bid at this price would buy, if no rival did first.
+fn Pair.first_affordable(self, cart: Cart, named: Percent?) -> Percent? {
+  var price: Int = try named
+  while not @florists[0].can_pay(cart, price) { price -= 1 }
+  Percent.of(price)
+}
+
+// Leaves a bid on the real cart, and waits until it has gone.
+fn Pair.leave_bid(edit self, price: Percent) {
+  var app = playing(@game)
+  app.move_price(price - 100)
+  app.toggle_bid()
+  while app.game.phase is :bidding(_) { app.beat() }
+  @game = app.game
+}
+
 fn Pair.play_cart(edit self, cart: Cart) {
   // A player who buys at random seldom lasts, so some are careful.
   price = @rng.between(0, 180)
@@ -158,11 +175,17 @@ fn Pair.play_cart(edit self, cart: Cart) {
     Percent.of(price)
   }
 
+  is_bid_left = @rng.below(2) == 0
   @advance()
   @advance()
   @maybe_deliver()
-  expected = @expected_sale(cart, target)
-  if target is none { @game.let_go() }
+  expected =
+    @expected_sale(cart, if is_bid_left { @first_affordable(cart, target) } else { target })
+  match target {
+    none => @game.let_go()
+    some(named) => if is_bid_left { @leave_bid(named) }
+  }
+
   while @game.phase is :bidding(current) {
     if current.price == target { @game.buy() }
     @game.tick()

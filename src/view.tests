@@ -1,5 +1,6 @@
 // A Session runs the view with no terminal.
 
+import random
 import ./app { playing }
 import ./game { Game, is_same, rich_game, with_bids }
 import ./lot { Bid, Limit }
@@ -846,4 +847,87 @@ test "the price, the bid, the advice and the keys are all shown at once" {
   expect player.price() == "100%: $5.00 the cart" and player.message().ends_with("Bid left at 100%")
   keys = player.screen.lines()[23]
   expect keys.contains("B bid") and keys.contains("H help") and keys.contains("quit")
+}
+
+// Two players of one season. `by_hand` never presses B or an arrow. This keeps the price and the
+// bid for them, by the rules in README.md, and presses Space just when a bid should buy.
+type Twins { bidder: Player, by_hand: Player, price: Int = 100, has_bid: Bool = false }
+
+fn Twins.press(edit self, key: Str) {
+  @bidder.press(key)
+  step = [(up, 5), (down, -5), (right, 1), (left, -1)].first_where(arrow => arrow.0 == key)
+  if step is some((_, points)) {
+    if @is_in_hall() { @price = min(max(@price + points, 30), 180) }
+  } else if key == "b" {
+    if @is_in_hall() { @has_bid = not @has_bid }
+  } else {
+    @by_hand.press(key)
+  }
+}
+
+fn Twins.is_in_hall(self) -> Bool { @by_hand.screen.contains("Your orders") }
+
+// Returns whether a bid has just won.
+fn Twins.compare(edit self) -> Bool {
+  spent = @by_hand.app.game.player.spent
+  if @has_bid and @by_hand.app.game.lot() is some(current) and current.price <= @price {
+    @by_hand.press(" ")  // This does nothing unless the clock is running and the till can pay.
+  }
+
+  if @by_hand.app.game.phase is not :rolling_in(_) | :bidding(_) { @has_bid = false }
+  expect is_same(@bidder.app.game, @by_hand.app.game) and @bidder.app.beats == @by_hand.app.beats
+  expect @bidder.screen.contains("Bid left at {@price}%") == (@has_bid and @is_in_hall())
+  expect @bidder.screen.contains("Your price {@price}%") == @is_in_hall()
+  @by_hand.app.game.player.spent > spent
+}
+
+fn Player.quit_and_return(edit self) {
+  @press("\x03")
+  self = @restarted()
+  @press("\r")
+}
+
+test "whatever is pressed, a bid does just what Space would at its price, or nothing at all" {
+  set_time_limit(120s)
+  var wins_on_time = 0, wins_on_key = 0
+  for seed in 0..6 {
+    var twins = Twins { bidder: Player(seed: seed), by_hand: Player(seed: seed) }
+    var rng = random.new(seed)
+    keys = [
+      "\r",
+      "\r",
+      "\r",
+      "b",
+      "b",
+      "b",
+      up,
+      up,
+      down,
+      left,
+      right,
+      "1",
+      "2",
+      "p",
+      "h",
+      "n",
+      " ",
+    ]
+    for _ in 0..300 {
+      if rng.below(40) == 0 {
+        twins.bidder.quit_and_return()
+        twins.by_hand.quit_and_return()
+      } else {
+        twins.press(keys[rng.below(keys.size)])
+      }
+
+      if twins.compare() { wins_on_key += 1 }
+      for _ in 0..rng.below(20) {
+        twins.bidder.wait(1)
+        twins.by_hand.wait(1)
+        if twins.compare() { wins_on_time += 1 }
+      }
+    }
+  }
+
+  expect wins_on_time > 0 and wins_on_key > 0
 }
