@@ -16,7 +16,10 @@ It needs a terminal of at least 80 by 24 that shows Unicode.
 | Key | What it does |
 |-|-|
 | Space | Buys the whole cart at the price on the clock, if your till can pay |
-| N | Lets the cart go. On the last screen, or when a saved season is offered, starts a new one |
+| Up, Down | Moves your price by 5, between 30% and 180% |
+| Right, Left | Moves your price by 1 |
+| B | Leaves a bid at your price on the cart that's rolling in or falling, or withdraws it |
+| N | Withdraws any bid, and lets the cart go. On the last screen, or when a saved season is offered, starts a new one |
 | 1, 2, 3 | Delivers that order now. Otherwise, orders that are ready go out after the auction |
 | Enter | Goes on to the next screen |
 | P, H | Pauses, or shows the help |
@@ -30,6 +33,16 @@ number.
 The advice beside the clock says what a cart would finish, as in "to finish a $28.00 order". If that
 would take the stems of an order that's ready, it adds "in place of $51.00", which is red if the
 evening would pay no more for the trade.
+
+## Leaving a bid
+Each price lasts a twentieth of a second, so you can name yours ahead. "Your price" is 100% in a new
+season, and stays from cart to cart and from day to day. While a cart is for sale, the hall also
+shows what it would cost at that price. The arrows and B work during a pause too.
+
+Your price alone never buys anything. Press B, and the hall says "Bid left at 78%", which follows
+your price if you move it. As soon as the running clock is at or below your price, and your till can
+pay, the cart is yours at the price on the clock. A rival still wins a tie. Nothing is bought during
+"Get ready" or while the clock is stopped, Space still buys at once, and a bid ends with its cart.
 
 ## The season
 **The till.** Every florist starts with $100.00. You pay for a cart when you buy it, and an order
@@ -47,10 +60,10 @@ you're still in business, with more in your till than every rival that is. A tie
 **Coming back.** The season is saved in flowers.save in the current folder, or the file that
 `--save` names. That happens after every cart, delivery and evening, and when you leave by Q,
 Ctrl-C, SIGTERM or closing the terminal. Next time, Enter carries on, with any cart paused at the
-same price. N starts a new season, with `--seed` if you gave one, once you've confirmed with Y. If
-the file can't be read or is damaged, the game names it, leaves it alone and exits with 1, so move
-it or name another. If saving fails, the top of the screen says so, play goes on, and quitting warns
-you first.
+same price, and with your price and any bid as you left them. N starts a new season, with `--seed`
+if you gave one, once you've confirmed with Y. If the file can't be read or is damaged, the game
+names it, leaves it alone and exits with 1, so move it or name another. If saving fails, the top of
+the screen says so, play goes on, and quitting warns you first.
 
 NOTES.md has the finer rules.
 

@@ -8,22 +8,22 @@ const lines: List<(Text, Text)> = [
     "The clock",
     "Each cart starts at {opening_price}% of its usual price, and falls to {lowest_price}%.",
   ),
-  ("", "Press Space to buy the whole cart, or N to let it go. The"),
-  ("", "first florist to jump in gets it, so how long dare you wait?"),
+  ("", "The first to jump in gets it all. Space buys, and N lets it go."),
+  ("Your bid", "Up and Down move your price by 5, and Right and Left by 1."),
+  ("", "B leaves a bid on this cart, or withdraws it. It buys once the"),
+  ("", "clock is down to your price and you can pay. Rivals win ties."),
   ("Your shop", "An order pays only when you have every stem for it. Orders that"),
   ("", "are ready go out after the auction, or at once if you press"),
   ("", "their number. Stems wilt, and you pay for the spare ones too."),
-  ("Your rivals", "They can't see your orders, but they remember what you paid,"),
-  ("", "and try to jump in just ahead of you. Vera goes by your last"),
-  ("", "few buys, Piet has a long memory, and Noor keeps notes on each"),
-  ("", "flower. A few cheap buys may lull them into waiting longer."),
+  ("Your rivals", "They can't see your orders, but remember what you paid, and try"),
+  ("", "to jump in just ahead. Vera goes by your last few buys, Piet by"),
+  ("", "many, and Noor by each flower. A few cheap buys may lull them."),
   ("Your till", "You start with $100, and can't bid more than you have. To raise"),
   ("", "cash, deliver early. Each Friday brings rent: $40, $60, $80 and"),
   ("", "then $100. A florist who can't pay it goes out of business."),
   ("To win", "Pay all four rents, and end with more in your till than any"),
   ("", "rival that's left. The best profit of a week wins that week."),
-  ("Coming back", "The season is saved as you play and when you quit, in"),
-  ("", "flowers.save or the file that you name with --save."),
+  ("Coming back", "Your season is saved for you, in flowers.save or a --save file."),
 ]
 
 pub fn draw_banner(edit frame: Frame) {
