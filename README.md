@@ -120,9 +120,18 @@ The numbers are those of the rules in NOTES.md.
    than every rival that is.
    *Only tested:* the last screen's ranking, and that the screens print these figures and verdicts.
 10. **Saves.** Turning a season into a save's bytes and loading those gives back exactly the same
-    game, at any point. Nothing is saved unless the file was first opened without a failure.
+    game, price and bid, at any point. Nothing is saved unless the file was first opened without a
+    failure.
     *Only tested:* when the game saves, that a damaged file is refused, that a power cut leaves a
     whole save, and the offer and the warnings.
+11. **Bids that win.** A bid buys just when the running clock is at or below your price, and your
+    till can pay. The season is then exactly as if you'd had no bid, and had pressed Space at that
+    moment. A bid ends with its cart. Your price starts each season at 100%, changes only when you
+    move it, and stops at 30% and 180%.
+    *Only tested:* which keys do this and on which screens, what the hall says of it, and that a
+    window that's too small stops the clock.
+12. **Bids that don't.** Until a bid buys, the season is exactly as it would be with no bid and any
+    other price. Without a bid, nothing but Space spends your money on a cart.
 
 The proofs are about calls that finish. They don't rule out a crash, and sums of money and counts
 of stems are checked for overflow as the game runs.
@@ -132,9 +141,9 @@ of stems are checked for overflow as the game runs.
 - That the hall marks the ready orders, and shows when each is due.
 - That no text or color in the hall depends on a losing limit.
 - The deal: the sizes of carts, and what orders pay and when they're due.
-- That all four shops agree with a plain version of the rules, over whole seasons of random play.
-  That version, src/model.tests, takes from the real code the deal, and what each rival would bid if
-  money were no object.
+- That all four shops agree with a plain version of the rules, over whole seasons of random play,
+  by Space and by bids. That version, src/model.tests, takes from the real code the deal, and what
+  each rival would bid if money were no object.
 - That careful buying beats both haste and greed, and wins some weeks but not all, over whole
   seasons with the real $100 and rent.
 
@@ -142,8 +151,9 @@ of stems are checked for overflow as the game runs.
 src/game.stet runs the auction, with no screen and no timers, from lot.stet (the clock), shop.stet
 and bucket.stet (orders and stems), belief.stet and rival.stet (the rivals), and supply.stet (the
 deal). src/trade.stet works out what a cart would finish and displace. src/standings.stet ranks the
-season. src/app.stet adds the timing, src/view.stet has the keys, and src/screen/ draws.
+season. src/app.stet adds the timing, and your price and bid. src/view.stet has the keys, and
+src/screen/ draws.
 
 A save (src/save.stet) holds the seed and every move (src/moves.stet), and loading plays them again.
 So a change to the rules or the deal also changes the seasons that are already saved. Two tests in
-src/app.tests are there to notice that.
+src/app.tests are there to notice that. A bid that wins is recorded as the same move as Space.

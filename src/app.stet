@@ -44,14 +44,42 @@ pub type App {
   // Why the last save failed, if it did.
   pub readonly save_problem: Text? = none,
   // Whether the player left by Ctrl-C.
-  pub is_interrupted: Bool = false,
+  pub readonly is_interrupted: Bool = false,
 }
   // The seed and the moves, which are what's saved, always give the game as it stands.
   claim identical(played(@game.seed, @moves), some(@game))
   // The player is never told that an order is short of stems while the buckets hold all of them.
   claim if @notice is some(:short(order)) { not @game.player.can_fill(order) }
+  // A bid ends with its cart.
+  claim if @has_bid { @game.phase is :rolling_in(_) | :bidding(_) }
+  // Only B leaves a bid.
+  claim every pub method except [toggle_bid] {
+    if @has_bid { old @has_bid }
+  }
+  claim every pub method except [move_price, start_season] { @price == old @price }
+  // The player's price alone never buys anything.
+  claim every pub method except [buy, toggle_bid, start_season] {
+    if not old @has_bid { @game.player.spent == old @game.player.spent }
+  }
+  // A bid that could buy is never kept waiting, so the clock can't pass it by.
+  claim every pub method {
+    if not is_bid_due(old self) { not is_bid_due(self) }
+  }
 
-pub fn App.new(seed: Int) -> App { App { game: Game.new(seed) } }
+// The running clock is at or below the price of a standing bid, and the till can pay.
+spec fn is_bid_due(app: App) -> Bool {
+  app.has_bid
+    and app.mode is :playing
+    and app.game.phase is :bidding(shown)
+    and shown.price <= app.price
+    and shown.cart.cost(shown.price) <= app.game.player.till
+}
+
+pub fn App.new(seed: Int) -> App {
+  claim result.price == 100 and not result.has_bid
+
+  App { game: Game.new(seed) }
+}
 
 pub fn App.to_save(self) -> Save {
   Save { seed: @game.seed, moves: @moves, beats: @beats, price: @price, has_bid: @has_bid }
@@ -59,6 +87,8 @@ pub fn App.to_save(self) -> Save {
 
 // Offers to carry on with this save, or else to start a season with `new_seed`.
 pub fn App.from_save(save: Save, new_seed: Int) -> App {
+  claim not is_bid_due(result)
+
   game = replay(save.seed, save.moves)
   App {
     game,
@@ -87,6 +117,8 @@ pub fn App.save(edit self, store: fn([u8]) fails io.Error) {
 }
 
 pub fn App.start_season(edit self, seed: Int) {
+  claim @price == 100 and not @has_bid
+
   self = App { game: Game.new(seed), mode: :playing }
 }
 
@@ -98,6 +130,8 @@ pub fn App.try_to_leave(edit self, store: fn([u8]) fails io.Error) -> Bool {
   @mode = :warning
   false
 }
+
+pub fn App.note_interrupt(edit self) { @is_interrupted = true }
 
 // A random seed that isn't the one given.
 pub fn seed_other_than(seed: Int) -> Int {
@@ -125,6 +159,9 @@ fn App.record(edit self, move: Move) {
 }
 
 fn App.make(edit self, move: Move) {
+  claim not is_bid_due(self) and @price == old @price and if @has_bid { old @has_bid }
+  claim if not old @has_bid and move is not :buy { @game.player.spent == old @game.player.spent }
+
   @record(move)
   @act_on_bid()
 }
@@ -171,6 +208,8 @@ pub fn App.let_go(edit self) {
 }
 
 pub fn App.move_price(edit self, steps: Int) {
+  claim @price == min(max(old @price + steps, 30), 180)
+
   @price = (@price + steps).clamp(lowest_price, opening_price)
   @act_on_bid()
 }
@@ -203,9 +242,62 @@ pub fn App.farewell(self) -> Text {
 // give back the very same game, in which the same keys then do the same things.
 pub fn comes_back(app: App, new_seed: Int) -> App? {
   claim result is some(back) and identical(back.game, app.game) and back.beats == app.beats
+  claim result is some(back) and back.price == app.price and back.has_bid == app.has_bid
 
   save = app.to_save()
   file = save.to_file()
   proof reads_back(save)
   App.from_save(try Save.from_file(file), new_seed)
+}
+
+// All that a key or the timer can do while a cart is in the hall.
+pub type Action =
+  | beat
+  | advance
+  | buy
+  | let_go
+  | fill(Size)
+  | move_price(Int)
+  | toggle_bid
+  | set_mode(Mode)
+
+fn after_action(take app: App, action: Action) -> App {
+  match action {
+    :beat => app.beat()
+    :advance => app.advance()
+    :buy => app.buy()
+    :let_go => app.let_go()
+    :fill(position) => app.fill(position)
+    :move_price(steps) => app.move_price(steps)
+    :toggle_bid => app.toggle_bid()
+    :set_mode(mode) => app.set_mode(mode)
+  }
+
+  app
+}
+
+// Nothing calls this either. A second player, with no bid and any price, does the same as the
+// first, and then presses Space if the first one's bid is due. Nothing else tells them apart.
+pub fn bid_acts_as_space(app: App, action: Action, other_price: Percent) -> ProofOnly<Bool> {
+  proved require not is_bid_due(app)
+  claim result
+
+  bidder = after_action(app, action)
+  var by_hand = App { ..app, price: other_price, has_bid: false }, is_bid_left = app.has_bid
+  if action is :toggle_bid {
+    is_bid_left = not is_bid_left and app.game.phase is :rolling_in(_) | :bidding(_)
+  } else {
+    by_hand = after_action(by_hand, action)
+  }
+
+  if is_bid_left
+      and by_hand.mode is :playing
+      and by_hand.game.phase is :bidding(shown)
+      and shown.price <= bidder.price
+      and shown.cart.cost(shown.price) <= by_hand.game.player.till {
+    by_hand.buy()
+  }
+
+  has_bid = is_bid_left and by_hand.game.phase is :rolling_in(_) | :bidding(_)
+  proof_only(identical(bidder, App { ..by_hand, price: bidder.price, has_bid }))
 }

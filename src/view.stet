@@ -21,7 +21,7 @@ pub fn show(edit app: App, store: fn([u8]) fails io.Error) {
     }
 
     if ui.is_pressed(:char('c'), mods: :ctrl) and app.try_to_leave(store) {
-      app.is_interrupted = true
+      app.note_interrupt()
       ui.quit()
     }
 
