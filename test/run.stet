@@ -73,6 +73,19 @@ fn main() {
     if not io.exists("{folder}/flowers.save") { panic("it didn't save") }
     play(folder, [("a season under way", "\r"), ("Paused.", "q")])
 
+    // Down, Left and B leave a bid, which is still there after quitting, and wins the first cart.
+    io.save("{folder}/flowers.save", App.new(179).to_save().to_file())
+    play(folder, [
+      ("a season under way", "\r"),
+      ("Your price 100%", "\x1b[B\x1b[D\rb"),
+      ("Bid left at 94%", "qq"),
+    ])
+    play(folder, [
+      ("a season under way", "\r"),
+      ("Bid left at 94%", "\r"),
+      ("Yours! 8 irises for $15.04.", "qq"),
+    ])
+
     io.save("{folder}/flowers.save", long_season().to_save().to_file())
     play(folder, [
       ("Week 4 of 4, Friday", "\r"),
