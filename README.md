@@ -68,77 +68,76 @@ the screen says so, play goes on, and quitting warns you first.
 NOTES.md has the finer rules.
 
 ## What's proved
-The numbers are those of the rules in NOTES.md.
+The numbers are those of the rules in NOTES.md. A rival's *limit* is the price at which it will jump
+in, and a *step* is 1% on the clock.
 
-1. **Limits.** A cart's limits are worked out before its clock starts, each from that rival's own
-   shop, the cart and the earlier sales. No bid is left out, and none moves afterward. A rival bids
-   only for a flower that it's short of, and no more than it thinks the cart is worth. It always
-   bids for such a cart if it puts that at 54% or more, is in business and can pay 30%. It lowers
-   its limit only to the most that its till can pay, and that bid isn't one to gloat over. A rival
-   that's out makes no bid and gets no new order. Its new orders are dealt without regard to yours,
-   and a delivery of yours changes nothing outside your shop.
-   *Only tested:* how it values a cart, and that your orders have no other roundabout effect on it.
-2. **Sales.** Each cart in the catalog comes up once, in order, and is sold once at most. Its price
-   starts at the top and falls one step a tick. If you buy while it's falling, it's yours at that
-   price if your till can pay, and otherwise nothing changes. A rival buys just when the clock
-   reaches its limit, and equal limits go to Vera, then Piet, then Noor. Each florist receives, and
-   is charged for, exactly the carts that it won.
-3. **Stems.** In every shop, each stem bought is held, sold or wilted. It arrives with the days that
-   its cart said, and those that would wilt first are used first. Every shop closes exactly once a
-   day, Friday included. That wilts only the stems on their last day, and ages the rest by one.
-4. **Orders.** A shop's takings are the pay of the orders whose whole recipes have left its buckets.
-   Each order is still open, was paid once or has lapsed. None lapses before its last day is over,
-   or stays open after. The order that you choose is delivered if you hold its stems, and otherwise
-   nothing changes. Closing fills just the orders that count as ready. It leaves one unfilled only
-   if it's short of stems. You're never told that an order is still short once you hold all of its
-   stems.
+The proofs cover the game behind the screen. **For every rule, these parts are only tested:** that
+each key does the right thing on the right screen, that the screens show the right figures and
+words, and the timing, including that a pause, the help or too small a window stops the clock. Nor
+do the proofs rule out a crash. Sums of money and counts of stems are checked for overflow as the
+game runs.
+
+1. **Limits.** Each rival sets its limit before the clock starts, from its own shop, the cart and
+   the earlier sales, and never moves it. Every limit that's set takes part in the sale. A rival
+   bids only for a flower that it's short of, and no more than it thinks the cart is worth. It
+   always bids for such a cart if it values it at 54% or more, is in business and can pay 30%. If
+   it's short of cash, it bids the most that its till can pay. A rival that's out makes no bid and
+   gets no new order. Your orders don't affect which ones a rival is dealt, and your deliveries
+   change nothing outside your shop.
+   *Only tested:* how a rival values a cart, and that your orders affect it in no other way.
+2. **Sales.** Each of the morning's carts comes up once, in order, and is sold once at most. Its
+   price starts at the top and falls one step at a time. If you buy while it's falling, it's yours
+   at that price if your till can pay, and otherwise nothing changes. A rival buys just when the
+   clock reaches its limit, and equal limits go to Vera, then Piet, then Noor. Each florist
+   receives, and is charged for, exactly the carts that it won.
+3. **Stems.** In every shop, each stem bought is held, sold or wilted. It lasts as many days as its
+   cart said, and those that would wilt first are used first. Every shop closes exactly once a day,
+   Friday included. Then the stems on their last day wilt, and the rest get one day older.
+4. **Orders.** An order pays only when its whole recipe is used, and it pays once. One that isn't
+   filled stays open until its last day is over, and no longer. If you deliver an order early, it
+   goes out if you hold its stems, and otherwise nothing changes. Closing fills just the orders that
+   are ready, and leaves one unfilled only if it's short of stems. You're never told that an order
+   is still short once you hold all of its stems.
 5. **Profit.** A week's profit is what orders have paid since Monday morning, less what that week's
-   carts cost. A week ends on every Friday and no other day, and then adds one win just if you made
-   more than every rival that began it in business. Its counts of orders and stems are those since
-   Monday morning, and the stems add up: those carried in or bought are sold, wilted or held.
-6. **Beliefs.** What a rival believes is a price at which you really bought: the middle one, or the
-   higher of two, of your last 3 buys for Vera, 15 for Piet, and 3 of that flower for Noor. If it
-   needs the flower, it bids at least 7, 2 or 4 steps above that, provided that the cart is worth
-   that much to it, its till can pay and this is below the opening price. Whenever the report works
-   out a rival's belief, it uses the same function and the same sales as the bidding.
-   *Only tested:* that the report then prints that price, in the right place.
-7. **Closing.** Every shop's book has the soonest due first, and the dearer first within a day. A
-   new order goes below any that it ties. Closing never leaves an order unfilled for the sake of one
-   that's due later, or of a cheaper one that's due the same day.
+   carts cost. A week ends on every Friday and no other day. It counts as won just if you made more
+   than every rival that began it in business. Its counts of orders and stems also run from Monday
+   morning, and the stems add up: those carried in or bought are sold, wilted or held.
+6. **Beliefs.** A rival expects you to jump in at a price at which you really bought. Vera goes by
+   your last 3 buys, Piet by your last 15, and Noor by your last 3 of that flower. Each takes the
+   middle price, or the higher of two middle ones. If it needs the flower and is in business, Vera
+   bids at least 7 steps above that, Piet 2 and Noor 4, unless that's more than the cart is worth to
+   it, more than its till can pay, or 180% or more. The report works out a belief just as the
+   bidding does, from the same sales.
+7. **Closing.** Every shop lists its orders with the soonest due first, and the dearer first within
+   a day. A new order goes below any that it ties. Closing never leaves an order unfilled for the
+   sake of one that's due later, or of a cheaper one that's due the same day.
    *Only tested:* that two orders which tie stay in that order overnight, and are filled in it.
-8. **Advice.** The orders that a cart is found to finish are just those that it would make ready,
-   and those that it displaces are just those that would stop being ready. The pay of the first,
-   less that of the second, is exactly what buying the cart would change the takings by, if the shop
-   then closed. A cart that your till can't pay for is judged as if it could.
-   *Only tested:* that the hall prints those sums for the cart on the clock, in the right words and
-   colors, and covers nothing else.
+8. **Advice.** A cart "finishes" just the orders that it would make ready, "in place of" just those
+   that would stop being ready. The first sum less the second is exactly how much buying it would
+   change the evening's takings, if the auction ended then. A cart that your till can't pay for is
+   judged as if it could.
 9. **Tills.** Every till is exactly $100, plus what its orders paid, less its carts and its rent,
    and is never below zero. Each florist pays $40, $60, $80 and $100, once each, as those weeks end.
-   If its till is short, it pays nothing and is out for good. The highest price that a till is found
-   to cover is one that it can pay, and no higher one is. The season ends after the fourth report or
-   the one in which you go out, and no other. It counts as won just if you're in business, with more
-   than every rival that is.
-   *Only tested:* the last screen's ranking, and that the screens print these figures and verdicts.
-10. **Saves.** Turning a season into a save's bytes and loading those gives back exactly the same
-    game, price and bid, at any point. Nothing is saved unless the file was first opened without a
-    failure.
-    *Only tested:* when the game saves, that a damaged file is refused, that a power cut leaves a
-    whole save, and the offer and the warnings.
+   If its till is short, it pays nothing and is out for good. The price in "You can pay from" is the
+   highest that your till covers. The season ends after the fourth report or the one in which you go
+   out, and no other. It counts as won just if you're in business, with more than every rival that
+   is.
+   *Only tested:* the last screen's ranking.
+10. **Saves.** At any point, a season can be turned into a save that loads as exactly the same game,
+    price and bid. If the game refuses a file as it starts, it saves nothing over it.
+    *Only tested:* that the game writes that save to your file at the right times, carries on from
+    it, refuses a damaged or unreadable file, and warns you when saving fails, and that a power cut
+    leaves a whole save.
 11. **Bids that win.** A bid buys just when the running clock is at or below your price, and your
-    till can pay. The season is then exactly as if you'd had no bid, and had pressed Space at that
+    till can pay. The season is then exactly as if you'd had no bid, and had bought by hand at that
     moment. A bid ends with its cart. Your price starts each season at 100%, changes only when you
     move it, and stops at 30% and 180%.
-    *Only tested:* which keys do this and on which screens, what the hall says of it, and that a
-    window that's too small stops the clock.
-12. **Bids that don't.** Until a bid buys, the season is exactly as it would be with no bid and any
-    other price. Without a bid, nothing but Space spends your money on a cart.
-
-The proofs are about calls that finish. They don't rule out a crash, and sums of money and counts
-of stems are checked for overflow as the game runs.
+12. **Bids that don't.** Until a bid buys, the season is exactly as it would be with no bid,
+    whatever your price. Without a bid, you pay for a cart only when you buy it by hand.
 
 ## What else is only tested
-- The figures on the screens, the keys and the timing.
-- That the hall marks the ready orders, and shows when each is due.
+- That the hall marks the ready orders and shows when each is due, and that the advice has the right
+  colors and hides nothing else.
 - That no text or color in the hall depends on a losing limit.
 - The deal: the sizes of carts, and what orders pay and when they're due.
 - That all four shops agree with a plain version of the rules, over whole seasons of random play,
