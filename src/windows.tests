@@ -1,7 +1,10 @@
 // These tests run the real main in several windows at once, on one simulated disk.
+import random
+import sim
 import extra/tui
 import server/scenarios { HostProcess, becomes_true, read_file_bytes, remove_file, start_command }
 import ./main
+import ./save { Save }
 
 const path = "flowers.save"
 
@@ -61,7 +64,6 @@ test "a forgotten window doesn't undo what was played in another" with scenarios
 
     expect forgotten.wait_for_exit(5s) is not none and read_file_bytes(path) == played
     expect forgotten.terminal_output().contains("the file was changed elsewhere")
-      or forgotten.stderr().contains("the file was changed elsewhere")
     _ = open_window("Your till holds $71.20")
   })
 }
@@ -80,5 +82,88 @@ test "a look from another window doesn't stop a game from saving, and nor does d
     press(first, "b", "Yours! 9 roses")
     quit(open_window("Your till holds $22.60"), "q")
     expect not first.terminal_output().contains("Couldn't save")
+  })
+}
+
+// A game that's paused in the hall. `seen` is what the file held when it last read or wrote it.
+data Window { process: HostProcess, seen: List<u8>? }
+
+fn Window.new() -> Window {
+  process = open_window("Enter")
+  press(process, "\r", "Your orders")
+  if not screen(process).contains("Paused.") { press(process, "p", "Paused.") }
+  Window { process, seen: read_file_bytes(path) }
+}
+
+// Has the game save in one of the ways that it can, with this as the player's price. Returns
+// whether it said that it couldn't.
+fn Window.save(self, way: Str, price: Int) -> Bool {
+  press(@process, "\x1b[B".repeat(30) + "\x1b[C".repeat(price - 30), "Your price {price}%")
+  match way {
+    "a cart" => {
+      press(@process, "\r\r", "Get ready")
+      press(@process, "np", "Paused.")
+      return screen(@process).contains("Couldn't save the season")
+    }
+    "Q" => @process.type_text("qq")
+    "Ctrl-C" => @process.type_text("\x03\x03")
+    "SIGTERM" => @process.signal(:term)
+    else => @process.signal(:hup)
+  }
+
+  expect @process.wait_for_exit(1m) is not none
+  @process.terminal_output().contains("flowers: couldn't save")
+}
+
+fn saved_price() -> Int? { Save.from_file(try read_file_bytes(path))?.price }
+
+test "whatever three windows do, a game saves just when the file is gone or as it left it"
+    with scenarios {
+  var rng = random.new(each(0..12))
+  scenarios.run(main.main, autostart: false, () => {
+    var windows = Map<Int, Window>()
+
+    // No two saves have the same price, so it tells whose the file is.
+    for price in 31..=44 {
+      if rng.below(6) == 0 { remove_file(path) }
+      number = rng.below(3)
+      var window = windows.swap_remove(number) else {
+        windows[number] = Window()
+        continue
+      }
+
+      before = read_file_bytes(path)
+      way = ["Q", "Ctrl-C", "SIGTERM", "hangup"].get(rng.below(8)) else "a cart"
+      has_warned = window.save(way, price)
+      after = read_file_bytes(path)
+      if before is none or before == window.seen {
+        expect not has_warned and saved_price() == price
+        window.seen = after
+      } else {
+        expect after == before and has_warned
+      }
+
+      if way == "a cart" { windows[number] = window }
+    }
+  })
+}
+
+test "of two games that save at the same instant, one keeps the file and the other is told"
+    with scenarios {
+  scenarios.run(main.main, autostart: false, () => {
+    // The first game stalls at each point of its save in turn, while a second opens and saves.
+    first = Window()
+    operation = each(1..=40)
+    (has_first_warned, second) = sim.pause_at_file_operation(
+      operation,
+      1m,
+      () => first.save("Q", 41),
+      _ => (saved_price() == 41, Window().save("Q", 42)),
+    )
+
+    if operation == 40 { expect second is none }  // So no operation was left out.
+    (has_seen_first, has_second_warned) = second else return
+    expect has_first_warned == (not has_seen_first and not has_second_warned)
+    expect saved_price() == if has_second_warned { 41 } else { 42 }
   })
 }
