@@ -23,6 +23,7 @@ None.
 11. A bid that I leave, and that wins, is exactly the purchase that Space would have made at that
     price.
 12. A bid that I leave, and that doesn't win, costs nothing and changes nothing for anyone.
+13. A game never saves over what another game has saved since.
 
 ## Other rules
 - A week is five mornings of ten carts, and every flower comes up each morning. A cart has 5 to 12
@@ -95,7 +96,11 @@ None.
 - The clock stops while the game is paused, the help is open or the window is too small. At those
   times, a single Q quits, unless the season can't be saved.
 - The season is also saved as it begins, and at each morning, report and last screen. After a crash,
-  it carries on from the last save. If two games use one file, the later save replaces the earlier.
+  it carries on from the last save.
+- Only a file's contents count as a change. A game that finds them changed tries again at each save,
+  and succeeds once the file has gone, or is as that game left it. Starting a new season in that
+  window doesn't make the file its own.
+- A save waits up to two seconds for another game's to finish, and then counts as failed.
 - Leaving saves even a season that hasn't been played, so the next start offers it, even with
   `--seed`.
 - A save holds the player's price and any bid, though changing them doesn't cause one. A save from

@@ -65,6 +65,13 @@ if you gave one, once you've confirmed with Y. If the file can't be read or is d
 names it, leaves it alone and exits with 1, so move it or name another. If saving fails, the top of
 the screen says so, play goes on, and quitting warns you first.
 
+**Two windows.** A game leaves the file alone if its contents have changed since that game last read
+or wrote it, or if it has appeared since. That's a failed save, whose reason is that the file was
+changed elsewhere, so quit and start again to carry on from the file. A file that has gone is
+written again. Two games on one machine take turns, so even if they save at the same instant, one
+keeps the file and the other is told. But a change can still be lost if it comes in the instant
+before a save, from another program, another machine or an older version of this game.
+
 NOTES.md has the finer rules.
 
 ## What's proved
@@ -134,6 +141,9 @@ game runs.
     move it, and stops at 30% and 180%.
 12. **Bids that don't.** Until a bid buys, the season is exactly as it would be with no bid,
     whatever your price. Without a bid, you pay for a cart only when you buy it by hand.
+13. **Other games' saves.** Every save goes through one function, src/save_file.stet's `write`.
+    *Only tested:* the rule itself, which is that this leaves alone a file that was changed
+    elsewhere, even by a game that's saving at the same instant.
 
 ## What else is only tested
 - That the hall marks the ready orders and shows when each is due, and that the advice has the right

@@ -1,5 +1,6 @@
 // The game as it's played in real time.
 import io
+import system
 import ./accounts { totals }
 import ./game { Game }
 import ./market { Percent, lowest_price, money, opening_price }
@@ -113,7 +114,12 @@ pub fn App.is_choosing(self) -> Bool { @mode is :offering(_) | :confirming(_) }
 pub fn App.save(edit self, store: fn([u8]) fails io.Error) {
   @is_save_due = false
   @save_problem = none
-  store(@to_save().to_file()) catch e { @save_problem = e.unquoted() }
+  store(@to_save().to_file()) catch e { @save_problem = explain(e) }
+}
+
+fn explain(problem: io.Error) -> Text {
+  if problem.reason is not :changed { return problem.unquoted() }
+  "{system.unquoted_line(problem.path)}: the file was changed elsewhere"
 }
 
 pub fn App.start_season(edit self, seed: Int) {

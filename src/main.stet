@@ -9,6 +9,7 @@ import terminal
 import extra/term_ui as ui
 import ./app { App }
 import ./save { Save }
+import ./save_file { SaveFile }
 import ./view
 
 // An auction game: buy flowers as their price falls, before your rivals do.
@@ -24,27 +25,33 @@ const time_to_stop = 5s
 
 type Damaged {}
 
+// The view can change only what `ui.run` hands it, so the file goes along with the app.
+data Window { app: App, file: SaveFile }
+
 // Offers the unfinished season that's saved here, if there is one.
-fn open_season(path: Path, new_seed: Int) -> App {
-  file = io.read(path) catch io.Error { reason: :missing, .. } { return App.new(new_seed) }
-  saved = App.from_save(Save.from_file(file) else fail Damaged {}, new_seed)
-  if saved.game.phase is :season_over { App.new(new_seed) } else { saved }
+fn open_season(path: Path, new_seed: Int) -> Window {
+  var file = SaveFile.new(path)
+  contents = file.read() else return Window { app: App.new(new_seed), file }
+  saved = App.from_save(Save.from_file(contents) else fail Damaged {}, new_seed)
+  Window { app: if saved.game.phase is :season_over { App.new(new_seed) } else { saved }, file }
 }
 
 // Takes over the terminal, runs the view until it ends, and then puts the terminal back.
-fn run_on_screen(edit app: App, path: Path) -> ui.Ending {
+fn run_on_screen(edit window: Window) -> ui.Ending {
   (ending, received) = terminal.full_screen(time_to_stop, screen => with ScreenIo = screen.io() {
     ui.run(
-      edit app,
+      edit window,
       ui.Options { uses_mouse: false },
       (edit draft, edit provider) => with ui.View = edit provider {
-        view.show(edit draft, file => io.save(path, file))
+        view.show(edit draft.app, contents => draft.file.write(contents))
       },
     )
   })
 
   // The view saves before it quits, but it isn't told of a signal or of the end of the input.
-  if ending is :interrupted and not app.is_choosing() { app.save(file => io.save(path, file)) }
+  if ending is :interrupted and not window.app.is_choosing() {
+    window.app.save(contents => window.file.write(contents))
+  }
 
   // If a signal stopped the program, it exits by that signal once main has returned.
   if received is some(signal) { Signals.exit_with_signal(signal) }
@@ -53,23 +60,27 @@ fn run_on_screen(edit app: App, path: Path) -> ui.Ending {
 
 fn main() -> u8 {
   // A file that can't be read, or is damaged, is left untouched.
-  claim before io.save(_, _) { open_season returned _ }
-  claim never uses files except [io.read, io.save]
+  claim before SaveFile.write(_, _) { open_season returned _ }
+
+  // Every save goes through the one function that looks for another game's.
+  claim never uses files except [io.read, io.update]
+  claim never uses io.update except [SaveFile.write]
 
   options = cli.read<Options>("flowers") catch e { return cli.report(e) }
   path: Path = if options.save is some(file) { file.path() } else { "flowers.save" }
   new_seed = if options.seed is some(seed) { Int(seed) } else { Random.below(1_000_000) }
-  var app = open_season(path, new_seed) catch e {
+  var window = open_season(path, new_seed) catch e {
     return match e {
       io.Error(problem) => io.report(1, "flowers: can't read the save: {problem}")
       Damaged(_) => io.report(1, "flowers: {path.display()} isn't a whole, undamaged save")
     }
   }
 
-  ending = run_on_screen(edit app, path) catch e {
+  ending = run_on_screen(edit window) catch e {
     return io.report(1, "flowers: can't use the terminal: {e}")
   }
 
+  app = window.app
   if app.save_problem is some(problem) {
     Log.line("flowers: couldn't save: {system.unquoted_line(problem)}")
   }

@@ -167,3 +167,25 @@ test "of two games that save at the same instant, one keeps the file and the oth
     expect saved_price() == if has_second_warned { 41 } else { 42 }
   })
 }
+
+test "a signal at any point in a save doesn't make a game take its own file for another's"
+    with scenarios {
+  scenarios.run(main.main, autostart: false, () => {
+    window = open_window("To win")
+    operation = each(1..=40)
+    (_, signal) = sim.pause_at_file_operation(
+      operation,
+      1m,
+      () => {
+        window.type_text("\r\rn")
+        _ = window.wait_for_exit(3s)
+      },
+      _ => window.signal(:term),
+    )
+
+    if operation == 40 { expect signal is none }  // So no operation was left out.
+    expect not window.terminal_output().contains("flowers: couldn't save")
+    file = read_file_bytes(path) else panic("there's no save")
+    expect Save.from_file(file)?.moves == [:advance, :let_go]
+  })
+}

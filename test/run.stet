@@ -19,6 +19,11 @@ fn wait_for(terminal: net.Conn, edit screen: tui.Pane, text: Str) {
 
 // Runs the program in `folder`. Each step waits for some text, and then types some keys.
 fn play(folder: Path, steps: [(Str, Str)]) {
+  play_beside(folder, () => {}, steps)
+}
+
+// The same, but calls `meanwhile` once the first step's text is shown.
+fn play_beside<E>(folder: Path, meanwhile: fn() fails E, steps: [(Str, Str)]) {
   program = settings.program("PROGRAM") else panic("PROGRAM isn't set")
   options = exec.Start {
     input: :terminal,
@@ -32,8 +37,9 @@ fn play(folder: Path, steps: [(Str, Str)]) {
   :started(child) = exec.start(program, options) else panic("it didn't start")
   terminal = Exec.stream(child, :input) else panic("it has no terminal")
   var screen = tui.Pane.new(80, 24, 0)
-  for (text, keys) in steps {
+  for number, (text, keys) in steps {
     wait_for(terminal, edit screen, text)
+    if number == 0 { meanwhile() }
     terminal.add(keys.bytes)
   }
 
@@ -93,5 +99,18 @@ fn main() {
       ("end of the season", "qq"),
     ])
     play(folder, [("To win", "q")])
+
+    // A second window buys a cart, and the first then can't save over that.
+    io.save("{folder}/flowers.save", App.new(179).to_save().to_file())
+    play_beside(
+      folder,
+      () => play(folder, [
+        ("a season under way", "\r"),
+        ("Your price 100%", "\x1b[A".repeat(16) + "\rb"),
+        ("Yours!", "qq"),
+      ]),
+      [("a season under way", "\rqq"), ("the file was changed elsewhere", "q")],
+    )
+    play(folder, [("Your till holds $71.20", "q")])
   })
 }
