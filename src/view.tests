@@ -931,3 +931,27 @@ test "whatever is pressed, a bid does just what Space would at its price, or not
 
   expect wins_on_time > 0 and wins_on_key > 0
 }
+
+// Plays until Friday evening, and lets every cart go.
+fn Player.wait_for_friday_evening(edit self) {
+  @finish_morning()
+  while @app.game.weekday() != "Friday" {
+    @press("\r")
+    @finish_morning()
+  }
+}
+
+test "Enter leaves the week's report where it is, even after a restart, and C goes on" {
+  var before = Player(seed: 179)
+  before.wait_for_friday_evening()
+  before.press("\r\r\r")
+  expect before.screen.contains("The end of week 1") and before.report_row().ends_with("$60.00")
+  expect before.screen.lines()[23].starts_with(" C start the next week")
+
+  before.press("qq")
+  var player = before.restarted()
+  player.press("\r\r")
+  expect player.screen.contains("The end of week 1")
+  player.press(each("cc", "CC"))
+  expect player.screen.contains("Week 2 of 4, Monday") and player.app.game.phase is :morning
+}
