@@ -2,7 +2,7 @@
 
 import random
 import ./app { playing }
-import ./game { Game, is_same, rich_game, with_bids }
+import ./game { Game, is_same, rich_game, set_till_of, with_bids }
 import ./lot { Bid, Limit }
 import ./market
 import ./play { play_week }
@@ -954,4 +954,43 @@ test "Enter leaves the week's report where it is, even after a restart, and C go
   expect player.screen.contains("The end of week 1")
   player.press(each("cc", "CC"))
   expect player.screen.contains("Week 2 of 4, Monday") and player.app.game.phase is :morning
+}
+
+// The evening before a report: an ordinary one, the fourth, or one in which the player goes out.
+fn friday_evening(week: Int, till: Int) -> Game {
+  var game = rich_game(7)
+  while game.today < week * 5 - 1 or game.phase is not :evening(_) {
+    game.let_go()
+    game.advance()
+  }
+
+  set_till_of(edit game, :you, till)
+  game
+}
+
+fn every_key() -> List<Text> {
+  List.filled_by(95, at => "{Char(u8(32 + at))}") + ["\r", "\t", "\x7f", up, down, left, right]
+}
+
+test "no key that's held down takes the player past a report or the last screen" {
+  (week, till) = each((1, 100_00), (4, 100_00), (2, 0))
+  var game = friday_evening(week, till)
+
+  // Neither screen can be brought back, so the key that leads to one mustn't also leave it.
+  for _ in 0..if week == 1 { 1 } else { 2 } {
+    var next = copy game, leading = List<Text>()
+    next.advance()
+    for key in every_key() {
+      var player = Player.in_game(game)
+      player.press(key.repeat(4))
+      if is_same(player.app.game, game) { continue }
+      expect is_same(player.app.game, next)
+      leading.push(if key == "\r" { "Enter" } else { key.upper_ascii() })
+    }
+
+    // The bottom line names the one key that goes on.
+    named = Player.in_game(game).screen.lines()[23].words().first()
+    expect not leading.is_empty() and leading.all(key => named == key)
+    game = next
+  }
 }
