@@ -39,7 +39,8 @@ None.
 - The last screen ranks those in business by till, and then the others, latest out first. Those who
   went out in the same week go by till. Florists who tie share a place, with the player listed last.
 - A season is finished once its last screen is shown, so one that's left at its last report is still
-  offered. N starts the next season from that screen, so that one Enter too many can't skip it.
+  offered. N starts the next season from that screen, so that one key too many can't skip it.
+- A report can be paused like any other screen. Enter then only ends the pause, and C does nothing.
 - The clock falls from 180% of a flower's usual price to 30%, by one step every 50 ms. A cart that
   nobody buys at 30% is thrown away.
 - A rival buys the moment that the clock reaches its limit, so the player has to be a step above

@@ -21,7 +21,8 @@ It needs a terminal of at least 80 by 24 that shows Unicode.
 | B | Leaves a bid at your price on the cart that's rolling in or falling, or withdraws it |
 | N | Withdraws any bid, and lets the cart go. On the last screen, or when a saved season is offered, starts a new one |
 | 1, 2, 3 | Delivers that order now. Otherwise, orders that are ready go out after the auction |
-| Enter | Goes on to the next screen |
+| Enter | Goes on to the next screen, except from a report or the last screen |
+| C | Goes on from a week's report, so that one Enter too many can't skip it |
 | P, H | Pauses, or shows the help |
 | Q | Pauses, and saves and quits if you press it again |
 

@@ -71,8 +71,11 @@ fn play(edit app: App) {
     if ui.is_pressed(:char(' ')) { app.buy() }
     if is_typed('n') { app.let_go() }
     if ui.every("beat", beat_time) { app.beat() }
+  } else if app.game.phase is :week_over {
+    // A report and the last screen can't be brought back, so neither is left by the key that led
+    // to it.
+    if is_typed('c') { app.advance() }
   } else if app.game.phase is :season_over {
-    // This isn't Enter, so that one press too many can't skip the last screen.
     if is_typed('n') { app.start_season(seed_other_than(app.game.seed)) }
   } else if ui.is_pressed(:enter) {
     app.advance()
@@ -159,8 +162,8 @@ fn keys(app: App) -> List<(Str, Str)> {
       ("P", "pause"),
     ]
     :evening(_) => [("Enter", "go on")]
-    :week_over if app.game.is_last_week() => [("Enter", "see how the season ended")]
-    :week_over => [("Enter", "start the next week")]
+    :week_over if app.game.is_last_week() => [("C", "see how the season ended")]
+    :week_over => [("C", "start the next week")]
     :season_over => [("N", "start a new season")]
   }
 

@@ -413,7 +413,7 @@ test "the week's report shows the profit, the stems and each rival's belief" {
   expect player.screen.count("You jump in at about 170%.") == 2
   expect ["tulip 180%", "rose 160%", "iris 170%"].all(note => player.screen.contains(note))
 
-  player.press("\r")
+  player.press("c")
   expect player.screen.contains("Week 2 of 4, Monday") and player.screen.contains("This week $0.00")
 }
 
@@ -437,7 +437,7 @@ test "a player who can't pay the rent pays nothing, and has lost the season" {
   expect player.screen.contains("You lost $72.00.")
   expect player.report_row() == "-$72.00 -$72.00 none $28.00"
   expect player.screen.contains("You can't pay the rent of $40.00, so you're out of business.")
-  player.press("\r")
+  player.press("c")
   expect player.screen.contains("You lost the season.")
 }
 
@@ -454,7 +454,7 @@ test "a player who buys nothing pays two rents, and goes out in the third week" 
   play_week(edit game, (_, _) => market.lowest_price)
   var last = Player.in_game(game)
   expect game.week() == 3 and game.player.spent == 0 and last.screen.contains("you're out")
-  last.press("\r")
+  last.press("c")
   expect last.screen.contains("You lost the season.")
 }
 
@@ -463,7 +463,7 @@ test "the season ends after the fourth report, and N starts one with a new seed"
   for _ in 0..4 { play_week(edit game, (_, _) => none) }
   var player = Player.in_game(game)
   expect player.screen.contains("The end of week 4")
-  player.press("\r\r\r")
+  player.press("ccc\r\r\r")
   expect player.screen.contains("You won the season!")
   expect player.screen.contains("N start a new season")
 
@@ -523,7 +523,8 @@ test "without B, only Space spends money, whatever else is pressed" (seed: u32, 
   var player = Player()
   player.app = App.new(Int(seed))
   for choice in choices {
-    key = ["\r", "\r", " ", "n", "1", "2", "3", "p", "h", "x", up, down, left, right][choice % 14]
+    keys = ["\r", "\r", " ", "n", "1", "2", "3", "p", "h", "c", "x", up, down, left, right]
+    key = keys[choice % keys.size]
     spent = player.app.game.player.spent
     player.press(key)
     if player.app.mode is :playing {
@@ -685,7 +686,7 @@ test "the price stays from day to day and from week to week, and moves only in t
   expect player.app.game.phase is :evening(_) and player.price() == "83%"
   player.press("h" + up + "\r")
   player.finish_week()
-  player.press(up + "p" + up + "p\r")
+  player.press(up + "p" + up + "pc")
   expect player.screen.contains("Week 2 of 4, Monday") and player.price() == "83%"
 }
 
@@ -992,5 +993,27 @@ test "no key that's held down takes the player past a report or the last screen"
     named = Player.in_game(game).screen.lines()[23].words().first()
     expect not leading.is_empty() and leading.all(key => named == key)
     game = next
+  }
+}
+
+test "C does nothing except on a report, and Ctrl-C quits there without going on" {
+  var game = rich_game(7)
+  while game.today < 5 {
+    for start in ["", "p", "h"] {
+      if game.phase is :week_over and start == "" { continue }
+      var player = Player.in_game(game)
+      player.press(start)
+      before = copy player.screen
+      player.press("cC")
+      expect player.screen == before and is_same(player.app.game, game)
+    }
+
+    if game.phase is :week_over {
+      var player = Player.in_game(game)
+      player.press("\x03")
+      expect player.session.has_quit() and is_same(player.app.game, game)
+    }
+
+    if game.phase is :bidding(_) { game.let_go() } else { game.advance() }
   }
 }

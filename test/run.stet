@@ -95,7 +95,7 @@ fn main() {
     io.save("{folder}/flowers.save", long_season().to_save().to_file())
     play(folder, [
       ("Week 4 of 4, Friday", "\r"),
-      ("end of week 4", "\r"),
+      ("end of week 4", "c"),
       ("end of the season", "qq"),
     ])
     play(folder, [("To win", "q")])
