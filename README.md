@@ -165,5 +165,5 @@ season. src/app.stet adds the timing, and your price and bid. src/view.stet has 
 src/screen/ draws.
 
 A save (src/save.stet) holds the seed and every move (src/moves.stet), and loading plays them again.
-So a change to the rules or the deal also changes the seasons that are already saved. Two tests in
+So a change to the rules or the deal also changes the seasons that are already saved. Three tests in
 src/app.tests are there to notice that. A bid that wins is recorded as the same move as Space.

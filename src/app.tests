@@ -98,7 +98,7 @@ fn phase_name(game: Game) -> Text {
 }
 
 // A save holds only moves, so a change to the rules or the deal changes the seasons that players
-// have saved. If either of these two tests fails, old saves need to be converted or refused.
+// have saved. If any of these three tests fails, old saves need to be converted or refused.
 test "a file that the first release with saves wrote still opens" {
   hex = "8334071e0ae9ec783ec0b154c0474ec0b154c0b154c0f26b"
     + "c0be12c0b154c0474ec0b154c0474ec0b154c0474ec0b154c0b154"
@@ -116,4 +116,14 @@ test "the same moves give the season that they did in that release" {
   while app.game.phase is not :season_over { act(edit app, edit rng) }
   expect app.game.week() == 4
   expect market.buyers.map(buyer => app.game.shop(buyer).till) == [218, 19415, 24263, 23702]
+}
+
+// This player pressed 1 and then 2, when a number was a place among the orders that were left.
+test "a file with deliveries, from before orders kept their numbers, opens as it was left" {
+  hex = "8534071e0aa0166e4ee9ec73c0b154c0474ec0b154c0b154c0be12c0b154c0b154c0be12c0b154c0474e"
+    + "c0b154c0474ec0b154c0474ec0b154c0b154c0be12c1a2d300c1a2d301060018b419110162e2d73d"
+  file = codec.from_hex(hex) else panic("it should be hex")
+  shop = App.from_save(Save.from_file(file) else panic("it should open"), 0).game.player
+  expect shop.till == 71_40 and shop.orders.map(order => order.bouquet) == [:get_well]
+  expect shop.buckets.map(bucket => bucket.stems.size) == [8, 3, 1, 0, 0]
 }

@@ -1017,3 +1017,43 @@ test "C does nothing except on a report, and Ctrl-C quits there without going on
     if game.phase is :bidding(_) { game.let_go() } else { game.advance() }
   }
 }
+
+// Orders 1 and 2 are ready, and order 3 could be filled with the stems of either.
+fn player_with_two_ready() -> Player {
+  var player = Player(seed: 273)
+  player.buy_carts([2, 3, 7])
+  expect player.till() == "$6.40" and player.screen.count("ready!") == 2
+  player
+}
+
+// An order's whole row in the book, with one space between its words.
+fn Player.whole_row(self, number: Int) -> Text {
+  @screen.lines()[16 + number].words().list().join(" ")
+}
+
+test "1 and then 2 deliver the first two orders, and the third keeps its number" {
+  var player = player_with_two_ready()
+  player.press("12")
+  expect player.till() == "$72.40"
+  expect player.whole_row(1) == "1 Spring morning $35.00 delivered"
+  expect player.whole_row(2) == "2 Get well soon $31.00 delivered"
+  expect player.order_row(3) == "3 Delft blue $30.00 in 3 days"
+}
+
+test "a delivered order's number does nothing, even after a restart, until the auction is over" {
+  var player = player_with_two_ready()
+  player.press("22")
+  expect player.till() == "$37.40" and player.screen.contains("Delivered Get well soon")
+
+  player.quit_and_return()
+  player.press("\r")
+  before = copy player.screen
+  player.press("2")
+  expect player.screen == before and player.whole_row(2) == "2 Get well soon $31.00 delivered"
+
+  player.finish_morning()
+  expect player.evening("Delivered") == ["Spring morning, for $35.00"] and player.till() == "$72.40"
+  expect player.order_row(1).starts_with("1 Delft blue") and player.whole_row(2) == ""
+  player.press("1")
+  expect player.screen.contains("Delft blue is still short of stems")
+}
