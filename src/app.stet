@@ -228,6 +228,19 @@ pub fn App.toggle_bid(edit self) {
 }
 
 pub fn App.fill(edit self, position: Size) {
+  // During the auction, a number delivers the order that it stood beside that morning, or nothing.
+  spec before = old @game
+  claim if before.phase is :morning | :rolling_in(_) | :bidding(_) | :settled(_) {
+    if before.morning_book.get(position) is some(meant)
+        and before.player.orders.has(meant)
+        and before.player.can_fill(meant) {
+      is_permutation(before.player.orders, @game.player.orders + [meant])
+        and @game.player.takings == before.player.takings + meant.pay
+    } else {
+      identical(@game, before)
+    }
+  }
+
   order = @game.player.orders.get(position) else return
   if @game.player.can_fill(order) {
     @make(:fill(u8(position)))

@@ -3,7 +3,7 @@
 import ./accounts { Accounts, is_balanced, is_total, totals }
 import ./lot { Bid, Lot }
 import ./market { Buyer, Cart, Cents, Rival, Sale, buyers, lowest_price, opening_price }
-import ./order { Day }
+import ./order { Day, Order }
 import ./rival
 import ./shop { Evening, Shop }
 import ./supply
@@ -29,6 +29,8 @@ pub type Game {
   pub readonly today: Day = 0,
   pub readonly phase: Phase = :morning,
   pub readonly player: Shop,
+  // The player's orders as the day began, with any that have since been delivered.
+  pub readonly morning_book: List<Order> = [],
   pub readonly rivals: [Shop; 3],
   // Every sale so far, which all four florists have seen.
   pub readonly sales: List<Sale> = [],
@@ -83,6 +85,11 @@ pub type Game {
         }
     }
   }
+  // The morning's book stands all day, and has every order that's open.
+  claim every pub method {
+    @morning_book == if @today == old @today { old @morning_book } else { @player.orders }
+  }
+  claim @player.orders.all(order => @morning_book.has(order))
   // A rival that loses a cart at its own limit has lost to one that wins their ties.
   claim match @phase {
     :rolling_in(current) | :bidding(current) => is_in_tie_order(current.bids)
@@ -203,6 +210,7 @@ fn sealed_bids(shops: [Shop; 3], cart: Cart, sales: [Sale]) -> List<Bid> {
 pub fn Game.new(seed: Int) -> Game {
   claim result.today == 0 and result.weeks_won == 0 and result.sales.is_empty()
   claim result.on_monday.all(start => start == Accounts {})
+  claim result.morning_book == result.player.orders
 
   var game = Game { seed, player: Shop.new(), rivals: [Shop.new(), Shop.new(), Shop.new()] }
   game.open_morning(0)
@@ -311,6 +319,7 @@ fn Game.open_morning(edit self, today: Day) {
   @carts = supply.carts(@seed, @today)
   @results = []
   top_up(edit @player, @seed, today, :you)
+  @morning_book = @player.orders
   for who in Rival.all { top_up(edit @rivals[Int(who)], @seed, today, :rival(who)) }
 }
 

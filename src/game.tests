@@ -14,7 +14,7 @@ pub fn set_till_of(edit game: Game, buyer: Buyer, till: Int) {
 pub fn is_same(one: Game, other: Game) -> Bool {
   (one.seed, one.today, one.phase) == (other.seed, other.today, other.phase)
     and (one.sales, one.carts, one.results) == (other.sales, other.carts, other.results)
-    and one.weeks_won == other.weeks_won
+    and (one.weeks_won, one.morning_book) == (other.weeks_won, other.morning_book)
     and buyers.all(buyer => one.shop(buyer).out_in == other.shop(buyer).out_in)
     and one.sales_this_week() == other.sales_this_week()
     and buyers.all(
@@ -44,6 +44,7 @@ pub fn with_bids(bids: List<Bid>) -> Game {
 pub fn with_shop(shop: Shop, carts: List<Cart>) -> Game {
   var game = Game.new(1)
   game.player = shop
+  game.morning_book = shop.orders
   game.carts = carts
   game
 }

@@ -5,7 +5,8 @@ import ./app { playing }
 import ./game { Game, is_same, rich_game, set_till_of, with_bids }
 import ./lot { Bid, Limit }
 import ./market
-import ./play { play_week }
+import ./order { Order }
+import ./play { by_value, play_week }
 import ./save { Save }
 import ./screen/hall { advice_on }
 
@@ -1056,4 +1057,55 @@ test "a delivered order's number does nothing, even after a restart, until the a
   expect player.order_row(1).starts_with("1 Delft blue") and player.whole_row(2) == ""
   player.press("1")
   expect player.screen.contains("Delft blue is still short of stems")
+}
+
+// Presses an order's number, and checks that just that order goes out, if it's open and can.
+// Returns whether it did.
+fn Player.check_number(edit self, numbered: [Order], number: Int) -> Bool {
+  before = copy @app.game.player
+  @press("{number}")
+  due = before.orders.filter(order => numbered.get(number - 1) == order and before.can_fill(order))
+  expect @app.game.player.orders == before.orders.filter(order => not due.has(order))
+  expect @app.game.player.takings == before.takings + due.sum(order => order.pay)
+  for at, order in numbered {
+    expect @whole_row(at + 1).starts_with("{at + 1} {order.bouquet.title} ")
+    expect @whole_row(at + 1).ends_with("delivered") == not @app.game.player.orders.has(order)
+  }
+
+  not due.is_empty()
+}
+
+test "whatever has been delivered, and across restarts, each order keeps its number and its row" {
+  var later_deliveries = 0
+  for seed in 0..12 {
+    var player = Player(seed: seed), rng = random.new(seed), numbered = List<Order>()
+    while player.app.game.phase is not :week_over {
+      game = copy player.app.game
+      if game.phase is :morning | :evening(_) { numbered = game.player.orders }
+
+      // Ready orders are left to pile up, so that there's often a wrong one to deliver.
+      if rng.below(12) == 0 {
+        for _ in 0..3 {
+          has_gap = player.app.game.player.orders.size < numbered.size
+          if player.check_number(numbered, rng.between(1, 3)) and has_gap { later_deliveries += 1 }
+          if rng.below(4) == 0 {
+            player.quit_and_return()
+            if player.app.mode is :paused { player.press("\r") }
+          }
+        }
+      }
+
+      if game.phase is :bidding(current) {
+        target = by_value(game, current.cart, 140) else 0
+        while player.app.game.phase is :bidding(now) {
+          if now.price <= target { player.app.buy() }
+          player.app.beat()
+        }
+      } else {
+        player.app.advance()
+      }
+    }
+  }
+
+  expect later_deliveries >= 5
 }
