@@ -24,6 +24,8 @@ None.
     price.
 12. A bid that I leave, and that doesn't win, costs nothing and changes nothing for anyone.
 13. A game never saves over what another game has saved since.
+14. During the auction, a number delivers only the order that it stood beside that morning, even if
+    I quit and carry on.
 
 ## Other rules
 - A week is five mornings of ten carts, and every flower comes up each morning. A cart has 5 to 12
@@ -71,7 +73,7 @@ None.
 - The advice is about this evening's takings alone. It leaves out what the cart costs, and counts an
   order as displaced even if it could still be filled on a later day.
 - Every order's row shows its due day, and a ready one's also says "ready!".
-- An order's number is its place in the book, so those below a delivered order move up at once.
+- A delivered order's row keeps its name and its pay, and leaves out its recipe.
 - "Still to buy" and the advice count every stem that's held, even one that wilts tonight.
 - A week's profit counts a cart when it's bought, and gives no value to stems that are still held.
   It leaves out the rent. The player wins a week by making more than every rival that began the week

@@ -29,7 +29,9 @@ It needs a terminal of at least 80 by 24 that shows Unicode.
 After the auction, orders go out from the top of your book: the soonest due first, then the one that
 pays more, and then the one that came in first. Closing doesn't search for the best mix, so one dear
 order can beat two that together pay more. To choose otherwise, deliver an order early, by its
-number.
+number. Each order keeps its morning's number and row until the auction is over. Once it's
+delivered, its row says so, and its number does nothing. The evening and the next morning number the
+open orders afresh.
 
 The advice beside the clock says what a cart would finish, as in "to finish a $28.00 order". If that
 would take the stems of an order that's ready, it adds "in place of $51.00", which is red if the
@@ -145,6 +147,10 @@ game runs.
 13. **Other games' saves.** Every save goes through one function, src/save_file.stet's `write`.
     *Only tested:* the rule itself, which is that this leaves alone a file that was changed
     elsewhere, even by a game that's saving at the same instant.
+14. **Numbers.** The morning's book stands all day, and has every open order. Until the auction is
+    over, a number delivers the order at that place in it, if that's still open and you hold its
+    stems, and otherwise the season doesn't change. A save brings back the same book.
+    *Only tested:* that no two of your orders are exactly alike, so that a number can't work twice.
 
 ## What else is only tested
 - That the hall marks the ready orders and shows when each is due, and that the advice has the right

@@ -227,11 +227,12 @@ pub fn App.toggle_bid(edit self) {
   @act_on_bid()
 }
 
-pub fn App.fill(edit self, position: Size) {
+// Delivers the order in this row of the book, if it can.
+pub fn App.fill(edit self, row: Size) {
   // During the auction, a number delivers the order that it stood beside that morning, or nothing.
   spec before = old @game
   claim if before.phase is :morning | :rolling_in(_) | :bidding(_) | :settled(_) {
-    if before.morning_book.get(position) is some(meant)
+    if before.morning_book.get(row) is some(meant)
         and before.player.orders.has(meant)
         and before.player.can_fill(meant) {
       is_permutation(before.player.orders, @game.player.orders + [meant])
@@ -241,7 +242,8 @@ pub fn App.fill(edit self, position: Size) {
     }
   }
 
-  order = @game.player.orders.get(position) else return
+  order = @game.numbered_orders().get(row) else return
+  position = @game.player.orders.find(order) else return
   if @game.player.can_fill(order) {
     @make(:fill(u8(position)))
     @notice = :delivered(order)
@@ -286,7 +288,7 @@ fn after_action(take app: App, action: Action) -> App {
     :advance => app.advance()
     :buy => app.buy()
     :let_go => app.let_go()
-    :fill(position) => app.fill(position)
+    :fill(row) => app.fill(row)
     :move_price(steps) => app.move_price(steps)
     :toggle_bid => app.toggle_bid()
     :set_mode(mode) => app.set_mode(mode)

@@ -44,7 +44,9 @@ pub fn act(edit app: App, edit rng: random.Rng) {
   match rng.below(400) {
     0 => app.buy()
     1 => app.let_go()
-    2..=20 => app.fill(rng.below(3))
+    2..=20 => if app.game.player.orders.get(rng.below(3)) is some(order) {
+      app.fill(app.game.numbered_orders().find(order) else panic("an open order has a number"))
+    }
     else => if app.game.phase is :bidding(current)
         and by_value(app.game, current.cart, 110) is some(price)
         and current.price <= price

@@ -246,6 +246,14 @@ pub fn Game.cart_for_sale(self) -> Cart? {
   if @phase is :rolling_in(current) | :bidding(current) { current.cart } else { none }
 }
 
+// The player's orders by their numbers. A delivered one keeps its row until the auction is over.
+pub fn Game.numbered_orders(self) -> [Order] {
+  match @phase {
+    :morning | :rolling_in(_) | :bidding(_) | :settled(_) => @morning_book
+    :evening(_) | :week_over | :season_over => @player.orders
+  }
+}
+
 pub fn Game.shop(self, buyer: Buyer) -> read Shop {
   match buyer {
     :you => @player

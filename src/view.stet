@@ -81,8 +81,8 @@ fn play(edit app: App) {
     app.advance()
   }
 
-  for position, digit in ['1', '2', '3'] {
-    if ui.is_pressed(:char(digit)) { app.fill(position) }
+  for row, digit in ['1', '2', '3'] {
+    if ui.is_pressed(:char(digit)) { app.fill(row) }
   }
 
   // Q is next to 1 and 2, so the first Q only pauses.

@@ -15,7 +15,7 @@ pub fn draw(edit frame: Frame, game: Game) {
   frame.put(1, top, "Your orders", strong)
   put_right(edit frame, pay_end, top, "pays", faint)
   frame.put(due_left, top, "due", faint)
-  for position, order in shop.orders { draw_order(edit frame, game, position, order) }
+  for position, order in game.numbered_orders() { draw_order(edit frame, game, position, order) }
 
   frame.put(1, top + 4, "In your buckets", plain)
 
@@ -38,8 +38,16 @@ pub fn draw(edit frame: Frame, game: Game) {
 
 fn draw_order(edit frame: Frame, game: Game, position: Size, order: Order) {
   row = top + 1 + position
+  label = "{position + 1} {order.bouquet.title}"
+  if not game.player.orders.has(order) {
+    // Its recipe is left out, so that the columns still add up to what's to buy.
+    frame.put(1, row, label, faint)
+    put_right(edit frame, pay_end, row, money(order.pay), faint)
+    return frame.put(due_left, row, "delivered", faint)
+  }
+
   is_ready = game.player.ready().has(order)
-  frame.put(1, row, "{position + 1} {order.bouquet.title}", if is_ready { good } else { plain })
+  frame.put(1, row, label, if is_ready { good } else { plain })
   for flower in Flower.all {
     count = order.bouquet.takes(flower)
     put_count(
