@@ -1109,3 +1109,19 @@ test "whatever has been delivered, and across restarts, each order keeps its num
 
   expect later_deliveries >= 5
 }
+
+test "the advice looks past stems that will wilt unused, if the cart would outlast them" {
+  (seed, bought, offered, advice) = each(
+    (5, 6, 7, "You'll need 6 tomorrow"),
+    (43, 5, 10, "You'll need 5 tomorrow"),  // The cart has 5, though the player would be 6 short.
+    (76, 3, 5, "You'll need 9 tomorrow"),
+    (23, 2, 7, "You need none"),  // This cart wilts tonight too.
+    (23, 2, 9, "You'll need 3 tomorrow"),
+    (20, 4, 5, "You need none"),  // No order takes irises.
+  )
+
+  var player = Player(seed: seed)
+  player.buy_carts([bought])
+  player.wait_for_cart(offered)
+  expect player.advice() == [(advice, :usual)]
+}
