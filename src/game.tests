@@ -49,6 +49,14 @@ pub fn with_shop(shop: Shop, carts: List<Cart>) -> Game {
   game
 }
 
+// The evening that would follow if the cart in the hall, and the rest, were never sold.
+pub fn evening_without_cart(take game: Game) -> Game {
+  game.carts.truncate(game.results.size)
+  game.phase = :morning
+  game.advance()
+  game
+}
+
 test "a cart can't be bought before its clock starts, or twice" {
   var game = Game.new(1)
   game.advance()

@@ -1,7 +1,9 @@
 import random
 import extra/tui
 import ../app { playing }
-import ../game { pass_idle_week, set_till_of, with_bids, with_shop }
+import ../game {
+  evening_without_cart, pass_idle_week, rich_game, set_till_of, with_bids, with_shop,
+}
 import ../lot { Bid }
 import ../market { Cart, Percent, Sale, Stems }
 import ../order { Bouquet, Order }
@@ -85,8 +87,8 @@ test "the hall shows the game as it stands, after each cart of a week" {
   var game = Game.new(each(1..3))
   while game.phase is not :week_over {
     if game.phase is :rolling_in(current) {
-      expect hall(game).contains("You need none")
-        == (game.player.short_of(current.cart.flower) == 0)
+      finishes_order = hall(game).contains("to finish")
+      expect hall(game).contains(expected_need(game, current.cart, finishes_order))
       play_cart(edit game, by_value(game, current.cart, 130))
       page = hall(game)
       check_title(page, game)
@@ -183,6 +185,28 @@ fn cents_after(advice: [(Text, tui.Color)], start: Str) -> Int {
   amount[1..].replace(".", "").to_int() else panic("a bad sum in {line}")
 }
 
+// What the book's "Still to buy" shows for a flower.
+fn still_to_buy(game: Game, flower: Flower) -> Int {
+  shown = words(hall(game), 22).words().list()[3 + Int(flower)]
+  if shown == "·" { 0 } else { shown.to_int() else panic("a bad count: {shown}") }
+}
+
+// The advice's first line, going by what the book shows now and what it would show this evening.
+fn expected_need(game: Game, cart: Cart, finishes_order: Bool) -> Text {
+  now = min(still_to_buy(game, cart.flower), cart.stems)
+  later = min(still_to_buy(evening_without_cart(game), cart.flower), cart.stems)
+  is_last_day = game.week() == 4 and game.weekday() == "Friday"
+  if later > now and cart.days > 1 and not finishes_order and not is_last_day {
+    "You'll need {later} tomorrow"
+  } else if now == 0 {
+    "You need none"
+  } else if now == cart.stems {
+    "You need all {now}"
+  } else {
+    "You need {now} of them"
+  }
+}
+
 // Checks the advice against what buying really does. Returns how many orders that would gain and
 // lose, and whether the takings would rise (1), stay (0) or fall (-1).
 fn check_advice(game: Game) -> (Int, Int, Int) {
@@ -205,7 +229,9 @@ fn check_advice(game: Game) -> (Int, Int, Int) {
     wording.push("in place of {money(lost.sum(order => order.pay))}")
   }
 
-  expect advice[0].0.starts_with("You need") and advice[1..].map(line => line.0) == wording
+  current = game.lot() else panic("a cart should be on the clock")
+  expect advice[0].0 == expected_need(game, current.cart, gained.size > 0)
+  expect advice[1..].map(line => line.0) == wording
 
   is_bad_news = lost.size > 0 and change <= 0
   for (text, color) in advice {
@@ -216,7 +242,6 @@ fn check_advice(game: Game) -> (Int, Int, Int) {
 
   // What's above, beside and below the advice is still there.
   page = frame.text()
-  current = game.lot() else panic("a cart should be on the clock")
   expect page.lines()[9].contains("{money(current.cart.cost(current.price))} the cart")
   expect page.lines()[10].contains("You can")
     == (current.cart.cost(current.price) > game.player.till)
@@ -238,6 +263,34 @@ test "the advice says just what a cart would do to the takings, before and after
   for kind in [(0, 0, 0), (3, 0, 1), (1, 1, 1), (1, 1, 0), (1, 1, -1), (2, 1, 1), (1, 2, -1)] {
     expect kinds.has(kind)
   }
+}
+
+test "the advice agrees with the evening's book, at every cart of a season" {
+  var warnings = 0, last_day_shortages = 0
+  for seed in 0..4 {
+    var game = rich_game(seed)
+    while game.phase is not :season_over {
+      :bidding(current) = game.phase else {
+        game.advance()
+        continue
+      }
+
+      _ = check_advice(game)
+      cart = current.cart
+      if hall(game).contains("You'll need") { warnings += 1 }
+      if game.today == 19
+          and cart.days > 1
+          and still_to_buy(game, cart.flower) == 0
+          and still_to_buy(evening_without_cart(game), cart.flower) > 0 {
+        last_day_shortages += 1
+      }
+
+      // A player who likes old stems often holds some that will wilt unused.
+      play_cart(edit game, if cart.days == 1 { 180 } else { by_value(game, cart, 80) })
+    }
+  }
+
+  expect warnings >= 10 and last_day_shortages > 0
 }
 
 test "a rival gloats only if its own guess set the winning price" {
