@@ -70,11 +70,12 @@ None.
   there are several. If any ready orders would stop being ready, it adds "in place of" and their
   total pay. If that's as much as the cart finishes or more, the warning is red and none of the
   advice is green. Otherwise, the warning is bold, with no color.
-- The advice is about this evening's takings alone. It leaves out what the cart costs, and counts an
-  order as displaced even if it could still be filled on a later day.
+- The advice's sums are about this evening's takings alone. They leave out what the cart costs, and
+  count an order as displaced even if it could still be filled on a later day.
 - Every order's row shows its due day, and a ready one's also says "ready!".
 - A delivered order's row keeps its name and its pay, and leaves out its recipe.
-- "Still to buy" and the advice count every stem that's held, even one that wilts tonight.
+- "Still to buy" and "You need" count every stem that's held, even one that wilts tonight. "You'll
+  need" is bold, with no color, and counts only the orders that would still be open this evening.
 - A week's profit counts a cart when it's bought, and gives no value to stems that are still held.
   It leaves out the rent. The player wins a week by making more than every rival that began the week
   in business, even if either of them then can't pay the rent. A tie isn't a win. Once all three

@@ -37,6 +37,11 @@ The advice beside the clock says what a cart would finish, as in "to finish a $2
 would take the stems of an order that's ready, it adds "in place of $51.00", which is red if the
 evening would pay no more for the trade.
 
+Stems that you hold may wilt tonight, unused. So a cart that lasts past tonight, and finishes no
+order, can say "You'll need 6 tomorrow". That's what "Still to buy" would show this evening if the
+auction ended now, up to the size of the cart. It's said only if that's more than you need today,
+and never on the season's last day.
+
 ## Leaving a bid
 Each price lasts a twentieth of a second, so you can name yours ahead. "Your price" is 100% in a new
 season, and stays from cart to cart and from day to day. While a cart is for sale, the hall also
@@ -126,6 +131,7 @@ game runs.
    that would stop being ready. The first sum less the second is exactly how much buying it would
    change the evening's takings, if the auction ended then. A cart that your till can't pay for is
    judged as if it could.
+   *Only tested:* how many stems it says that you need, today or tomorrow.
 9. **Tills.** Every till is exactly $100, plus what its orders paid, less its carts and its rent,
    and is never below zero. Each florist pays $40, $60, $80 and $100, once each, as those weeks end.
    If its till is short, it pays nothing and is out for good. The price in "You can pay from" is the

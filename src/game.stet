@@ -2,7 +2,7 @@
 // when the clock ticks and when to move on.
 import ./accounts { Accounts, is_balanced, is_total, totals }
 import ./lot { Bid, Lot }
-import ./market { Buyer, Cart, Cents, Rival, Sale, buyers, lowest_price, opening_price }
+import ./market { Buyer, Cart, Cents, Flower, Rival, Sale, buyers, lowest_price, opening_price }
 import ./order { Day, Order }
 import ./rival
 import ./shop { Evening, Shop }
@@ -10,6 +10,7 @@ import ./supply
 
 pub const weekdays: List<Text> = ["Monday", "Tuesday", "Wednesday", "Thursday", "Friday"]
 pub const weeks_per_season = 4
+pub const last_day = weeks_per_season * weekdays.size - 1
 const rents: [Cents; weeks_per_season] = [40_00, 60_00, 80_00, 100_00]
 
 pub type Phase =
@@ -225,6 +226,11 @@ pub fn Game.is_last_week(self) -> Bool {
   @week() == weeks_per_season or not @player.is_in_business()
 }
 
+// The fourth Friday. A player who's about to go out doesn't know it until the rent is due.
+pub fn Game.is_last_day(self) -> Bool { @today == last_day }
+
+fn Game.is_auction_over(self) -> Bool { @phase is :evening(_) | :week_over | :season_over }
+
 // What every florist has to pay this Friday.
 pub fn Game.rent(self) -> Cents { rents[@week() - 1] }
 
@@ -248,10 +254,14 @@ pub fn Game.cart_for_sale(self) -> Cart? {
 
 // The player's orders by their numbers. A delivered one keeps its row until the auction is over.
 pub fn Game.numbered_orders(self) -> [Order] {
-  match @phase {
-    :morning | :rolling_in(_) | :bidding(_) | :settled(_) => @morning_book
-    :evening(_) | :week_over | :season_over => @player.orders
-  }
+  if @is_auction_over() { @player.orders } else { @morning_book }
+}
+
+// How many stems the player would still have to buy this evening, were the auction to end now.
+pub fn Game.short_by_evening(self, flower: Flower) -> Int {
+  var shop = copy @player
+  if not @is_auction_over() { _ = shop.close(@today) }
+  shop.short_of(flower)
 }
 
 pub fn Game.shop(self, buyer: Buyer) -> read Shop {

@@ -101,7 +101,7 @@ fn draw_morning(edit frame: Frame, game: Game) {
 
 fn draw_lot(edit frame: Frame, game: Game, current: Lot, shift: Int) {
   dial.draw(edit frame, current)
-  stage.draw(edit frame, current, game.player, shift)
+  stage.draw(edit frame, current, game, shift)
   draw_outcome(edit frame, current)
 }
 

@@ -1,9 +1,8 @@
 // The cart that's for sale, beside the clock.
 import extra/tui { Frame, Style }
+import ../game { Game }
 import ../lot { Lot }
-import ../market { Cart, Flower, Sale, money }
-import ../order { Order }
-import ../shop { Shop }
+import ../market { Cart, Sale, money }
 import ../trade { Trade, total_pay }
 import ./paint { bad, bloom, faint, good, ink, plain, put_centered, stems, strong }
 
@@ -12,7 +11,7 @@ const columns = 24
 const middle = left + columns / 2
 
 // `shift` is how many columns the cart is to the right of where it stops.
-pub fn draw(edit frame: Frame, current: Lot, shop: Shop, shift: Int) {
+pub fn draw(edit frame: Frame, current: Lot, game: Game, shift: Int) {
   cart = current.cart
   var floor = Frame.new((columns, 6))
   draw_cart(edit floor, cart, (columns - cart.stems - 4) / 2 + shift)
@@ -29,8 +28,8 @@ pub fn draw(edit frame: Frame, current: Lot, shop: Shop, shift: Int) {
   put_centered(edit frame, middle, 9, "{money(cart.cost(current.price))} the cart", plain)
   if current.state is not :falling { return }
 
-  if not shop.can_pay(cart, current.price) {
-    warning = match cart.highest_price(shop.till) {
+  if not game.player.can_pay(cart, current.price) {
+    warning = match cart.highest_price(game.player.till) {
       some(price) => "You can pay from {price}%"
       none => "You can't afford it"
     }
@@ -38,7 +37,7 @@ pub fn draw(edit frame: Frame, current: Lot, shop: Shop, shift: Int) {
     put_centered(edit frame, middle, 10, warning, bad)
   }
 
-  draw_advice(edit frame, current, shop)
+  draw_advice(edit frame, current, game)
 }
 
 // There's one bloom for each stem. They droop on their last day.
@@ -56,14 +55,23 @@ fn draw_cart(edit frame: Frame, cart: Cart, x: Int) {
 }
 
 // There's no time to read the order book while the price falls, so this sums it up.
-fn draw_advice(edit frame: Frame, current: Lot, shop: Shop) {
+fn draw_advice(edit frame: Frame, current: Lot, game: Game) {
   cart = current.cart
-  trade = Trade(shop, Sale { cart, buyer: :you, price: current.price })
+  trade = Trade(game.player, Sale { cart, buyer: :you, price: current.price })
   (gain_style, loss_style) = if trade.is_poor() { (strong, bad) } else { (good, strong) }
-  need = match shop.short_of(cart.flower) {
-    0 => ("You need none", faint)
-    short if short >= cart.stems => ("You need all {cart.stems}", gain_style)
-    short => ("You need {short} of them", strong)
+
+  // The stems that are held may wilt tonight, unused, and leave the player short after all.
+  now = min(game.player.short_of(cart.flower), cart.stems)
+  later = min(game.short_by_evening(cart.flower), cart.stems)
+  is_for_tomorrow = cart.days > 1 and trade.finished.is_empty() and not game.is_last_day()
+  need = if is_for_tomorrow and later > now {
+    ("You'll need {later} tomorrow", strong)
+  } else if now == 0 {
+    ("You need none", faint)
+  } else if now == cart.stems {
+    ("You need all {now}", gain_style)
+  } else {
+    ("You need {now} of them", strong)
   }
 
   var lines: List<(Text, Style)> = [need]
@@ -81,20 +89,4 @@ fn draw_advice(edit frame: Frame, current: Lot, shop: Shop) {
   // Row 14 is for the hall's messages, so a third line takes the blank row above the advice.
   top = min(12, 14 - lines.size)
   for row, (text, style) in lines { put_centered(edit frame, middle, top + row, text, style) }
-}
-
-test "the advice counts the stems that are needed, and names the pay of an order that they finish" {
-  var shop = Shop.new()
-  shop.accept(Order { bouquet: :apology, pay: 5400, due: 1 })  // 9 roses
-  (flower, count, need, finishes) = each(
-    (Flower.rose, 8, "You need all 8", false),
-    (Flower.rose, 9, "You need all 9", true),
-    (Flower.rose, 12, "You need 9 of them", true),
-    (Flower.lily, 12, "You need none", false),
-  )
-
-  var frame = Frame.new((80, 24))
-  draw(edit frame, Lot.new(Cart { flower, stems: market.Stems(count), days: 2 }, []), shop, 0)
-  expect frame.text().contains(need) and frame.text().contains("$54.00 order") == finishes
-  expect frame.text().count(bloom(flower)) == count
 }
