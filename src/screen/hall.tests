@@ -367,3 +367,39 @@ test "the longest notice and the dearest cart fit side by side" {
   expect frame.text().contains(" {shop.orders[0].bouquet.title} is still short of stems ─")
   expect frame.text().contains("─ Your price 180%: $86.40 the cart ─")
 }
+
+// The morning of this day, counted from 0, for a player who has let every cart go.
+fn morning_of(seed: Int, today: Int) -> Game {
+  var game = rich_game(seed)
+  while game.today < today {
+    game.let_go()
+    game.advance()
+  }
+
+  game
+}
+
+test "an order that's due after the season's last day is due by Friday" {
+  (today, dues) = each(
+    (14, ["today", "tomorrow", "in 2 days", "in 3 days"]),
+    (16, ["today", "tomorrow", "in 2 days", "in 3 days"]),
+    (17, ["today", "tomorrow", "in 2 days", "by Friday"]),
+    (18, ["today", "tomorrow", "by Friday", "by Friday"]),
+    (19, ["today", "by Friday", "by Friday", "by Friday"]),
+  )
+
+  var seen = Set<Int>()
+  for seed in 0..10 {
+    game = morning_of(seed, today)
+    for position, order in game.player.orders {
+      expect words(hall(game), 17 + position).ends_with(".00 {dues[order.due - today]}")
+      seen.add(order.due - today)
+    }
+  }
+
+  expect seen.size == 4
+}
+
+test "the last day's morning says that it's the last, and that leftovers are worth nothing" {
+  expect hall(morning_of(1, 19)).contains("Last day: leftover stems and orders are worth nothing.")
+}
