@@ -403,3 +403,38 @@ test "an order that's due after the season's last day is due by Friday" {
 test "the last day's morning says that it's the last, and that leftovers are worth nothing" {
   expect hall(morning_of(1, 19)).contains("Last day: leftover stems and orders are worth nothing.")
 }
+
+test "all season, no order is due on a day that never comes, and the last has no tomorrow" {
+  seed = each(0..3)
+  var game = rich_game(seed), pages = List<(Game, Text)>()
+  while game.phase is not :season_over {
+    if game.phase is not :week_over {
+      var app = playing(game), frame = Frame.new((80, 24))
+      if pages.size % 3 == seed { app.set_mode(:paused) }
+      draw(edit frame, app)
+      pages.push((game, frame.text()))
+    }
+
+    if game.phase is :bidding(current) {
+      play_cart(
+        edit game,
+        if current.cart.days == 1 { 180 } else { by_value(game, current.cart, 90) },
+      )
+    } else {
+      game.advance()
+    }
+  }
+
+  // The season has now been played out, so it's known which days came.
+  for (shown, page) in pages {
+    days_left = game.today - shown.today
+    for days, promise in ["today", "tomorrow", "in 2 days", "in 3 days"] {
+      if days > days_left { expect not page.contains(promise) }
+    }
+
+    expect page.count("by Friday") == shown.player.orders.count(order => order.due > game.today)
+    expect page.contains("Last day") == (days_left == 0)
+    expect page.contains("worth nothing") == (days_left == 0 and shown.phase is :morning)
+    expect page.contains("wilting") == (days_left > 0 or shown.phase is not :evening(_))
+  }
+}
