@@ -72,7 +72,10 @@ None.
   advice is green. Otherwise, the warning is bold, with no color.
 - The advice's sums are about this evening's takings alone. They leave out what the cart costs, and
   count an order as displaced even if it could still be filled on a later day.
-- Every order's row shows its due day, and a ready one's also says "ready!".
+- Every open order's row shows its due day, and a ready one's also says "ready!".
+- The season's last day is the fourth Friday, even for a player who goes out sooner. Its evening
+  leaves out the row of stems that will wilt next. A cart always says how long its stems would last,
+  even if that's past the season's end.
 - A delivered order's row keeps its name and its pay, and leaves out its recipe.
 - "Still to buy" and "You need" count every stem that's held, even one that wilts tonight. "You'll
   need" is bold, with no color, and counts only the orders that would still be open this evening.

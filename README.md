@@ -64,6 +64,8 @@ more, and you needn't beat it in later weeks. A week's profit, and its win, leav
 
 **The end.** The season ends after the fourth report, or the one in which you go out. You win if
 you're still in business, with more in your till than every rival that is. A tie isn't a win.
+Leftover stems and orders are worth nothing. So an order that's due after the fourth Friday reads
+"by Friday", though it keeps its place in the book, and on that Friday the hall says "Last day".
 
 **Coming back.** The season is saved in flowers.save in the current folder, or the file that
 `--save` names. That happens after every cart, delivery and evening, and when you leave by Q,
@@ -161,6 +163,7 @@ game runs.
 ## What else is only tested
 - That the hall marks the ready orders and shows when each is due, and that the advice has the right
   colors and hides nothing else.
+- That the hall marks the season's last day, and shows no order as due after it.
 - That no text or color in the hall depends on a losing limit.
 - The deal: the sizes of carts, and what orders pay and when they're due.
 - That all four shops agree with a plain version of the rules, over whole seasons of random play,

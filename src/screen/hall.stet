@@ -23,6 +23,7 @@ pub fn draw(edit frame: Frame, app: App) {
   game = app.game
   profit = signed(game.this_week(:you).profit())
   put_title(edit frame, date(game), "This week {profit}")
+  if game.is_last_day() { draw_last_day(edit frame, game) }
   draw_catalog(edit frame, game)
   draw_absent(edit frame, game)
   order_book.draw(edit frame, game)
@@ -74,6 +75,17 @@ fn draw_money(edit frame: Frame, game: Game) {
   put_right(edit frame, catalog_left + 24, 21, money(game.player.till), strong)
   frame.put(catalog_left + 1, 22, "Friday's rent", plain)
   put_right(edit frame, catalog_left + 24, 22, money(game.rent()), plain)
+}
+
+// This goes above the catalog, where no pause or warning covers it.
+fn draw_last_day(edit frame: Frame, game: Game) {
+  words = if game.phase is :morning {
+    "Last day: leftover stems and orders are worth nothing."
+  } else {
+    "Last day"
+  }
+
+  put_right(edit frame, catalog_left + 24, 1, words, bad)
 }
 
 fn draw_absent(edit frame: Frame, game: Game) {

@@ -1,6 +1,6 @@
 // The player's orders and stems, as a table with a column for each flower.
 import extra/tui { Frame, Style }
-import ../game { Game }
+import ../game { Game, last_day }
 import ../market { Flower, money }
 import ../order { Order }
 import ./paint { bad, faint, good, ink, plain, put_right, strong }
@@ -21,7 +21,8 @@ pub fn draw(edit frame: Frame, game: Game) {
 
   // By the evening's screen, today's stems have already wilted.
   night = if game.phase is :evening(_) { "tomorrow" } else { "tonight" }
-  frame.put(1, top + 5, "  wilting {night}", faint)
+  is_night_left = game.phase is not :evening(_) or not game.is_last_day()
+  if is_night_left { frame.put(1, top + 5, "  wilting {night}", faint) }
   frame.put(1, top + 6, "Still to buy", strong)
   for flower in Flower.all {
     is_up = game.lot()?.cart.flower == flower
@@ -31,7 +32,10 @@ pub fn draw(edit frame: Frame, game: Game) {
     })
 
     put_count(edit frame, flower, top + 4, shop.held(flower), plain)
-    put_count(edit frame, flower, top + 5, shop.bucket(flower).wilting_tonight(), bad)
+    if is_night_left {
+      put_count(edit frame, flower, top + 5, shop.bucket(flower).wilting_tonight(), bad)
+    }
+
     put_count(edit frame, flower, top + 6, shop.short_of(flower), ink(flower))
   }
 }
@@ -61,6 +65,7 @@ fn draw_order(edit frame: Frame, game: Game, position: Size, order: Order) {
 
   put_right(edit frame, pay_end, row, money(order.pay), plain)
   match order.due - game.today {
+    _ if order.due > last_day => frame.put(due_left, row, "by Friday", plain)
     0 => frame.put(due_left, row, "today", if is_ready { plain } else { bad })
     1 => frame.put(due_left, row, "tomorrow", plain)
     days => frame.put(due_left, row, "in {days} days", plain)
