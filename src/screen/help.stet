@@ -12,18 +12,19 @@ const lines: List<(Text, Text)> = [
   ("Your bid", "Up and Down move your price by 5, and Right and Left by 1."),
   ("", "B leaves a bid on this cart, or withdraws it. It buys once the"),
   ("", "clock is down to your price and you can pay. Rivals win ties."),
-  ("Your shop", "An order pays only when you have every stem for it. Orders that"),
-  ("", "are ready go out after the auction, or at once if you press"),
-  ("", "their number. Stems wilt, and you pay for the spare ones too."),
+  ("Your shop", "An order pays only when you have every stem. It goes out after"),
+  ("", "the auction, or at once by its number, which holds all morning."),
+  ("", "Spare stems cost too, and wilt. You may need more tomorrow."),
   ("Your rivals", "They can't see your orders, but remember what you paid, and try"),
   ("", "to jump in just ahead. Vera goes by your last few buys, Piet by"),
   ("", "many, and Noor by each flower. A few cheap buys may lull them."),
-  ("Your till", "You start with $100, and can't bid more than you have. To raise"),
-  ("", "cash, deliver early. Each Friday brings rent: $40, $60, $80 and"),
-  ("", "then $100. A florist who can't pay it goes out of business."),
+  ("Your till", "You start with $100, and get no credit. Deliver early for cash."),
+  ("", "Pay each Friday's rent ($40, $60, $80, $100), or you're out."),
   ("To win", "Pay all four rents, and end with more in your till than any"),
-  ("", "rival that's left. The best profit of a week wins that week."),
-  ("Coming back", "Your season is saved for you, in flowers.save or a --save file."),
+  ("", "rival that's left. After the last day, leftovers are worthless."),
+  ("", "A week's best profit wins that week. C goes on from its report."),
+  ("Coming back", "Your season is saved for you, in flowers.save or a --save file,"),
+  ("", "unless that file was changed elsewhere, as by a second window."),
 ]
 
 pub fn draw_banner(edit frame: Frame) {
@@ -41,8 +42,8 @@ pub fn draw_banner(edit frame: Frame) {
 pub fn draw(edit frame: Frame) {
   draw_banner(edit frame)
   for row, (heading, line) in lines {
-    frame.put(2, 6 + row, heading, paint.good)
-    frame.put(15, 6 + row, line, plain)
+    frame.put(2, 5 + row, heading, paint.good)
+    frame.put(15, 5 + row, line, plain)
   }
 }
 
