@@ -119,6 +119,7 @@ fn saved_price() -> Int? { Save.from_file(try read_file_bytes(path))?.price }
 
 test "whatever three windows do, a game saves just when the file is gone or as it left it"
     with scenarios {
+  set_time_limit(120s)
   var rng = random.new(each(0..12))
   scenarios.run(main.main, autostart: false, () => {
     var windows = Map<Int, Window>()
