@@ -182,3 +182,4 @@ src/screen/ draws.
 A save (src/save.stet) holds the seed and every move (src/moves.stet), and loading plays them again.
 So a change to the rules or the deal also changes the seasons that are already saved. Three tests in
 src/app.tests are there to notice that. A bid that wins is recorded as the same move as Space.
+src/save_file.stet reads and writes the file, and src/windows.tests runs several games on one.

@@ -14,7 +14,7 @@ const lines: List<(Text, Text)> = [
   ("", "clock is down to your price and you can pay. Rivals win ties."),
   ("Your shop", "An order pays only when you have every stem. It goes out after"),
   ("", "the auction, or at once by its number, which holds all morning."),
-  ("", "Spare stems cost too, and wilt. You may need more tomorrow."),
+  ("", "Stems wilt, so the advice can say what you'll need tomorrow."),
   ("Your rivals", "They can't see your orders, but remember what you paid, and try"),
   ("", "to jump in just ahead. Vera goes by your last few buys, Piet by"),
   ("", "many, and Noor by each flower. A few cheap buys may lull them."),
