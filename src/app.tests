@@ -1,7 +1,7 @@
 import codec
 import random
 import ./game { is_same, rich_game }
-import ./play { by_value, play_cart }
+import ./testing/play { by_value, play_cart }
 
 pub fn playing(game: Game) -> App { App { game, mode: :playing } }
 

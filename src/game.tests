@@ -1,6 +1,6 @@
 import ./market { Flower, Percent }
 import ./order { Order }
-import ./play { by_value, play_cart, play_week }
+import ./testing/play { by_value, play_cart, play_week }
 import ./shop { set_till }
 
 pub fn set_till_of(edit game: Game, buyer: Buyer, till: Int) {

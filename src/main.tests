@@ -3,7 +3,7 @@ import sockets { FakeSignals }
 import system { FakeDisk, FakeEnv, FakeLog, FakeStdin, FakeStdout }
 import unix { FakeTerminal }
 import ./game { Game, is_same }
-import ./play { play_cart }
+import ./testing/play { play_cart }
 
 with Env = FakeEnv.new(),
   Fs, Disk, FileInfo, FileControl = FakeDisk.new(),

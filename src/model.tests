@@ -7,7 +7,7 @@ import ./app { playing }
 import ./game { Game, set_till_of }
 import ./market { Buyer, Cart, Flower, Percent, Rival, Sale, buyers }
 import ./order { Day, Order }
-import ./play { by_value }
+import ./testing/play { by_value }
 import ./rival
 import ./shop { Evening }
 import ./supply

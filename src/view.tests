@@ -6,9 +6,9 @@ import ./game { Game, is_same, rich_game, set_till_of, with_bids }
 import ./lot { Bid, Limit }
 import ./market
 import ./order { Order }
-import ./play { by_value, play_week }
+import ./testing/play { by_value, play_week }
 import ./save { Save }
-import ./screen/hall { advice_on }
+import ./testing/pages { advice_on, read_row, read_rows }
 
 // What a terminal sends for the arrows.
 const up = "\x1b[A"
@@ -243,31 +243,33 @@ test "closing delivers the dearer of two same-day orders, unless the player has 
   }
 }
 
-// An order's row in the book, without its recipe.
-fn Player.order_row(self, number: Int) -> Text {
-  words = @screen.lines()[16 + number].words().list()
+fn Player.order_row(self, number: Int) -> Text { read_row(@screen, 16 + number) }
+
+fn Player.order_without_recipe(self, number: Int) -> Text {
+  row = @order_row(number)
+  words = row.words().list()
   pay = words.find_where(word => word.starts_with("$")) else panic("there's no such order")
   "{words[..pay - 5].join(" ")} {words[pay..].join(" ")}"
 }
 
 test "the book lists the dearer of two same-day orders first" {
   player = Player(seed: 17)
-  expect player.order_row(1) == "1 The big apology $56.00 tomorrow"
-  expect player.order_row(2) == "2 First date $27.00 tomorrow"
-  expect player.order_row(3).starts_with("3 Delft blue $31.00")
+  expect player.order_without_recipe(1) == "1 The big apology $56.00 tomorrow"
+  expect player.order_without_recipe(2) == "2 First date $27.00 tomorrow"
+  expect player.order_without_recipe(3).starts_with("3 Delft blue $31.00")
 }
 
 test "the book lists a sooner order above dearer ones, and a tie as it came in" {
   player = Player(seed: 133)
-  expect player.order_row(1) == "1 Spring morning $41.00 in 2 days"
-  expect player.order_row(2) == "2 Hotel lobby $58.00 in 3 days"
-  expect player.order_row(3) == "3 The big apology $58.00 in 3 days"
+  expect player.order_without_recipe(1) == "1 Spring morning $41.00 in 2 days"
+  expect player.order_without_recipe(2) == "2 Hotel lobby $58.00 in 3 days"
+  expect player.order_without_recipe(3) == "3 The big apology $58.00 in 3 days"
 }
 
 test "a ready order's row still says when it's due" {
   var player = Player(seed: 179)
   player.buy_carts([2])
-  expect player.order_row(2) == "2 The big apology $51.00 in 2 days ready!"
+  expect player.order_without_recipe(2) == "2 The big apology $51.00 in 2 days ready!"
 }
 
 test "the advice warns, with no green, of a cart that would trade a good order for a poor one" {
@@ -427,8 +429,9 @@ test "rivals have no beliefs about a player who never buys" {
 
 // The player's row of the report, from its profit on.
 fn Player.report_row(self) -> Text {
-  row = @screen.lines()[5..9].first_where(line => line.starts_with(" You")) else panic("no row")
-  row.words().list()[5..].join(" ")
+  rows = read_rows(@screen, 5, 4)
+  row = rows.first_where(line => line.starts_with("You")) else panic("no row")
+  row.split(' ').list()[5..].join(" ")
 }
 
 test "a player who can't pay the rent pays nothing, and has lost the season" {
@@ -701,7 +704,7 @@ test "a saved season keeps its price, and a new one starts at 100%" {
 }
 
 // The line of the hall that says how the cart is going, and whether a bid stands.
-fn Player.message(self) -> Text { @screen.lines()[14].words().list().join(" ") }
+fn Player.message(self) -> Text { read_row(@screen, 14) }
 
 fn Player.wait_for_sale(edit self) {
   while @app.game.phase is not :settled(_) { @wait(1) }
@@ -1027,18 +1030,13 @@ fn player_with_two_ready() -> Player {
   player
 }
 
-// An order's whole row in the book, with one space between its words.
-fn Player.whole_row(self, number: Int) -> Text {
-  @screen.lines()[16 + number].words().list().join(" ")
-}
-
 test "1 and then 2 deliver the first two orders, and the third keeps its number" {
   var player = player_with_two_ready()
   player.press("12")
   expect player.till() == "$72.40"
-  expect player.whole_row(1) == "1 Spring morning $35.00 delivered"
-  expect player.whole_row(2) == "2 Get well soon $31.00 delivered"
-  expect player.order_row(3) == "3 Delft blue $30.00 in 3 days"
+  expect player.order_row(1) == "1 Spring morning $35.00 delivered"
+  expect player.order_row(2) == "2 Get well soon $31.00 delivered"
+  expect player.order_without_recipe(3) == "3 Delft blue $30.00 in 3 days"
 }
 
 test "a delivered order's number does nothing, even after a restart, until the auction is over" {
@@ -1050,11 +1048,11 @@ test "a delivered order's number does nothing, even after a restart, until the a
   player.press("\r")
   before = copy player.screen
   player.press("2")
-  expect player.screen == before and player.whole_row(2) == "2 Get well soon $31.00 delivered"
+  expect player.screen == before and player.order_row(2) == "2 Get well soon $31.00 delivered"
 
   player.finish_morning()
   expect player.evening("Delivered") == ["Spring morning, for $35.00"] and player.till() == "$72.40"
-  expect player.order_row(1).starts_with("1 Delft blue") and player.whole_row(2) == ""
+  expect player.order_without_recipe(1).starts_with("1 Delft blue") and player.order_row(2) == ""
   player.press("1")
   expect player.screen.contains("Delft blue is still short of stems")
 }
@@ -1068,8 +1066,8 @@ fn Player.check_number(edit self, numbered: [Order], number: Int) -> Bool {
   expect @app.game.player.orders == before.orders.filter(order => not due.has(order))
   expect @app.game.player.takings == before.takings + due.sum(order => order.pay)
   for at, order in numbered {
-    expect @whole_row(at + 1).starts_with("{at + 1} {order.bouquet.title} ")
-    expect @whole_row(at + 1).ends_with("delivered") == not @app.game.player.orders.has(order)
+    expect @order_row(at + 1).starts_with("{at + 1} {order.bouquet.title} ")
+    expect @order_row(at + 1).ends_with("delivered") == not @app.game.player.orders.has(order)
   }
 
   not due.is_empty()

@@ -1,11 +1,11 @@
 import ../game { pass_idle_week, set_till_of }
 import ../market { buyers }
+import ../testing/pages { drawn, read_rows }
 
 // The lines of the last screen that say something, with one space between their words.
 fn lines_of(game: Game) -> List<Text> {
-  var frame = Frame.new((80, 24))
-  draw(edit frame, game)
-  frame.text().lines()[1..].map(line => line.words().list().join(" ")).filter(line => line != "")
+  page = drawn((edit frame) => draw(edit frame, game)).text()
+  read_rows(page, 1, page.lines().size - 1).filter(line => line != "")
 }
 
 // Plays a week with nothing for sale, from these tills.

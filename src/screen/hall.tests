@@ -7,35 +7,12 @@ import ../game {
 import ../lot { Bid }
 import ../market { Cart, Percent, Sale, Stems }
 import ../order { Bouquet, Order }
-import ../play { by_value, play_cart }
+import ../testing/play { by_value, play_cart }
 import ../shop { Shop }
+import ../testing/pages { advice_on, drawn, read_row, read_rows }
 
-fn hall(game: Game) -> Text {
-  var frame = Frame.new((80, 24))
-  draw(edit frame, playing(game))
-  frame.text()
-}
-
-// A row of the page, with one space between its words.
-fn words(page: Str, row: Size) -> Text { page.lines()[row].words().list().join(" ") }
-
-// Each line of the advice, with its color. That's what stands between the clock and the catalog,
-// below the cart's price.
-pub fn advice_on(page: Frame) -> List<(Text, tui.Color)> {
-  var lines = List<(Text, tui.Color)>()
-  for row in page.runs()[11..14] {
-    var column = 0
-    for run in row {
-      if 28 <= column < catalog_left and not run.text.is_blank() {
-        lines.push((run.text, run.style.color))
-      }
-
-      column += run.text.char_count()
-    }
-  }
-
-  lines
-}
+fn hall_frame(app: App) -> Frame { drawn((edit frame) => draw(edit frame, app)) }
+fn hall(game: Game) -> Text { hall_frame(playing(game)).text() }
 
 fn counts(count: fn(Flower) -> Int) -> Text {
   Flower.all.map(flower => if count(flower) == 0 { "·" } else { "{count(flower)}" }).join(" ")
@@ -47,7 +24,7 @@ fn check_order_book(page: Str, game: Game) {
     due = ["today", "tomorrow", "in 2 days", "in 3 days"][order.due - game.today]
     mark = if filled_at_closing(game).has(order) { " ready!" } else { "" }
     recipe = counts(flower => order.bouquet.takes(flower))
-    expect words(page, 17 + position)
+    expect read_row(page, 17 + position)
       == "{position + 1} {order.bouquet.title} {recipe} {money(order.pay)} {due}{mark}"
   }
 
@@ -56,10 +33,10 @@ fn check_order_book(page: Str, game: Game) {
   wanted = counts(
     flower => max(shop.orders.sum(order => order.bouquet.takes(flower)) - shop.held(flower), 0)
   )
-  expect words(page, 16) == "Your orders daisies tulips irises roses lilies pays due"
-  expect words(page, 20) == "In your buckets {held}"
-  expect words(page, 21) == "wilting tonight {wilting} Your till {money(shop.till)}"
-  expect words(page, 22) == "Still to buy {wanted} Friday's rent $40.00"
+  expect read_row(page, 16) == "Your orders daisies tulips irises roses lilies pays due"
+  expect read_row(page, 20) == "In your buckets {held}"
+  expect read_row(page, 21) == "wilting tonight {wilting} Your till {money(shop.till)}"
+  expect read_row(page, 22) == "Still to buy {wanted} Friday's rent $40.00"
 }
 
 fn check_catalog(page: Str, game: Game) {
@@ -72,7 +49,7 @@ fn check_catalog(page: Str, game: Game) {
       " nobody"
     }
 
-    expect words(page, 3 + number)
+    expect read_row(page, 3 + number)
       .ends_with(" {cart.stems} {cart.flower.plural} {cart.days}{ending}")
   }
 }
@@ -80,7 +57,7 @@ fn check_catalog(page: Str, game: Game) {
 fn check_title(page: Str, game: Game) {
   weekday = ["Monday", "Tuesday", "Wednesday", "Thursday", "Friday"][game.today]
   profit = signed(game.player.takings - game.player.spent)
-  expect words(page, 0) == "Flowers on the Clock Week 1 of 4, {weekday} This week {profit}"
+  expect read_row(page, 0) == "Flowers on the Clock Week 1 of 4, {weekday} This week {profit}"
 }
 
 test "the hall shows the game as it stands, after each cart of a week" {
@@ -118,8 +95,8 @@ test "an order isn't called ready if the one above it will take its stems" {
   page = hall(game)
   game.advance()
   expect hall(game).contains("Too late   Wedding arch")
-  expect words(page, 17).ends_with("$74.00 today ready!")
-  expect words(page, 18).ends_with("$73.00 today")
+  expect read_row(page, 17).ends_with("$74.00 today ready!")
+  expect read_row(page, 18).ends_with("$73.00 today")
 }
 
 test "a cart isn't said to finish an order if the one above that will take its other stems" {
@@ -145,7 +122,7 @@ test "the hall promises just the orders that closing the shop would fill" (
     play_cart(edit game, target)
     page = hall(game)
     for position, order in game.player.orders {
-      expect words(page, 17 + position).ends_with("ready!") == filled_at_closing(game).has(order)
+      expect read_row(page, 17 + position).ends_with("ready!") == filled_at_closing(game).has(order)
     }
   }
 }
@@ -187,7 +164,7 @@ fn cents_after(advice: [(Text, tui.Color)], start: Str) -> Int {
 
 // What the book's "Still to buy" shows for a flower.
 fn still_to_buy(game: Game, flower: Flower) -> Int {
-  shown = words(hall(game), 22).words().list()[3 + Int(flower)]
+  shown = read_row(hall(game), 22).words().list()[3 + Int(flower)]
   if shown == "·" { 0 } else { shown.to_int() else panic("a bad count: {shown}") }
 }
 
@@ -210,9 +187,9 @@ fn expected_need(game: Game, cart: Cart, finishes_order: Bool) -> Text {
 // Checks the advice against what buying really does. Returns how many orders that would gain and
 // lose, and whether the takings would rise (1), stay (0) or fall (-1).
 fn check_advice(game: Game) -> (Int, Int, Int) {
-  var frame = Frame.new((80, 24)), bought = copy game
-  draw(edit frame, playing(game))
+  frame = hall_frame(playing(game))
   advice = advice_on(frame)
+  var bought = copy game
   set_till_of(edit bought, :you, 999_00)  // The advice is the same for a cart that's out of reach.
   bought.buy()
   change = takings_by_evening(bought) - takings_by_evening(game)
@@ -247,7 +224,7 @@ fn check_advice(game: Game) -> (Int, Int, Int) {
     == (current.cart.cost(current.price) > game.player.till)
   expect page.lines()[3 + game.results.size].contains("▸")
   check_catalog(page.replace("▸", " "), game)
-  expect words(page, 14) == if current.price < 180 { "Going, going…" } else { "" }
+  expect read_row(page, 14) == if current.price < 180 { "Going, going…" } else { "" }
   (gained.size, lost.size, change.sign())
 }
 
@@ -302,7 +279,7 @@ test "a rival gloats only if its own guess set the winning price" {
 
   game.let_go()
   gloat = if is_aimed { " “I've been watching that thumb of yours.”" } else { "" }
-  expect words(hall(game), 14) == "Piet buys at 100%.{gloat}"
+  expect read_row(hall(game), 14) == "Piet buys at 100%.{gloat}"
 }
 
 test "the cart's label and the large digits say what Space would buy, and for how much" {
@@ -323,14 +300,14 @@ test "the cart's label and the large digits say what Space would buy, and for ho
 }
 
 test "the evening lists what was delivered, missed and wilted" {
-  var frame = Frame.new((80, 24))
-  draw_evening(edit frame, Evening {
+  evening = Evening {
     filled: [Order { bouquet: :posy, pay: 2300, due: 1 }],
     missed: [Order { bouquet: :hotel, pay: 5000, due: 0 }],
     wilted: [(:iris, 1), (:lily, 4)],
-  })
+  }
 
-  expect [4, 5, 6, 7].map(row => words(frame.text(), row)) == [
+  page = drawn((edit frame) => draw_evening(edit frame, evening)).text()
+  expect read_rows(page, 4, 4) == [
     "Delivered Kitchen posy, for $23.00",
     "Too late Hotel lobby",
     "Wilted 1 iris",
@@ -351,21 +328,21 @@ test "the hall gives this Friday's rent, and says which rivals are out" {
   pass_idle_week(edit game)
   game.advance()
   page = hall(game)
-  expect words(page, 0).contains("Week 2 of 4")
-    and words(page, 22).ends_with("Friday's rent $60.00")
-  expect words(page, 13).ends_with(absent) and page.contains(" out") == (count > 0)
+  expect read_row(page, 0).contains("Week 2 of 4")
+    and read_row(page, 22).ends_with("Friday's rent $60.00")
+  expect read_row(page, 13).ends_with(absent) and page.contains(" out") == (count > 0)
 }
 
 test "the longest notice and the dearest cart fit side by side" {
   var shop = Shop.new()
   shop.accept(Order { bouquet: each(Bouquet.all), pay: 9900, due: 0 })
-  var app = playing(with_shop(shop, [Cart { ..lilies, stems: 12 }])), frame = Frame.new((80, 24))
+  var app = playing(with_shop(shop, [Cart { ..lilies, stems: 12 }]))
   app.advance()
   app.move_price(80)
   app.fill(0)
-  draw(edit frame, app)
-  expect frame.text().contains(" {shop.orders[0].bouquet.title} is still short of stems ─")
-  expect frame.text().contains("─ Your price 180%: $86.40 the cart ─")
+  page = hall_frame(app).text()
+  expect page.contains(" {shop.orders[0].bouquet.title} is still short of stems ─")
+  expect page.contains("─ Your price 180%: $86.40 the cart ─")
 }
 
 // The morning of this day, counted from 0, for a player who has let every cart go.
@@ -392,7 +369,7 @@ test "an order that's due after the season's last day is due by Friday" {
   for seed in 0..10 {
     game = morning_of(seed, today)
     for position, order in game.player.orders {
-      expect words(hall(game), 17 + position).ends_with(".00 {dues[order.due - today]}")
+      expect read_row(hall(game), 17 + position).ends_with(".00 {dues[order.due - today]}")
       seen.add(order.due - today)
     }
   }
@@ -409,10 +386,9 @@ test "all season, no order is due on a day that never comes, and the last has no
   var game = rich_game(seed), pages = List<(Game, Text)>()
   while game.phase is not :season_over {
     if game.phase is not :week_over {
-      var app = playing(game), frame = Frame.new((80, 24))
+      var app = playing(game)
       if pages.size % 3 == seed { app.set_mode(:paused) }
-      draw(edit frame, app)
-      pages.push((game, frame.text()))
+      pages.push((game, hall_frame(app).text()))
     }
 
     if game.phase is :bidding(current) {

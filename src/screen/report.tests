@@ -1,12 +1,9 @@
 import ../game { pass_idle_week, rich_game, set_till_of }
 import ../market { Buyer }
-import ../play { by_value, play_cart, play_week }
+import ../testing/play { by_value, play_cart, play_week }
+import ../testing/pages { drawn, read_rows }
 
-fn report(game: Game) -> Text {
-  var frame = Frame.new((80, 24))
-  draw(edit frame, game)
-  frame.text()
-}
+fn report(game: Game) -> Text { drawn((edit frame) => draw(edit frame, game)).text() }
 
 fn play_carefully(edit game: Game, price: Int) {
   play_week(edit game, (now, cart) => by_value(now, cart, price))
@@ -100,8 +97,7 @@ test "the table ranks every florist's figures, and only the best week is called 
       page = report(game)
       ranked =
         buyers.sorted_by(buyer => game.this_week(buyer).spent - game.this_week(buyer).takings)
-      expect page.lines()[5..9].map(line => line.words().list().join(" "))
-        == ranked.map(buyer => figures(game, buyer))
+      expect read_rows(page, 5, 4) == ranked.map(buyer => figures(game, buyer))
 
       mine = game.this_week(:you)
       expect page.lines()[2].contains(money(mine.profit().abs()))
@@ -143,7 +139,7 @@ test "the report says which rivals are out, and that they paid no rent" {
   set_till_of(edit game, :rival(:vera), 39_99)
   set_till_of(edit game, :rival(:noor), 99_99)
   for _ in 0..2 { pass_idle_week(edit game) }
-  rows = report(game).lines()[4..10].map(line => line.words().list().join(" "))
+  rows = read_rows(report(game), 4, 6)
   expect rows[0] == "orders missed takings spent profit all weeks rent till"
   expect rows[1].starts_with("You") and rows[1].ends_with(" $60.00 $0.00")
   expect rows[3].starts_with("Noor") and rows[3].ends_with(" none $59.99")

@@ -2,6 +2,7 @@ import ../game { with_shop }
 import ../market { Flower, Stems }
 import ../order { Order }
 import ../shop { Shop }
+import ../testing/pages { drawn }
 
 test "the advice counts the stems that are needed, and names the pay of an order that they finish" {
   var shop = Shop.new()
@@ -13,9 +14,9 @@ test "the advice counts the stems that are needed, and names the pay of an order
     (Flower.lily, 12, "You need none", false),
   )
 
-  var frame = Frame.new((80, 24))
   cart = Cart { flower, stems: Stems(count), days: 2 }
-  draw(edit frame, Lot.new(cart, []), with_shop(shop, [cart]), 0)
-  expect frame.text().contains(need) and frame.text().contains("$54.00 order") == finishes
-  expect frame.text().count(bloom(flower)) == count
+  game = with_shop(shop, [cart])
+  page = drawn((edit frame) => draw(edit frame, Lot.new(cart, []), game, 0)).text()
+  expect page.contains(need) and page.contains("$54.00 order") == finishes
+  expect page.count(bloom(flower)) == count
 }

@@ -1,6 +1,6 @@
 // A scripted player, for the tests of the game and of its screens.
-import ./game { Game }
-import ./market { Cart, Percent }
+import ../game { Game }
+import ../market { Cart, Percent }
 
 // Plays the next cart, and tries to jump in if the clock gets down to `target`.
 pub fn play_cart(edit game: Game, target: Percent?) {
