@@ -5,6 +5,10 @@ import ./testing/play { by_value, play_cart }
 
 pub fn playing(game: Game) -> App { App { game, mode: :playing } }
 
+pub fn load(file: [u8], new_seed: Int = 0) -> App {
+  App.from_save(Save.from_file(file) else panic("there's no whole save"), new_seed)
+}
+
 test "a cart stands for 44 beats before its clock starts, and for 36 after its sale" {
   var app = playing(Game.new(1))
   app.advance()
@@ -60,9 +64,7 @@ pub fn act(edit app: App, edit rng: random.Rng) {
   }
 }
 
-pub fn reloaded(app: App) -> App {
-  App.from_save(Save.from_file(app.to_save().to_file()) else panic("it should read back"), 0)
-}
+fn reloaded(app: App) -> App { load(app.to_save().to_file()) }
 
 test "a season that's saved and loaded again and again stays the same as one that never was" {
   var phases = Set<Text>(), weeks = Set<Int>()
@@ -107,7 +109,7 @@ test "a file that the first release with saves wrote still opens" {
     + "c0f26b".repeat(48)
     + "0018b3a668c17e"
   file = codec.from_hex(hex) else panic("it should be hex")
-  app = App.from_save(Save.from_file(file) else panic("it should open"), 0)
+  app = load(file)
   game = app.game
   expect game.seed == 179 and game.player.till == 51_67 and game.lot()?.price == 132
   expect app.price == 100 and not app.has_bid
@@ -125,7 +127,7 @@ test "a file with deliveries, from before orders kept their numbers, opens as it
   hex = "8534071e0aa0166e4ee9ec73c0b154c0474ec0b154c0b154c0be12c0b154c0b154c0be12c0b154c0474e"
     + "c0b154c0474ec0b154c0474ec0b154c0b154c0be12c1a2d300c1a2d301060018b419110162e2d73d"
   file = codec.from_hex(hex) else panic("it should be hex")
-  shop = App.from_save(Save.from_file(file) else panic("it should open"), 0).game.player
+  shop = load(file).game.player
   expect shop.till == 71_40 and shop.orders.map(order => order.bouquet) == [:get_well]
   expect shop.buckets.map(bucket => bucket.stems.size) == [8, 3, 1, 0, 0]
 }

@@ -4,6 +4,7 @@ import system { FakeDisk, FakeEnv, FakeLog, FakeStdin, FakeStdout }
 import unix { FakeTerminal }
 import ./game { Game, is_same }
 import ./testing/play { play_cart }
+import ./app { load }
 
 with Env = FakeEnv.new(),
   Fs, Disk, FileInfo, FileControl = FakeDisk.new(),
@@ -59,7 +60,7 @@ test "a seed that's out of range is refused" {
 
 fn saved_game(path: Str) -> Game {
   file = Fs.files.get(path) else panic("nothing is saved in {path}")
-  App.from_save(Save.from_file(file) else panic("the save isn't whole"), 0).game
+  load(file).game
 }
 
 // Types the keys that buy the second cart of seed 179 at 180%, and let the others go until the

@@ -1,106 +1,11 @@
-// A Session runs the view with no terminal.
-
 import random
 import ./app { playing }
 import ./game { Game, is_same, rich_game, set_till_of, with_bids }
 import ./lot { Bid, Limit }
 import ./market
 import ./order { Order }
-import ./testing/play { by_value, play_week }
-import ./save { Save }
-import ./testing/pages { advice_on, read_row, read_rows }
-
-// What a terminal sends for the arrows.
-const up = "\x1b[A"
-const down = "\x1b[B"
-const right = "\x1b[C"
-const left = "\x1b[D"
-
-// `file` is what was last saved.
-type Player {
-  app: App,
-  session: ui.Session,
-  screen: Text = "",
-  file: List<u8> = [],
-  is_disk_full: Bool = false,
-}
-
-fn Player.new(size: (Int, Int) = (80, 24), seed: Int = 1) -> Player {
-  var player = Player { app: App.new(seed), session: ui.Session.new(size) }
-  player.press("\r")  // Leaves the help.
-  player
-}
-
-fn Player.in_game(game: Game) -> Player {
-  var player = Player { app: playing(game), session: ui.Session.new((80, 24)) }
-  player.look()
-  player
-}
-
-fn Player.look(edit self) {
-  edit app = @app
-  edit file = @file
-  is_disk_full = @is_disk_full
-  @screen = @session
-    .render((edit provider) => with ui.View = edit provider {
-      show(edit app, contents => {
-        if is_disk_full { fail io.error("flowers.save", :full) }
-        file = copy contents
-      })
-    })
-    .text()
-}
-
-fn Player.press(edit self, keys: Str) {
-  @session.send_keys(keys)
-  @look()
-}
-
-fn Player.wait(edit self, beats: Int) {
-  for _ in 0..beats {
-    @session.advance(beat_time)
-    @look()
-  }
-}
-
-// Waits for the next cart's clock to start.
-fn Player.wait_for_clock(edit self) {
-  if @app.game.phase is :morning { @press("\r") }
-  while @app.game.phase is not :bidding(_) { @wait(1) }
-}
-
-fn Player.finish_morning(edit self) {
-  if @app.game.phase is :morning { @press("\r") }
-  while @app.is_running() {
-    @press("n")
-    @wait(1)
-  }
-}
-
-// Lets carts go until the clock starts for this one, counted from the top of the catalog.
-fn Player.wait_for_cart(edit self, number: Int) {
-  @wait_for_clock()
-  while @app.game.results.size + 1 < number {
-    @press("n")
-    @wait_for_clock()
-  }
-}
-
-fn Player.buy_carts(edit self, numbers: [Int]) {
-  for number in numbers {
-    @wait_for_cart(number)
-    @press(" ")
-  }
-}
-
-fn Player.advice(self) -> List<(Text, tui.Color)> { advice_on(page(@app)) }
-
-// The evening's lines that begin with these words, without the catalog that's beside them.
-fn Player.evening(self, heading: Str) -> List<Text> {
-  @screen.lines()[4..14]
-    .map(line => line.first_bytes(55).trim())
-    .filter_map(line => line.strip_prefix(heading).map(rest => "{rest.trim()}"))
-}
+import ./testing/play { by_value, let_carts_go, play_week }
+import ./testing/player { Player, down, left, player_before_lilies, right, up }
 
 test "the morning waits for Enter, and shows the carts and the orders" {
   var player = Player()
@@ -243,15 +148,6 @@ test "closing delivers the dearer of two same-day orders, unless the player has 
   }
 }
 
-fn Player.order_row(self, number: Int) -> Text { read_row(@screen, 16 + number) }
-
-fn Player.order_without_recipe(self, number: Int) -> Text {
-  row = @order_row(number)
-  words = row.words().list()
-  pay = words.find_where(word => word.starts_with("$")) else panic("there's no such order")
-  "{words[..pay - 5].join(" ")} {words[pay..].join(" ")}"
-}
-
 test "the book lists the dearer of two same-day orders first" {
   player = Player(seed: 17)
   expect player.order_without_recipe(1) == "1 The big apology $56.00 tomorrow"
@@ -332,30 +228,6 @@ test "the advice says nothing of an order that would still lose its stems to a d
   expect player.evening("Delivered") == ["The big apology, for $56.00"]
 }
 
-// The sum that the hall gives for the till.
-fn Player.till(self) -> Text {
-  (_, some(sum)) = @screen.lines()[21].cut_text("Your till") else panic("the till isn't shown")
-  sum.trim()
-}
-
-// Waits until the clock shows this price, or the cart has gone.
-fn Player.wait_for_price(edit self, price: Int) {
-  while @app.game.phase is :bidding(current) and current.price > price { @wait(1) }
-}
-
-// With 9 roses bought at 180%, the sixth cart, of 12 lilies, is rolling in.
-fn player_before_lilies() -> Player {
-  var player = Player(seed: 179)
-  expect player.till() == "$100.00"
-  player.buy_carts([2])
-  expect player.till() == "$51.40"
-  player.wait_for_cart(5)
-  player.press("n")
-  while player.app.game.phase is not :rolling_in(_) { player.wait(1) }
-  expect player.screen.contains("You can pay from 107%") and player.screen.contains("You need")
-  player
-}
-
 test "Space buys nothing that the till can't pay for, and isn't remembered" {
   var player = player_before_lilies()
   player.wait_for_clock()
@@ -394,13 +266,6 @@ test "delivering early raises the cash for the cart that's in the hall" {
   expect player.screen.contains("Yours! 12 lilies") and player.till() == "$16.00"
 }
 
-fn Player.finish_week(edit self) {
-  while @app.game.phase is not :week_over {
-    @finish_morning()
-    @press("\r")
-  }
-}
-
 test "the week's report shows the profit, the stems and each rival's belief" {
   // The first three carts are 9 tulips, 5 roses and 5 irises, which fill no order.
   var player = Player.in_game(rich_game(1))
@@ -425,13 +290,6 @@ test "rivals have no beliefs about a player who never buys" {
   player.finish_week()
   expect player.screen.count("I've never seen you buy") == 3
   expect player.screen.contains("You made a profit of $0.00.")
-}
-
-// The player's row of the report, from its profit on.
-fn Player.report_row(self) -> Text {
-  rows = read_rows(@screen, 5, 4)
-  row = rows.first_where(line => line.starts_with("You")) else panic("no row")
-  row.split(' ').list()[5..].join(" ")
 }
 
 test "a player who can't pay the rent pays nothing, and has lost the season" {
@@ -539,14 +397,6 @@ test "without B, only Space spends money, whatever else is pressed" (seed: u32, 
   }
 }
 
-// Starts again from what was last saved, with `--seed 5`.
-fn Player.restarted(self) -> Player {
-  app = App.from_save(Save.from_file(@file) else panic("there's no whole save"), 5)
-  var player = Player { app, session: ui.Session.new((80, 24)), file: @file }
-  player.look()
-  player
-}
-
 test "the season is saved after every cart, delivery and evening" {
   var player = Player(seed: 179)
   player.buy_carts([2])
@@ -640,12 +490,6 @@ test "a player who carries on after a warning is warned again the next time" {
   }
 }
 
-// What the hall says after "Your price".
-fn Player.price(self) -> Text {
-  (_, some(rest)) = @screen.lines()[15].cut_text("Your price") else panic("the price isn't shown")
-  rest.replace("─", "").trim()
-}
-
 // Monday morning of seed 179. The first cart is 8 irises, and Noor's 77% is the highest limit.
 fn player_at_78() -> Player {
   var player = Player(seed: 179)
@@ -701,13 +545,6 @@ test "a saved season keeps its price, and a new one starts at 100%" {
   (keys, price) = each(("\r", "78%"), ("ny", "100%"))
   player.press(up + keys)
   expect player.price() == price
-}
-
-// The line of the hall that says how the cart is going, and whether a bid stands.
-fn Player.message(self) -> Text { read_row(@screen, 14) }
-
-fn Player.wait_for_sale(edit self) {
-  while @app.game.phase is not :settled(_) { @wait(1) }
 }
 
 test "a bid buys its cart at the player's price, and no other cart" {
@@ -886,12 +723,6 @@ fn Twins.compare(edit self) -> Bool {
   @by_hand.app.game.player.spent > spent
 }
 
-fn Player.quit_and_return(edit self) {
-  @press("\x03")
-  self = @restarted()
-  @press("\r")
-}
-
 test "whatever is pressed, a bid does just what Space would at its price, or nothing at all" {
   set_time_limit(120s)
   var wins_on_time = 0, wins_on_key = 0
@@ -937,15 +768,6 @@ test "whatever is pressed, a bid does just what Space would at its price, or not
   expect wins_on_time > 0 and wins_on_key > 0
 }
 
-// Plays until Friday evening, and lets every cart go.
-fn Player.wait_for_friday_evening(edit self) {
-  @finish_morning()
-  while @app.game.weekday() != "Friday" {
-    @press("\r")
-    @finish_morning()
-  }
-}
-
 test "Enter leaves the week's report where it is, even after a restart, and C goes on" {
   var before = Player(seed: 179)
   before.wait_for_friday_evening()
@@ -964,11 +786,7 @@ test "Enter leaves the week's report where it is, even after a restart, and C go
 // The evening before a report: an ordinary one, the fourth, or one in which the player goes out.
 fn friday_evening(week: Int, till: Int) -> Game {
   var game = rich_game(7)
-  while game.today < week * 5 - 1 or game.phase is not :evening(_) {
-    game.let_go()
-    game.advance()
-  }
-
+  let_carts_go(edit game, now => now.today == week * 5 - 1 and now.phase is :evening(_))
   set_till_of(edit game, :you, till)
   game
 }

@@ -5,6 +5,7 @@ import extra/tui
 import server/scenarios { HostProcess, becomes_true, read_file_bytes, remove_file, start_command }
 import ./main
 import ./save { Save }
+import ./testing/player { down, right, up }
 
 const path = "flowers.save"
 
@@ -34,7 +35,7 @@ fn quit(window: HostProcess, keys: Str) {
 
 // This leaves a bid at the opening price, and then starts the auction.
 fn buy_first_cart(window: HostProcess) {
-  press(window, "\x1b[A".repeat(16) + "\rb", "Yours! 8 irises for $28.80.")
+  press(window, up.repeat(16) + "\rb", "Yours! 8 irises for $28.80.")
 }
 
 test "a forgotten window doesn't undo what was played in another" with scenarios {
@@ -98,7 +99,7 @@ fn Window.new() -> Window {
 // Has the game save in one of the ways that it can, with this as the player's price. Returns
 // whether it said that it couldn't.
 fn Window.save(self, way: Str, price: Int) -> Bool {
-  press(@process, "\x1b[B".repeat(30) + "\x1b[C".repeat(price - 30), "Your price {price}%")
+  press(@process, down.repeat(30) + right.repeat(price - 30), "Your price {price}%")
   match way {
     "a cart" => {
       press(@process, "\r\r", "Get ready")

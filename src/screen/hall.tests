@@ -7,7 +7,7 @@ import ../game {
 import ../lot { Bid }
 import ../market { Cart, Percent, Sale, Stems }
 import ../order { Bouquet, Order }
-import ../testing/play { by_value, play_cart }
+import ../testing/play { by_value, let_carts_go, play_cart }
 import ../shop { Shop }
 import ../testing/pages { advice_on, drawn, read_row, read_rows }
 
@@ -348,11 +348,7 @@ test "the longest notice and the dearest cart fit side by side" {
 // The morning of this day, counted from 0, for a player who has let every cart go.
 fn morning_of(seed: Int, today: Int) -> Game {
   var game = rich_game(seed)
-  while game.today < today {
-    game.let_go()
-    game.advance()
-  }
-
+  let_carts_go(edit game, now => now.today == today)
   game
 }
 

@@ -23,6 +23,14 @@ pub fn play_week(edit game: Game, choose: fn(Game, Cart) -> Percent?) {
   }
 }
 
+// Buys nothing, and stops as soon as `is_there` says so.
+pub fn let_carts_go(edit game: Game, is_there: fn(Game) -> Bool) {
+  while not is_there(game) {
+    game.let_go()
+    game.advance()
+  }
+}
+
 // Pays `price` for the stems that are needed and nothing for the rest, and shuns a cart that wilts
 // tonight.
 pub fn by_value(game: Game, cart: Cart, price: Int) -> Percent? {
