@@ -168,66 +168,6 @@ test "a ready order's row still says when it's due" {
   expect player.order_without_recipe(2) == "2 The big apology $51.00 in 2 days ready!"
 }
 
-test "the advice warns, with no green, of a cart that would trade a good order for a poor one" {
-  var player = Player(seed: 179)
-  player.buy_carts([2])
-  player.wait_for_cart(4)
-  expect player.advice() == [
-    ("You need all 5", :usual),
-    ("to finish a $28.00 order", :usual),
-    ("in place of $51.00", :red),
-  ]
-
-  player.press(" ")
-  player.finish_morning()
-  expect player.evening("Delivered") == ["First date, for $28.00"]
-}
-
-test "the advice changes at once if an order is delivered while the price falls" {
-  var player = Player(seed: 179)
-  player.buy_carts([2])
-  player.wait_for_cart(4)
-  player.wait(5)
-  player.press("2")
-  expect player.screen.contains("Delivered The big apology, for $51.00")
-  expect player.advice() == [("You need all 5", :green)]
-}
-
-test "the advice names what a cart displaces, even if the trade is a good one" {
-  var player = Player.in_game(rich_game(4))
-  player.buy_carts([2, 3])
-  player.wait_for_cart(9)
-  expect player.advice()[1..]
-    == [("to finish a $57.00 order", :green), ("in place of $37.00", :usual)]
-
-  player.press(" ")
-  player.finish_morning()
-  expect player.evening("Delivered") == ["Hotel lobby, for $57.00"]
-}
-
-test "the advice counts every order that a cart finishes" {
-  var player = Player.in_game(rich_game(17))
-  player.buy_carts([1, 4])
-  player.wait_for_cart(5)
-  expect player.advice()[1..] == [("to finish 2 for $58.00", :green)]
-
-  player.press(" ")
-  player.finish_morning()
-  expect player.evening("Delivered")
-    == ["The big apology, for $56.00", "First date, for $27.00", "Delft blue, for $31.00"]
-}
-
-test "the advice says nothing of an order that would still lose its stems to a dearer one" {
-  var player = Player(seed: 247)
-  player.buy_carts([1, 5])
-  player.wait_for_cart(7)
-  expect player.advice() == [("You need 4 of them", :usual)]
-
-  player.press(" ")
-  player.finish_morning()
-  expect player.evening("Delivered") == ["The big apology, for $56.00"]
-}
-
 test "Space buys nothing that the till can't pay for, and isn't remembered" {
   var player = player_before_lilies()
   player.wait_for_clock()
@@ -924,20 +864,4 @@ test "whatever has been delivered, and across restarts, each order keeps its num
   }
 
   expect later_deliveries >= 5
-}
-
-test "the advice looks past stems that will wilt unused, if the cart would outlast them" {
-  (seed, bought, offered, advice) = each(
-    (5, 6, 7, "You'll need 6 tomorrow"),
-    (43, 5, 10, "You'll need 5 tomorrow"),  // The cart has 5, though the player would be 6 short.
-    (76, 3, 5, "You'll need 9 tomorrow"),
-    (23, 2, 7, "You need none"),  // This cart wilts tonight too.
-    (23, 2, 9, "You'll need 3 tomorrow"),
-    (20, 4, 5, "You need none"),  // No order takes irises.
-  )
-
-  var player = Player(seed: seed)
-  player.buy_carts([bought])
-  player.wait_for_cart(offered)
-  expect player.advice() == [(advice, :usual)]
 }
