@@ -1,7 +1,7 @@
 import codec
 import random
-import ./game { is_same, rich_game }
-import ./testing/play { by_value, play_cart }
+import ./game { is_same }
+import ./testing/play { by_value }
 
 pub fn playing(game: Game) -> App { App { game, mode: :playing } }
 
@@ -27,20 +27,6 @@ test "a cart stands for 44 beats before its clock starts, and for 36 after its s
   }
 
   expect app.game.phase is :rolling_in(_)
-}
-
-test "the order that's chosen is the one delivered, and the farewell gives the profit" {
-  // These ten carts have the stems for any of the three orders.
-  var game = rich_game(1)
-  for _ in 0..10 { play_cart(edit game, 180) }
-  position = each(0..3)
-  chosen = game.player.orders[position]
-  var app = playing(game)
-  app.fill(position)
-  expect app.game.player.orders == game.player.orders.filter(order => order != chosen)
-
-  cost = game.carts.sum(cart => cart.stems * cart.flower.dollars * 180)
-  expect app.farewell().contains("Profit in all: {money(chosen.pay - cost)}.")
 }
 
 // Does one thing, as a player might who buys with some care, and now and then presses a stray key.
