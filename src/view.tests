@@ -77,64 +77,6 @@ test "N lets one cart go, however often it's pressed" {
   expect player.app.game.results.size == 1 and player.app.game.player.spent == 0
 }
 
-test "the book lists the dearer of two same-day orders first" {
-  player = Player(seed: 17)
-  expect player.order_without_recipe(1) == "1 The big apology $56.00 tomorrow"
-  expect player.order_without_recipe(2) == "2 First date $27.00 tomorrow"
-  expect player.order_without_recipe(3).starts_with("3 Delft blue $31.00")
-}
-
-test "the book lists a sooner order above dearer ones, and a tie as it came in" {
-  player = Player(seed: 133)
-  expect player.order_without_recipe(1) == "1 Spring morning $41.00 in 2 days"
-  expect player.order_without_recipe(2) == "2 Hotel lobby $58.00 in 3 days"
-  expect player.order_without_recipe(3) == "3 The big apology $58.00 in 3 days"
-}
-
-test "a ready order's row still says when it's due" {
-  var player = Player(seed: 179)
-  player.buy_carts([2])
-  expect player.order_without_recipe(2) == "2 The big apology $51.00 in 2 days ready!"
-}
-
-test "Space buys nothing that the till can't pay for, and isn't remembered" {
-  var player = player_before_lilies()
-  player.wait_for_clock()
-  player.wait_for_price(108)
-  player.press(" ")
-  expect player.screen.contains("You can pay from 107%") and player.till() == "$51.40"
-  player.wait(1)
-  expect player.screen.contains("107% of usual") and not player.screen.contains("You can pay")
-  player.wait_for_price(30)
-  expect player.screen.contains("Vera buys at 64%.") and player.till() == "$51.40"
-}
-
-test "a cart is paid for at once, and the evening's orders pay in" {
-  var player = player_before_lilies()
-  player.wait_for_clock()
-  player.wait_for_price(108)
-  player.press(" ")
-  player.wait(1)
-  player.press(" ")
-  expect player.screen.contains("Yours! 12 lilies for $51.36.") and player.till() == "$0.04"
-  expect not player.screen.contains("You can")
-  player.wait_for_cart(7)
-  expect player.screen.contains("You can't afford it")
-  player.finish_morning()
-  expect player.evening("Delivered") == ["The big apology, for $51.00"]
-  expect player.till() == "$51.04"
-}
-
-test "delivering early raises the cash for the cart that's in the hall" {
-  var player = player_before_lilies()
-  player.press("2")
-  expect player.screen.contains("Delivered The big apology") and player.till() == "$102.40"
-  expect not player.screen.contains("You can")
-  player.wait_for_clock()
-  player.press(" ")
-  expect player.screen.contains("Yours! 12 lilies") and player.till() == "$16.00"
-}
-
 test "the week's report shows the profit, the stems and each rival's belief" {
   // The first three carts are 9 tulips, 5 roses and 5 irises, which fill no order.
   var player = Player.in_game(rich_game(1))

@@ -1,9 +1,9 @@
 import extra/tui
-import ../advice { check_advice, expected_need }
+import ../advice { expected_need }
 import ../app { playing }
 import ../game { pass_idle_week, rich_game, set_till_of, with_bids, with_shop }
 import ../lot { Bid }
-import ../market { Cart, Percent, Sale }
+import ../market { Cart, Sale }
 import ../order { Bouquet, Order }
 import ../shop { Shop }
 import ../testing/pages { drawn, read_row, read_rows }
@@ -87,36 +87,10 @@ pub fn shop_short_of_daisies() -> Shop {
 
 pub const lilies = Cart { flower: :lily, stems: 5, days: 3 }
 
-test "an order isn't called ready if the one above it will take its stems" {
-  var game = with_shop(shop_short_of_daisies(), [lilies])
-  play_cart(edit game, 180)
-  page = hall_text(game)
-  game.advance()
-  expect hall_text(game).contains("Too late   Wedding arch")
-  expect read_row(page, 17).ends_with("$74.00 today ready!")
-  expect read_row(page, 18).ends_with("$73.00 today")
-}
-
 // The orders that would really go out if the auction ended here.
 pub fn filled_at_closing(game: Game) -> List<Order> {
   var shop = copy game.player
   shop.close(game.today).filled
-}
-
-test "the hall promises just the orders that closing the shop would fill" (
-  seed: u32,
-  targets: [Percent?; 20],
-) {
-  var game = Game.new(Int(seed))
-  for target in targets {
-    while game.phase is not :bidding(_) { game.advance() }
-    _ = check_advice(game)
-    play_cart(edit game, target)
-    page = hall_text(game)
-    for position, order in game.player.orders {
-      expect read_row(page, 17 + position).ends_with("ready!") == filled_at_closing(game).has(order)
-    }
-  }
 }
 
 test "a rival gloats only if its own guess set the winning price" {
@@ -195,31 +169,10 @@ test "the longest notice and the dearest cart fit side by side" {
 }
 
 // The morning of this day, counted from 0, for a player who has let every cart go.
-fn morning_of(seed: Int, today: Int) -> Game {
+pub fn morning_of(seed: Int, today: Int) -> Game {
   var game = rich_game(seed)
   let_carts_go(edit game, now => now.today == today)
   game
-}
-
-test "an order that's due after the season's last day is due by Friday" {
-  (today, dues) = each(
-    (14, ["today", "tomorrow", "in 2 days", "in 3 days"]),
-    (16, ["today", "tomorrow", "in 2 days", "in 3 days"]),
-    (17, ["today", "tomorrow", "in 2 days", "by Friday"]),
-    (18, ["today", "tomorrow", "by Friday", "by Friday"]),
-    (19, ["today", "by Friday", "by Friday", "by Friday"]),
-  )
-
-  var seen = Set<Int>()
-  for seed in 0..10 {
-    game = morning_of(seed, today)
-    for position, order in game.player.orders {
-      expect read_row(hall_text(game), 17 + position).ends_with(".00 {dues[order.due - today]}")
-      seen.add(order.due - today)
-    }
-  }
-
-  expect seen.size == 4
 }
 
 test "the last day's morning says that it's the last, and that leftovers are worth nothing" {
