@@ -1,6 +1,8 @@
-import ../game { pass_idle_week, set_till_of }
+import ../game { is_same, pass_idle_week, rich_game, set_till_of }
 import ../market { buyers }
 import ../testing/pages { drawn, read_rows }
+import ../testing/play { play_week }
+import ../testing/player { Player }
 
 // The lines of the last screen that say something, with one space between their words.
 fn lines_of(game: Game) -> List<Text> {
@@ -61,4 +63,18 @@ test "with every rival out, the player still has to pay every rent" {
   game.advance()
   expect lines_of(game)[0] == headline and lines_of(game)[2].starts_with("1. You")
   expect lines_of(game).has("Weeks won: 3 of 4")
+}
+
+test "the season ends after the fourth report, and N starts one with a new seed" {
+  var game = rich_game(7)
+  for _ in 0..4 { play_week(edit game, (_, _) => none) }
+  var player = Player.in_game(game)
+  expect player.screen.contains("The end of week 4")
+  player.press("ccc\r\r\r")
+  expect player.screen.contains("You won the season!")
+  expect player.screen.contains("N start a new season")
+
+  player.press("n")
+  expect player.screen.contains("Week 1 of 4, Monday") and player.till() == "$100.00"
+  expect player.app.game.seed != 7 and is_same(player.app.game, Game.new(player.app.game.seed))
 }

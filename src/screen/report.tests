@@ -1,7 +1,8 @@
-import ../game { pass_idle_week, rich_game, set_till_of }
+import ../game { is_same, pass_idle_week, rich_game, set_till_of }
 import ../market { Buyer }
-import ../testing/play { by_value, play_cart, play_week }
 import ../testing/pages { drawn, read_rows }
+import ../testing/play { by_value, let_carts_go, play_cart, play_week }
+import ../testing/player { Player, down, left, right, up }
 
 fn report(game: Game) -> Text { drawn((edit frame) => draw(edit frame, game)).text() }
 
@@ -145,4 +146,130 @@ test "the report says which rivals are out, and that they paid no rent" {
   expect rows[3].starts_with("Noor") and rows[3].ends_with(" none $59.99")
   expect rows[4].starts_with("Vera") and rows[4].ends_with(" none $39.99")
   expect rows[5] == "Out of business: Vera in week 1, Noor in week 2"
+}
+
+test "the week's report shows the profit, the stems and each rival's belief" {
+  // The first three carts are 9 tulips, 5 roses and 5 irises, which fill no order.
+  var player = Player.in_game(rich_game(1))
+  for steps in [0, 20, 10] {
+    player.wait_for_clock()
+    player.wait(steps)
+    player.press(" ")
+  }
+
+  player.finish_week()
+  expect player.screen.contains("You lost $73.40.")
+  expect player.screen.contains("0 carried in + 19 bought = 0 sold + 19 wilted + 0 held")
+  expect player.screen.count("You jump in at about 170%.") == 2
+  expect ["tulip 180%", "rose 160%", "iris 170%"].all(note => player.screen.contains(note))
+
+  player.press("c")
+  expect player.screen.contains("Week 2 of 4, Monday") and player.screen.contains("This week $0.00")
+}
+
+test "rivals have no beliefs about a player who never buys" {
+  var player = Player()
+  player.finish_week()
+  expect player.screen.count("I've never seen you buy") == 3
+  expect player.screen.contains("You made a profit of $0.00.")
+}
+
+test "a player who can't pay the rent pays nothing, and has lost the season" {
+  var player = Player(seed: 179)
+  player.buy_carts([1, 3])
+  player.finish_week()
+  expect player.screen.contains("You lost $72.00.")
+  expect player.report_row() == "-$72.00 -$72.00 none $28.00"
+  expect player.screen.contains("You can't pay the rent of $40.00, so you're out of business.")
+  player.press("c")
+  expect player.screen.contains("You lost the season.")
+}
+
+test "a player who buys nothing pays two rents, and goes out in the third week" (seed: u32) {
+  var game = Game.new(Int(seed))
+  for row in ["$0.00 $0.00 $40.00 $60.00", "$0.00 $0.00 $60.00 $0.00"] {
+    play_week(edit game, (_, _) => none)
+    player = Player.in_game(game)
+    expect player.report_row() == row and not player.screen.contains("you're out")
+  }
+
+  while game.phase is not :rolling_in(_) { game.advance() }
+  expect Player.in_game(game).screen.contains("You can't afford it")
+  play_week(edit game, (_, _) => market.lowest_price)
+  var last = Player.in_game(game)
+  expect game.week() == 3 and game.player.spent == 0 and last.screen.contains("you're out")
+  last.press("c")
+  expect last.screen.contains("You lost the season.")
+}
+
+test "Enter leaves the week's report where it is, even after a restart, and C goes on" {
+  var before = Player(seed: 179)
+  before.wait_for_friday_evening()
+  before.press("\r\r\r")
+  expect before.screen.contains("The end of week 1") and before.report_row().ends_with("$60.00")
+  expect before.screen.lines()[23].starts_with(" C start the next week")
+
+  before.press("qq")
+  var player = before.restarted()
+  player.press("\r\r")
+  expect player.screen.contains("The end of week 1")
+  player.press(each("cc", "CC"))
+  expect player.screen.contains("Week 2 of 4, Monday") and player.app.game.phase is :morning
+}
+
+// The evening before a report: an ordinary one, the fourth, or one in which the player goes out.
+fn friday_evening(week: Int, till: Int) -> Game {
+  var game = rich_game(7)
+  let_carts_go(edit game, now => now.today == week * 5 - 1 and now.phase is :evening(_))
+  set_till_of(edit game, :you, till)
+  game
+}
+
+fn every_key() -> List<Text> {
+  List.filled_by(95, at => "{Char(u8(32 + at))}") + ["\r", "\t", "\x7f", up, down, left, right]
+}
+
+test "no key that's held down takes the player past a report or the last screen" {
+  (week, till) = each((1, 100_00), (4, 100_00), (2, 0))
+  var game = friday_evening(week, till)
+
+  // Neither screen can be brought back, so the key that leads to one mustn't also leave it.
+  for _ in 0..if week == 1 { 1 } else { 2 } {
+    var next = copy game, leading = List<Text>()
+    next.advance()
+    for key in every_key() {
+      var player = Player.in_game(game)
+      player.press(key.repeat(4))
+      if is_same(player.app.game, game) { continue }
+      expect is_same(player.app.game, next)
+      leading.push(if key == "\r" { "Enter" } else { key.upper_ascii() })
+    }
+
+    // The bottom line names the one key that goes on.
+    named = Player.in_game(game).screen.lines()[23].words().first()
+    expect not leading.is_empty() and leading.all(key => named == key)
+    game = next
+  }
+}
+
+test "C does nothing except on a report, and Ctrl-C quits there without going on" {
+  var game = rich_game(7)
+  while game.today < 5 {
+    for start in ["", "p", "h"] {
+      if game.phase is :week_over and start == "" { continue }
+      var player = Player.in_game(game)
+      player.press(start)
+      before = copy player.screen
+      player.press("cC")
+      expect player.screen == before and is_same(player.app.game, game)
+    }
+
+    if game.phase is :week_over {
+      var player = Player.in_game(game)
+      player.press("\x03")
+      expect player.session.has_quit() and is_same(player.app.game, game)
+    }
+
+    if game.phase is :bidding(_) { game.let_go() } else { game.advance() }
+  }
 }
