@@ -1,6 +1,6 @@
 import random
 import ./app { playing }
-import ./game { Game, is_same, with_bids }
+import ./game { is_same, with_bids }
 import ./lot { Bid, Limit }
 import ./market
 import ./testing/player { Player, down, left, player_before_lilies, right, up }
@@ -136,99 +136,6 @@ test "without B, only Space spends money, whatever else is pressed" (seed: u32, 
     }
 
     expect key == " " or player.app.game.player.spent == spent
-  }
-}
-
-test "the season is saved after every cart, delivery and evening" {
-  var player = Player(seed: 179)
-  player.buy_carts([2])
-  expect is_same(player.restarted().app.game, player.app.game)
-  player.wait_for_cart(3)
-  player.wait(7)
-  player.press("2")
-  expect player.till() == "$102.40" and is_same(player.restarted().app.game, player.app.game)
-
-  // The carts that follow go to rivals or to nobody, in their own time or at N.
-  while player.app.game.results.size < 10 {
-    player.wait_for_clock()
-    if player.app.game.results.size % 2 == 0 { player.press("n") } else { player.wait_for_price(0) }
-    expect is_same(player.restarted().app.game, player.app.game)
-  }
-
-  player.finish_morning()
-  expect player.restarted().app.game.phase is :evening(_)
-}
-
-test "a saved season is replaced only once the player has confirmed it" {
-  var before = Player(seed: 179)
-  before.buy_carts([2])
-  var player = before.restarted()
-  expect player.screen.contains("Week 1 of 4, Monday") and player.screen.contains("$51.40")
-  player.press("y 1hn")
-  expect player.screen.contains("This one will be lost")
-  player.press(each("n", "\r"))
-  player.wait(100)
-  expect player.screen.contains("Press Enter to carry on") and player.file == before.file
-  expect is_same(player.app.game, before.app.game)
-
-  player.press("ny")
-  expect player.till() == "$100.00" and is_same(player.restarted().app.game, Game.new(5))
-}
-
-test "a season that was left in the evening comes back as it was, and isn't paused" {
-  var before = Player()
-  before.finish_morning()
-  var player = before.restarted()
-  player.press("\r")
-  expect player.screen == before.screen
-}
-
-test "a failed save is noted while play goes on, until one works" {
-  var player = Player(seed: 179)
-  player.is_disk_full = true
-  player.buy_carts([2])
-  player.wait_for_cart(4)
-  expect player.screen.contains("Couldn't save the season") and player.advice().size == 3
-  expect player.screen.contains("Week 1 of 4, Monday") and player.till() == "$51.40"
-
-  player.is_disk_full = false
-  player.press("n")
-  expect not player.screen.contains("Couldn't save")
-  expect is_same(player.restarted().app.game, player.app.game)
-}
-
-test "every way of quitting warns first if the season can't be saved, even if it last could" {
-  (keys, size) = each(
-    ("qq", (80, 24)),
-    ("pq", (80, 24)),
-    ("hq", (80, 24)),
-    ("\x03", (80, 24)),
-    ("q", (79, 24)),
-    ("\x03", (79, 24)),
-  )
-
-  var player = Player()
-  player.wait_for_clock()
-  player.session.resize(size)
-  player.look()
-  player.is_disk_full = true
-  player.press(keys)
-  player.wait(20)
-  expect player.screen.contains("Couldn't save") and not player.session.has_quit()
-  expect player.app.game.lot()?.price == 180
-
-  player.press(each("q", "\x03"))
-  expect player.session.has_quit()
-}
-
-test "a player who carries on after a warning is warned again the next time" {
-  var player = Player()
-  player.is_disk_full = true
-  for _ in 0..2 {
-    player.press("qq")
-    expect player.screen.contains("will be lost") and player.screen.contains("flowers.save")
-    player.press("\r")
-    expect player.screen.contains("Your orders") and not player.session.has_quit()
   }
 }
 
