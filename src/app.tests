@@ -1,4 +1,4 @@
-import ./game
+// Helpers for other tests. The App's own tests are in app/, by subject.
 
 pub fn playing(game: Game) -> App { App { game, mode: :playing } }
 

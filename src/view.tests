@@ -79,6 +79,13 @@ test "Q quits at once in a window that's too small" {
   expect player.session.has_quit()
 }
 
+test "a larger window has the same page in its middle" {
+  (size, column, row) = each(((100, 30), 10, 3), ((81, 25), 0, 0))
+  var expected = Frame.new(size)
+  expected.put_frame(column, row, Player().frame)
+  expect Player(size).frame.runs() == expected.runs()
+}
+
 test "a screen of any size can be drawn" (columns: u8, rows: u8) {
   player = Player((Int(columns), Int(rows)))
   expect player.screen.contains("Your orders") == (columns >= 80 and rows >= 24)

@@ -1,10 +1,11 @@
-// These tests run the real main in several windows at once, on one simulated disk.
+// These tests run the real main in one window or in several at once, on one simulated disk.
 import random
 import sim
 import extra/tui
 import server/scenarios { HostProcess, becomes_true, read_file_bytes, remove_file, start_command }
 import ./main
 import ./save { Save }
+import ./testing/pages { read_rows }
 import ./testing/player { down, right, up }
 
 const path = "flowers.save"
@@ -36,6 +37,39 @@ fn quit(window: HostProcess, keys: Str) {
 // This leaves a bid at the opening price, and then starts the auction.
 fn buy_first_cart(window: HostProcess) {
   press(window, up.repeat(16) + "\rb", "Yours! 8 irises for $28.80.")
+}
+
+test "a game that's quit leaves a summary, and Escape goes back to its offer" with scenarios {
+  scenarios.run(main.main, autostart: false, () => {
+    first = open_window("To win")
+    press(first, "\r", "Your orders")
+    buy_first_cart(first)
+    quit(first, "qq")
+    expect screen(first).contains("Week 1, Monday. Profit in all: -$28.80. Weeks won: 0.")
+    played = read_file_bytes(path)
+
+    second = open_window("a season under way")
+    press(second, "n", "This one will be lost")
+    press(second, "\x1b", "Press Enter to carry on.")
+    expect screen(second).contains("Your till holds $71.20")
+    quit(second, "q")
+    expect played is not none and read_file_bytes(path) == played
+  })
+}
+
+test "a long reason for a failed save loses its start, and a small window still warns"
+    with scenarios {
+  scenarios.run(main.main, autostart: false, () => {
+    window = start_command("--save {"x".repeat(100)}/game", has_terminal: true)
+    press(window, "", "To win")
+    press(window, "q", "will be lost")
+    expect read_rows(screen(window), 10, 3)
+      == ["", "…{"x".repeat(48)}/game: no such file or folder", ""]
+
+    window.resize(79, 24)
+    press(window, "", "Couldn't save! Press Q to quit anyway.")
+    quit(window, "q")
+  })
 }
 
 test "a forgotten window doesn't undo what was played in another" with scenarios {

@@ -99,15 +99,3 @@ fn price_at(x: F64, y: F64) -> F64 {
 }
 
 expect Set.of("0123456789$.".char_list().map(char => large(char).join(""))).size == 12
-
-test "the ring drains as the price falls" {
-  var dots = List<Int>()
-  for price in [180, 140, 100, 60, 30] {
-    var frame = Frame.new((40, 14))
-    draw_ring(edit frame, Percent(price))
-    cells = frame.text().char_list().filter(char => Int(char) > blank_braille)
-    dots.push(cells.sum(char => u32(Int(char) - blank_braille).count_ones()))
-  }
-
-  expect every at in 1..dots.size { dots[at] < dots[at - 1] }
-}

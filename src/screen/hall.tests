@@ -8,6 +8,7 @@ import ../order { Bouquet, Order }
 import ../shop { Shop }
 import ../testing/pages { drawn, read_row, read_rows }
 import ../testing/play { by_value, let_carts_go, play_cart }
+import ../testing/player { Player }
 
 pub fn hall_frame(app: App) -> Frame { drawn((edit frame) => draw(edit frame, app)) }
 pub fn hall_text(game: Game) -> Text { hall_frame(playing(game)).text() }
@@ -93,6 +94,25 @@ pub fn filled_at_closing(game: Game) -> List<Order> {
   shop.close(game.today).filled
 }
 
+test "the morning lists the usual prices, beside a clock that gives the day and the time" {
+  page = hall_text(Game.new(1))
+  expect read_row(page, 3).contains("A stem's usual price")
+  for at, price in ["daisy $1.00", "tulip $2.00", "iris $2.00", "rose $3.00", "lily $4.00"] {
+    expect read_row(page, 5 + at).contains(price)
+  }
+
+  expect read_row(page, 6).contains("Monday") and read_row(page, 7).contains("6:00 am")
+}
+
+test "a cart that nobody wants is thrown away, and an evening with no news says so" {
+  var player = Player(seed: 11)
+  player.wait_for_cart(5)
+  player.press("n")
+  expect player.message() == "No takers. 7 daisies go to the compost heap."
+  player.finish_morning()
+  expect player.evening("A quiet afternoon.") == ["Nothing is lost, either."]
+}
+
 test "a rival gloats only if its own guess set the winning price" {
   is_aimed = each(true, false)
   var game = with_bids([
@@ -103,6 +123,14 @@ test "a rival gloats only if its own guess set the winning price" {
   game.let_go()
   gloat = if is_aimed { " “I've been watching that thumb of yours.”" } else { "" }
   expect read_row(hall_text(game), 14) == "Piet buys at 100%.{gloat}"
+}
+
+test "Vera gloats when she jumps in just ahead of the player's last price" {
+  var player = Player(seed: 179)
+  player.buy_next_cart_at(135)
+  player.wait_for_cart(2)
+  player.press("n")
+  expect player.message() == "Vera buys at 142%. “Were you about to, darling? I thought so.”"
 }
 
 test "the cart's label and the large digits say what Space would buy, and for how much" {

@@ -1,6 +1,6 @@
 import ../game { is_same, pass_idle_week, rich_game, set_till_of }
 import ../market { Buyer }
-import ../testing/pages { drawn, read_rows }
+import ../testing/pages { drawn, read_row, read_rows }
 import ../testing/play { by_value, let_carts_go, play_cart, play_week }
 import ../testing/player { Player, down, left, right, up }
 
@@ -165,6 +165,21 @@ test "the week's report shows the profit, the stems and each rival's belief" {
 
   player.press("c")
   expect player.screen.contains("Week 2 of 4, Monday") and player.screen.contains("This week $0.00")
+}
+
+test "what Vera and Piet think of the player changes at 135% and at 100%" {
+  (price, vera, piet) = each(
+    (135, "You simply can't help yourself.", "The growers must love you."),
+    (134, "A touch eager, lately.", "Young folk are always in a hurry."),
+    (100, "A touch eager, lately.", "Young folk are always in a hurry."),
+    (99, "You do like to keep a girl waiting.", "A steady hand."),
+  )
+
+  var player = Player(seed: 179)
+  player.buy_next_cart_at(price)
+  player.finish_week()
+  expect read_row(player.screen, 16) == "“You jump in at about {price}%. {vera}”"
+  expect read_row(player.screen, 18) == "“You jump in at about {price}%. {piet}”"
 }
 
 test "rivals have no beliefs about a player who never buys" {

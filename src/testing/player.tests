@@ -106,6 +106,12 @@ pub fn Player.buy_carts(edit self, numbers: [Int]) {
   }
 }
 
+pub fn Player.buy_next_cart_at(edit self, price: Int) {
+  @wait_for_clock()
+  @wait_for_price(price)
+  @press(" ")
+}
+
 pub fn Player.finish_morning(edit self) {
   if @app.game.phase is :morning { @press("\r") }
   while @app.is_running() {
