@@ -139,12 +139,6 @@ pub fn App.try_to_leave(edit self, store: fn([u8]) fails io.Error) -> Bool {
 
 pub fn App.note_interrupt(edit self) { @is_interrupted = true }
 
-// A random seed that isn't the one given.
-pub fn seed_other_than(seed: Int) -> Int {
-  drawn = Random.below(1_000_000)
-  if drawn == seed { drawn + 1 } else { drawn }
-}
-
 // Whether a cart is in the hall, so that the game moves on by itself.
 pub fn App.is_running(self) -> Bool { @game.lot() is not none }
 

@@ -10,6 +10,7 @@ import extra/term_ui as ui
 import ./app { App }
 import ./save { Save }
 import ./save_file { SaveFile }
+import ./seeds { random_seed }
 import ./view
 
 // An auction game: buy flowers as their price falls, before your rivals do.
@@ -68,7 +69,7 @@ fn main() -> u8 {
 
   options = cli.read<Options>("flowers") catch e { return cli.report(e) }
   path: Path = if options.save is some(file) { file.path() } else { "flowers.save" }
-  new_seed = if options.seed is some(seed) { Int(seed) } else { Random.below(1_000_000) }
+  new_seed = if options.seed is some(seed) { Int(seed) } else { random_seed() }
   var window = open_season(path, new_seed) catch e {
     return match e {
       io.Error(problem) => io.report(1, "flowers: can't read the save: {problem}")

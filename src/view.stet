@@ -2,7 +2,7 @@
 import io
 import extra/term_ui as ui
 import extra/tui { Frame, Style }
-import ./app { App, beat_time, seed_other_than }
+import ./app { App, beat_time }
 import ./screen/ending
 import ./screen/hall
 import ./screen/help
@@ -10,6 +10,7 @@ import ./screen/offer
 import ./screen/paint { page_columns, page_rows, put_keys }
 import ./screen/report
 import ./screen/warning
+import ./seeds { seed_other_than }
 
 // This runs again after every key or timer, so the state changes only inside a handler, or when one
 // has made a save due. `store` writes the save file.
