@@ -1,9 +1,7 @@
 // The game as it's played in real time.
 import io
-import system
-import ./accounts { totals }
 import ./game { Game }
-import ./market { Percent, lowest_price, money, opening_price }
+import ./market { Percent, lowest_price, opening_price }
 import ./moves { Move, after_move, played, replay }
 import ./order { Order }
 import ./save { Save, reads_back }
@@ -43,7 +41,7 @@ pub type App {
   pub readonly notice: Notice? = none,
   pub readonly is_save_due: Bool = true,
   // Why the last save failed, if it did.
-  pub readonly save_problem: Text? = none,
+  pub readonly save_problem: io.Error? = none,
   // Whether the player left by Ctrl-C.
   pub readonly is_interrupted: Bool = false,
 }
@@ -114,12 +112,7 @@ pub fn App.is_choosing(self) -> Bool { @mode is :offering(_) | :confirming(_) }
 pub fn App.save(edit self, store: fn([u8]) fails io.Error) {
   @is_save_due = false
   @save_problem = none
-  store(@to_save().to_file()) catch e { @save_problem = explain(e) }
-}
-
-fn explain(problem: io.Error) -> Text {
-  if problem.reason is not :changed { return problem.unquoted() }
-  "{system.unquoted_line(problem.path)}: the file was changed elsewhere"
+  store(@to_save().to_file()) catch e { @save_problem = e }
 }
 
 pub fn App.start_season(edit self, seed: Int) {
@@ -244,13 +237,6 @@ pub fn App.fill(edit self, row: Size) {
   } else {
     @notice = :short(order)
   }
-}
-
-// What's left on the terminal after the game.
-pub fn App.farewell(self) -> Text {
-  profit = money(totals(@game.player).profit())
-  "Week {@game.week()}, {@game.weekday()}. Profit in all: {profit}. Weeks won: {@game.weeks_won}.\n"
-    + "To be dealt the same carts again, add --seed {@game.seed}"
 }
 
 // Nothing calls this. It saves and loads, so that its claim is about the real file's bytes. They

@@ -10,6 +10,8 @@ import extra/term_ui as ui
 import ./app { App }
 import ./save { Save }
 import ./save_file { SaveFile }
+import ./screen/farewell { farewell }
+import ./screen/warning
 import ./seeds { random_seed }
 import ./view
 
@@ -83,9 +85,9 @@ fn main() -> u8 {
 
   app = window.app
   if app.save_problem is some(problem) {
-    Log.line("flowers: couldn't save: {system.unquoted_line(problem)}")
+    Log.line("flowers: couldn't save: {system.unquoted_line(warning.explain(problem))}")
   }
 
-  Console.print(app.farewell())
+  Console.print(farewell(app.game))
   if ending is :interrupted or app.is_interrupted { 130 } else { 0 }  // as a shell reports Ctrl-C
 }

@@ -4,6 +4,7 @@ import ../app { playing }
 import ../game { rich_game }
 import ../market { money }
 import ../order { Order }
+import ../screen/farewell { farewell }
 import ../testing/play { by_value, play_cart }
 import ../testing/player { Player }
 
@@ -56,7 +57,7 @@ test "the order that's chosen is the one delivered, and the farewell gives the p
   expect app.game.player.orders == game.player.orders.filter(order => order != chosen)
 
   cost = game.carts.sum(cart => cart.stems * cart.flower.dollars * 180)
-  expect app.farewell().contains("Profit in all: {money(chosen.pay - cost)}.")
+  expect farewell(app.game).contains("Profit in all: {money(chosen.pay - cost)}.")
 }
 
 // Orders 1 and 2 are ready, and order 3 could be filled with the stems of either.
