@@ -1,6 +1,5 @@
 // Orders that go out by their numbers, and at closing.
 import random
-import ../app { playing }
 import ../game { rich_game }
 import ../market { money }
 import ../order { Order }

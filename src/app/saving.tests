@@ -2,7 +2,6 @@
 // real file are in main.tests and windows.tests.
 import codec
 import random
-import ../app { App, load }
 import ../game { Game, is_same }
 import ../market
 import ../testing/play { by_value }

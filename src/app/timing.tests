@@ -1,4 +1,3 @@
-import ../app { playing }
 import ../game { Game }
 import ../testing/player { Player }
 
