@@ -24,7 +24,7 @@ pub type App {
   // Every move that has been made in this game.
   moves: List<Move> = [],
   pub readonly mode: Mode = :reading_help,
-  // How long the current phase has lasted.
+  // How long the current phase has lasted. It stays at 0 while the price falls.
   pub readonly beats: Size = 0,
   // The price that the player has named.
   pub readonly price: Percent = 100,
@@ -93,8 +93,9 @@ pub fn App.is_in_hall(self) -> Bool {
   @mode is :playing | :paused and @game.phase is not :week_over | :season_over
 }
 
-// The game changes only here, so no move is left out of a save.
-fn App.record(edit self, move: Move) {
+// The game changes only here, so no move is left out of a save. This doesn't let a standing bid
+// buy, so only the bid itself calls it directly.
+fn App.apply_move(edit self, move: Move) {
   @game = after_move(@game, move)
   @moves.push(move)
   if @game.cart_for_sale() is none { @has_bid = false }
@@ -104,10 +105,11 @@ fn App.record(edit self, move: Move) {
   if @notice is some(:short(order)) and @game.player.can_fill(order) { @notice = none }
 }
 
-fn App.make(edit self, move: Move) {
+// Every move of the player or the timer comes this way, since it may let a standing bid buy.
+fn App.apply_move_then_bid(edit self, move: Move) {
   claim not is_bid_due(self) and @price == old @price and if @has_bid { old @has_bid }
   claim if not old @has_bid and move is not :buy { @game.player.spent == old @game.player.spent }
 
-  @record(move)
+  @apply_move(move)
   @act_on_bid()
 }

@@ -23,6 +23,6 @@ fn App.act_on_bid(edit self) {
       and @game.phase is :bidding(current)
       and current.price <= @price
       and @game.player.can_pay(current.cart, current.price) {
-    @record(:buy)
+    @apply_move(:buy)
   }
 }

@@ -21,7 +21,7 @@ pub fn App.fill(edit self, row: Size) {
   order = @game.numbered_orders().get(row) else return
   position = @game.player.orders.find(order) else return
   if @game.player.can_fill(order) {
-    @make(:fill(u8(position)))
+    @apply_move_then_bid(:fill(u8(position)))
     @notice = :delivered(order)
   } else {
     @notice = :short(order)

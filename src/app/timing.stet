@@ -16,7 +16,7 @@ pub fn App.beat(edit self) {
   match @game.phase {
     :rolling_in(_) => if @beats >= beats_to_roll_in { @advance() }
     :bidding(_) => {
-      @make(:tick)
+      @apply_move_then_bid(:tick)
       @beats = 0
     }
     :settled(_) => if @beats >= beats_after_sale { @advance() }
@@ -26,16 +26,19 @@ pub fn App.beat(edit self) {
 
 pub fn App.advance(edit self) {
   if @game.phase is not :rolling_in(_) { @notice = none }
-  @make(:advance)
+  @apply_move_then_bid(:advance)
   @beats = 0
 }
 
+// A cart is bought only while its price falls, when `beats` is already 0.
 pub fn App.buy(edit self) {
-  if @game.phase is :bidding(_) { @make(:buy) }
+  if @game.phase is :bidding(_) { @apply_move_then_bid(:buy) }
 }
 
+// A cart can be let go as it rolls in, and the beats that it has had mustn't shorten the next
+// phase.
 pub fn App.let_go(edit self) {
   if @game.phase is :settled(_) { return }
-  @make(:let_go)
+  @apply_move_then_bid(:let_go)
   @beats = 0
 }

@@ -21,6 +21,19 @@ test "a cart stands for 44 beats before its clock starts, and for 36 after its s
   expect app.game.phase is :rolling_in(_)
 }
 
+test "a cart that's let go as it rolls in still stands for 36 beats" {
+  var app = playing(Game.new(1))
+  app.advance()
+  for _ in 0..20 { app.beat() }
+  app.let_go()
+  for _ in 0..36 {
+    expect app.game.phase is :settled(_)
+    app.beat()
+  }
+
+  expect app.game.phase is :rolling_in(_)
+}
+
 test "the price falls one step in 50 ms, however many keys are pressed" {
   var player = Player()
   player.wait_for_clock()
