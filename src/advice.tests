@@ -27,7 +27,8 @@ test "the advice counts the stems that are needed, and names the pay of an order
   )
 
   cart = Cart { flower, stems: Stems(count), days: 2 }
-  game = with_shop(shop, [cart])
+  var game = with_shop(shop, [cart])
+  game.advance()
   page = drawn((edit frame) => stage.draw(edit frame, Lot.new(cart, []), game, 0)).text()
   expect page.contains(need) and page.contains("$54.00 order") == finishes
   expect page.count(bloom(flower)) == count

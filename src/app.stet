@@ -98,10 +98,11 @@ pub fn App.is_in_hall(self) -> Bool {
 fn App.apply_move(edit self, move: Move) {
   @game = after_move(@game, move)
   @moves.push(move)
-  if @game.cart_for_sale() is none { @has_bid = false }
+  is_for_sale = @game.lot_for_sale() is not none
+  if not is_for_sale { @has_bid = false }
 
   // A save takes a moment, so only a delivery causes one while a cart is for sale.
-  if move is :fill(_) or @game.phase is not :rolling_in(_) | :bidding(_) { @is_save_due = true }
+  if move is :fill(_) or not is_for_sale { @is_save_due = true }
   if @notice is some(:short(order)) and @game.player.can_fill(order) { @notice = none }
 }
 

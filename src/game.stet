@@ -247,9 +247,10 @@ pub fn Game.lot(self) -> read Lot? {
   }
 }
 
-// The cart that's rolling in, or whose price is falling.
-pub fn Game.cart_for_sale(self) -> Cart? {
-  if @phase is :rolling_in(current) | :bidding(current) { current.cart } else { none }
+// The cart that's rolling in, or whose price is falling. Claims name those phases themselves, so
+// that they check this.
+pub fn Game.lot_for_sale(self) -> read Lot? {
+  if @phase is :rolling_in(current) | :bidding(current) { current } else { none }
 }
 
 // The player's orders by their numbers. A delivered one keeps its row until the auction is over.
@@ -450,8 +451,8 @@ pub fn Game.let_go(edit self) {
     identical(self, old self)
   }
 
-  if @phase is :rolling_in(shown) | :bidding(shown) {
-    var current = shown
+  if @lot_for_sale() is some(shown) {
+    var current = copy shown
     current.let_go()
     @settle(current)
   }

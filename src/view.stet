@@ -141,7 +141,7 @@ fn keys(app: App) -> List<(Str, Str)> {
     :offering(_) => return [("Enter", "carry on"), ("N", "start a new season"), ("Q", "quit")]
     :confirming(_) => return [("Y", "yes, lose it"), ("N", "no, keep it"), ("Q", "quit")]
     :reading_help => return [("Enter", "play"), ("Q", "quit")]
-    :paused if app.game.cart_for_sale() is not none => return [
+    :paused if app.game.lot_for_sale() is not none => return [
       ("Enter", "carry on"),
       ("↑↓←→", "your price"),
       ("B", "bid"),

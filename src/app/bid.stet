@@ -10,7 +10,7 @@ pub fn App.move_price(edit self, steps: Int) {
 
 // Leaves a bid on the cart that's for sale, or withdraws it.
 pub fn App.toggle_bid(edit self) {
-  if @game.cart_for_sale() is none { return }
+  if @game.lot_for_sale() is none { return }
   @has_bid = not @has_bid
   @act_on_bid()
 }

@@ -16,7 +16,7 @@ pub fn App.from_save(save: Save, new_seed: Int) -> App {
     mode: :offering(new_seed),
     beats: save.beats,
     price: save.price,
-    has_bid: save.has_bid and game.cart_for_sale() is not none,
+    has_bid: save.has_bid and game.lot_for_sale() is not none,
     is_save_due: false,
   }
 }

@@ -62,8 +62,8 @@ fn wording(notice: Notice) -> Text {
 // This goes on the line above the order book, clear of the longest notice.
 fn draw_price(edit frame: Frame, app: App) {
   frame.put(45, 15, " Your price {app.price}%", strong)
-  if app.game.cart_for_sale() is some(cart) {
-    frame.append(": {money(cart.cost(app.price))} the cart", plain)
+  if app.game.lot_for_sale() is some(current) {
+    frame.append(": {money(current.cart.cost(app.price))} the cart", plain)
   }
 
   frame.append(" ", plain)
@@ -128,7 +128,7 @@ fn draw_catalog(edit frame: Frame, game: Game) {
     frame.put(catalog_left + 1, row, label, if is_over { faint } else { ink(cart.flower) })
     frame.put(catalog_left + 12, row, "{cart.days}", if is_over { faint } else { plain })
     if not is_over {
-      if number == game.results.size and game.phase is :rolling_in(_) | :bidding(_) {
+      if number == game.results.size and game.lot_for_sale() is not none {
         frame.put(catalog_left, row, "▸", strong)
       }
     } else if game.results[number] is some(sale) {

@@ -26,7 +26,7 @@ pub fn draw(edit frame: Frame, current: Lot, game: Game, shift: Int) {
 
   put_centered(edit frame, middle, 8, life, style)
   put_centered(edit frame, middle, 9, "{money(cart.cost(current.price))} the cart", plain)
-  if current.state is not :falling { return }
+  if game.lot_for_sale() is none { return }
 
   if not game.player.can_pay(cart, current.price) {
     warning = match cart.highest_price(game.player.till) {
