@@ -476,8 +476,8 @@ fn Game.settle(edit self, take finished: Lot) {
   }
 }
 
-// Fills one of the player's orders now, without waiting for the shop to close. Returns false if
-// there's no such order, or a stem is lacking.
+// Fills the order at this position among the player's open ones, without waiting for the shop to
+// close. Returns false if there's no such order, or a stem is lacking.
 pub fn Game.fill(edit self, position: Size) -> Bool {
   // A delivery is private, so it leaves nothing that a rival could go by.
   claim identical(self, Game { ..old self, player: @player })

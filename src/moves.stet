@@ -2,7 +2,7 @@
 // and a list of moves give the whole season so far.
 import ./game { Game }
 
-// `fill` has a place among the orders that are still open, which may not be the order's number.
+// `fill` has the order's position among those that are still open, and not its number.
 pub type Move = advance | tick | buy | let_go | fill(u8)
 
 pub fn after_move(take game: Game, move: Move) -> Game {

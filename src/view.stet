@@ -82,8 +82,8 @@ fn play(edit app: App) {
     app.advance()
   }
 
-  for row, digit in ['1', '2', '3'] {
-    if ui.is_pressed(:char(digit)) { app.fill(row) }
+  for at, digit in ['1', '2', '3'] {
+    if ui.is_pressed(:char(digit)) { app.deliver(number: at + 1) }
   }
 
   // Q is next to 1 and 2, so the first Q only pauses.

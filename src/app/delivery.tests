@@ -25,11 +25,11 @@ test "an order's number delivers it, but only once it's ready" {
 
 test "each number tries its own order, but not during a pause" {
   var player = Player()
-  position = each(0..3)
-  player.press("p{position + 1}p")
+  number = each(1..=3)
+  player.press("p{number}p")
   expect not player.screen.contains("short of stems")
-  player.press("{position + 1}")
-  title = player.app.game.player.orders[position].bouquet.title
+  player.press("{number}")
+  title = player.app.game.player.orders[number - 1].bouquet.title
   expect player.screen.contains("{title} is still short of stems")
 }
 
@@ -49,10 +49,10 @@ test "the order that's chosen is the one delivered, and the farewell gives the p
   // These ten carts have the stems for any of the three orders.
   var game = rich_game(1)
   for _ in 0..10 { play_cart(edit game, 180) }
-  position = each(0..3)
-  chosen = game.player.orders[position]
+  number = each(1..=3)
+  chosen = game.player.orders[number - 1]
   var app = playing(game)
-  app.fill(position)
+  app.deliver(number)
   expect app.game.player.orders == game.player.orders.filter(order => order != chosen)
 
   cost = game.carts.sum(cart => cart.stems * cart.flower.dollars * 180)

@@ -19,7 +19,7 @@ pub type Action =
   | advance
   | buy
   | let_go
-  | fill(Size)
+  | deliver(Size)
   | move_price(Int)
   | toggle_bid
   | set_mode(Mode)
@@ -30,7 +30,7 @@ fn after_action(take app: App, action: Action) -> App {
     :advance => app.advance()
     :buy => app.buy()
     :let_go => app.let_go()
-    :fill(row) => app.fill(row)
+    :deliver(number) => app.deliver(number)
     :move_price(steps) => app.move_price(steps)
     :toggle_bid => app.toggle_bid()
     :set_mode(mode) => app.set_mode(mode)

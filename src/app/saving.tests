@@ -106,7 +106,8 @@ fn act(edit app: App, edit rng: random.Rng) {
     0 => app.buy()
     1 => app.let_go()
     2..=20 => if app.game.player.orders.get(rng.below(3)) is some(order) {
-      app.fill(app.game.numbered_orders().find(order) else panic("an open order has a number"))
+      at = app.game.numbered_orders().find(order) else panic("an open order has a number")
+      app.deliver(at + 1)
     }
     else => if app.game.phase is :bidding(current)
         and by_value(app.game, current.cart, 110) is some(price)

@@ -190,7 +190,7 @@ test "the longest notice and the dearest cart fit side by side" {
   var app = playing(with_shop(shop, [Cart { ..lilies, stems: 12 }]))
   app.advance()
   app.move_price(80)
-  app.fill(0)
+  app.deliver(1)
   page = hall_frame(app).text()
   expect page.contains(" {shop.orders[0].bouquet.title} is still short of stems ─")
   expect page.contains("─ Your price 180%: $86.40 the cart ─")

@@ -15,7 +15,7 @@ pub fn draw(edit frame: Frame, game: Game) {
   frame.put(1, top, "Your orders", strong)
   put_right(edit frame, pay_end, top, "pays", faint)
   frame.put(due_left, top, "due", faint)
-  for position, order in game.numbered_orders() { draw_order(edit frame, game, position, order) }
+  for at, order in game.numbered_orders() { draw_order(edit frame, game, at + 1, order) }
 
   frame.put(1, top + 4, "In your buckets", plain)
 
@@ -40,9 +40,9 @@ pub fn draw(edit frame: Frame, game: Game) {
   }
 }
 
-fn draw_order(edit frame: Frame, game: Game, position: Size, order: Order) {
-  row = top + 1 + position
-  label = "{position + 1} {order.bouquet.title}"
+fn draw_order(edit frame: Frame, game: Game, number: Int, order: Order) {
+  row = top + number
+  label = "{number} {order.bouquet.title}"
   if not game.player.orders.has(order) {
     // Its recipe is left out, so that the columns still add up to what's to buy.
     frame.put(1, row, label, faint)
