@@ -48,11 +48,6 @@ fn choose_bid(rival: Rival, value: Int, expected: Percent?) -> Bid? {
   // A rival never pays more than a cart is worth to it, however wildly the player buys.
   claim if result is some(bid) { bid.rival == rival and bid.limit <= value }
 
-  // A player who keeps to a habit loses each cart that's worth 7 steps more than that to a rival.
-  claim if expected is some(price) and price + 7 <= min(value, opening_price - 1) {
-    result is some(bid) and bid.limit > price
-  }
-
   Temper { usual, patient, edge } = temper(rival)
   ceiling = min(value, opening_price - 1)
   if ceiling < lowest_price { return none }
