@@ -1,7 +1,7 @@
 // The auction from morning to morning. This module has no timers and no screen, so its caller says
 // when the clock ticks and when to move on.
 import ./accounts { Accounts, is_balanced, is_total, totals }
-import ./lot { Bid, Lot }
+import ./lot { Limit, Lot }
 import ./market { Buyer, Cart, Cents, Flower, Rival, Sale, buyers, lowest_price, opening_price }
 import ./order { Day, Order }
 import ./rival
@@ -47,14 +47,14 @@ pub type Game {
   // earlier sales.
   claim match @phase {
     :rolling_in(current) | :bidding(current) =>
-      current.state is :falling and current.bids == sealed_bids(@rivals, current.cart, @sales)
+      current.state is :falling and current.limits == sealed_limits(@rivals, current.cart, @sales)
     :morning | :settled(_) | :evening(_) | :week_over | :season_over => true
   }
   // No limit moves once the cart has rolled in.
   claim every pub method {
     if (old @phase) is :rolling_in(was) | :bidding(was) {
       @phase is :rolling_in(now) | :bidding(now) | :settled(now)
-        and now.bids == was.bids
+        and now.limits == was.limits
         and now.cart == was.cart
     }
   }
@@ -93,11 +93,11 @@ pub type Game {
   claim @player.orders.all(order => @morning_book.has(order))
   // A rival that loses a cart at its own limit has lost to one that wins their ties.
   claim match @phase {
-    :rolling_in(current) | :bidding(current) => is_in_tie_order(current.bids)
-    :settled(ended) => ended.bids.all(
-      made => made.limit < ended.price
+    :rolling_in(current) | :bidding(current) => is_in_tie_order(current.limits)
+    :settled(ended) => ended.limits.all(
+      limit => limit.price < ended.price
         or ended.state is :sold(:rival(winner))
-          and (winner == made.rival or wins_tie(winner, made.rival))
+          and (winner == limit.rival or wins_tie(winner, limit.rival))
     )
     :morning | :evening(_) | :week_over | :season_over => true
   }
@@ -188,24 +188,26 @@ spec fn wins_tie(winner: Rival, loser: Rival) -> Bool {
   (winner, loser) is (:vera, :piet) | (:vera, :noor) | (:piet, :noor)
 }
 
-spec fn is_in_tie_order(bids: [Bid]) -> Bool {
-  every later in 0..bids.size, earlier in 0..later {
-    wins_tie(bids[earlier].rival, bids[later].rival)
+spec fn is_in_tie_order(limits: [Limit]) -> Bool {
+  every later in 0..limits.size, earlier in 0..later {
+    wins_tie(limits[earlier].rival, limits[later].rival)
   }
 }
 
-fn sealed_bids(shops: [Shop; 3], cart: Cart, sales: [Sale]) -> List<Bid> {
+fn sealed_limits(shops: [Shop; 3], cart: Cart, sales: [Sale]) -> List<Limit> {
   // Each rival is shown its own shop, and no other.
-  claim result.all(made => rival.bid(made.rival, shops[Int(made.rival)], cart, sales) == made)
+  claim result.all(
+    limit => rival.limit_for(limit.rival, shops[Int(limit.rival)], cart, sales) == limit
+  )
 
-  // No bid is left out, and one that would win a tie comes first.
+  // No limit is left out, and one that would win a tie comes first.
   claim every who: Rival {
-    if rival.bid(who, shops[Int(who)], cart, sales) is some(made) { result.has(made) }
+    if rival.limit_for(who, shops[Int(who)], cart, sales) is some(limit) { result.has(limit) }
   }
 
   claim is_in_tie_order(result)
 
-  Rival.all.filter_map(who => rival.bid(who, shops[Int(who)], cart, sales))
+  Rival.all.filter_map(who => rival.limit_for(who, shops[Int(who)], cart, sales))
 }
 
 pub fn Game.new(seed: Int) -> Game {
@@ -376,7 +378,7 @@ pub fn Game.advance(edit self) {
 
   match @phase {
     :morning | :settled(_) => if @carts.get(@results.size) is some(cart) {
-      @phase = :rolling_in(Lot.new(cart, sealed_bids(@rivals, cart, @sales)))
+      @phase = :rolling_in(Lot.new(cart, sealed_limits(@rivals, cart, @sales)))
     } else {
       @phase = :evening(@player.close(@today))
       for edit shop in @rivals { _ = shop.close(@today) }
@@ -459,7 +461,7 @@ pub fn Game.let_go(edit self) {
 }
 
 fn Game.settle(edit self, take finished: Lot) {
-  proved require @phase is :rolling_in(_) | :bidding(_), is_in_tie_order(finished.bids)
+  proved require @phase is :rolling_in(_) | :bidding(_), is_in_tie_order(finished.limits)
   proved require @carts.get(@results.size) == finished.cart
   proved require if finished.state is :sold(buyer) {
     @shop(buyer).can_pay(finished.cart, finished.price)

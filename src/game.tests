@@ -1,7 +1,7 @@
 import ./market { Flower, Percent }
 import ./order { Order }
-import ./testing/play { by_value, play_cart, play_week }
 import ./shop { set_till }
+import ./testing/play { by_value, play_cart, play_week }
 
 pub fn set_till_of(edit game: Game, buyer: Buyer, till: Int) {
   match buyer {
@@ -33,10 +33,10 @@ pub fn rich_game(seed: Int) -> Game {
   game
 }
 
-// A game whose first cart, of 9 tulips, is rolling in with these bids.
-pub fn with_bids(bids: List<Bid>) -> Game {
+// A game whose first cart, of 9 tulips, is rolling in with these limits.
+pub fn with_limits(limits: List<Limit>) -> Game {
   var game = Game.new(1)
-  game.phase = :rolling_in(Lot.new(game.carts[0], bids))
+  game.phase = :rolling_in(Lot.new(game.carts[0], limits))
   game
 }
 
@@ -102,7 +102,7 @@ test "equal limits go to Vera, then Piet, then Noor" {
 
   play_cart(edit game, none)
   :settled(ended) = game.phase else panic("the cart should be sold")
-  expect ended.bids.map(made => made.limit) == [80, 80] and ended.state == :sold(:rival(winner))
+  expect ended.limits.map(limit => limit.price) == [80, 80] and ended.state == :sold(:rival(winner))
 }
 
 test "the shops close after the last cart, and the next morning tops up their orders" {

@@ -2,40 +2,41 @@
 import ./market { Buyer, Cart, Percent, Rival, Sale, lowest_price, opening_price }
 
 // A limit is below the opening price, so the player always has a chance to buy.
-pub type Limit = Int where lowest_price <= it < opening_price
+pub type LimitPrice = Int where lowest_price <= it < opening_price
 
-// `is_aimed` says that the limit was set just to get ahead of the player.
-pub data Bid { rival: Rival, limit: Limit, is_aimed: Bool = false }
+// The price at which a rival will jump in. `is_aimed` says that it was set just to get ahead of the
+// player. Only the player leaves a *bid*, which is in app/bid.stet.
+pub data Limit { rival: Rival, price: LimitPrice, is_aimed: Bool = false }
 
 pub type State = falling | sold(Buyer) | unsold
 
 pub type Lot {
   pub readonly cart: Cart,
-  pub readonly bids: List<Bid>,
+  pub readonly limits: List<Limit>,
   pub readonly price: Percent = opening_price,
   pub readonly state: State = :falling,
 }
   // The limits are sealed when the lot is made.
-  claim every method { @bids == old @bids and @cart == old @cart }
+  claim every method { @limits == old @limits and @cart == old @cart }
   // A cart is sold once, and its price then stands.
   claim every method {
     if (old @state) is not :falling { @state == old @state and @price == old @price }
   }
-  // The clock never passes a rival's limit. A rival pays exactly its own, and no earlier bid was as
+  // The clock never passes a rival's limit. A rival pays exactly its own, and no earlier one was as
   // high.
   claim match @state {
-    :falling | :sold(:you) => @bids.all(bid => bid.limit < @price)
-    :sold(:rival(winner)) => @bids.all(bid => bid.limit <= @price)
-      and @bids.first_where(bid => bid.limit == @price)?.rival == winner
-    :unsold => @bids.is_empty()
+    :falling | :sold(:you) => @limits.all(limit => limit.price < @price)
+    :sold(:rival(winner)) => @limits.all(limit => limit.price <= @price)
+      and @limits.first_where(limit => limit.price == @price)?.rival == winner
+    :unsold => @limits.is_empty()
   }
 
-// If two limits are equal, the earlier bid wins.
-pub fn Lot.new(cart: Cart, take bids: List<Bid>) -> Lot {
-  claim result.cart == cart and result.bids == bids
+// If two limits are equal, the earlier one wins.
+pub fn Lot.new(cart: Cart, take limits: List<Limit>) -> Lot {
+  claim result.cart == cart and result.limits == limits
   claim result.state is :falling and result.price == opening_price
 
-  Lot { cart, bids }
+  Lot { cart, limits }
 }
 
 // Lowers the price by one step, and sells the cart to a rival whose limit that reaches.
@@ -52,8 +53,8 @@ pub fn Lot.tick(edit self) {
   }
 
   @price -= 1
-  if @bids.first_where(bid => bid.limit == @price) is some(bid) {
-    @state = :sold(:rival(bid.rival))
+  if @limits.first_where(limit => limit.price == @price) is some(limit) {
+    @state = :sold(:rival(limit.rival))
   }
 }
 

@@ -1,16 +1,16 @@
 // A plain version of the rules in NOTES.md, played beside the real game. Its stems have a last day
 // and don't age, and it shares none of the real bookkeeping, so one slip can't be in both. It does
-// use the real deal, and asks the real rivals what they would bid if money were no object.
+// use the real deal, and asks the real rivals what their limits would be with endless money.
 import random
 import ./accounts { Accounts }
 import ./app { playing }
 import ./game { Game, set_till_of }
-import ./market { Buyer, Cart, Flower, Percent, Rival, Sale, buyers }
+import ./market { Cart, Flower, Percent, Rival, Sale, buyers }
 import ./order { Day, Order }
-import ./testing/play { by_value }
 import ./rival
 import ./shop { Evening }
 import ./supply
+import ./testing/play { by_value }
 
 data Stem { flower: Flower, last_day: Int }
 
@@ -122,8 +122,8 @@ fn Pair.expected_sale(self, cart: Cart, target: Percent?) -> Sale? {
   var offers = List<Sale>()
   for who in [Rival.vera, :piet, :noor] {
     if @florists[1 + Int(who)].is_out { continue }
-    bid = rival.ideal_bid(who, @game.shop(:rival(who)), cart, @sales) else continue
-    var limit: Int = bid.limit
+    ideal = rival.ideal_limit(who, @game.shop(:rival(who)), cart, @sales) else continue
+    var limit: Int = ideal.price
     while not @florists[1 + Int(who)].can_pay(cart, limit) { limit -= 1 }
     if limit >= 30 {
       offers.push(Sale { cart, buyer: :rival(who), price: Percent(limit) })

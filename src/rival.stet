@@ -1,7 +1,7 @@
 // How a rival sets its limit. It's given its own shop, the cart and the public sales, and nothing
 // else: not the player's shop, the other limits or the clock.
 import ./belief { belief }
-import ./lot { Bid, Limit }
+import ./lot { Limit, LimitPrice }
 import ./market { Cart, Flower, Percent, Rival, Sale, lowest_price, opening_price }
 import ./order { Order }
 import ./shop { Shop }
@@ -44,9 +44,9 @@ fn worth(shop: Shop, cart: Cart) -> Int {
 }
 
 // Steps in just ahead of where it expects the player, if the cart is worth that much to it.
-fn choose_bid(rival: Rival, value: Int, expected: Percent?) -> Bid? {
+fn choose_limit(rival: Rival, value: Int, expected: Percent?) -> Limit? {
   // A rival never pays more than a cart is worth to it, however wildly the player buys.
-  claim if result is some(bid) { bid.rival == rival and bid.limit <= value }
+  claim if result is some(limit) { limit.rival == rival and limit.price <= value }
 
   Temper { usual, patient, edge } = temper(rival)
   ceiling = min(value, opening_price - 1)
@@ -54,10 +54,10 @@ fn choose_bid(rival: Rival, value: Int, expected: Percent?) -> Bid? {
 
   if expected is some(price) and price + edge <= ceiling {
     bargain = ceiling * patient / 100
-    return Bid { rival, limit: max(price + edge, bargain), is_aimed: price + edge >= bargain }
+    return Limit { rival, price: max(price + edge, bargain), is_aimed: price + edge >= bargain }
   }
 
-  Bid { rival, limit: try Limit.of(ceiling * usual / 100) }
+  Limit { rival, price: try LimitPrice.of(ceiling * usual / 100) }
 }
 
 // How many steps a rival should be ahead of the player. This checks the `edge` in its temper.
@@ -69,54 +69,55 @@ spec fn lead(rival: Rival) -> Int {
   }
 }
 
-// What the rival would bid if money were no object, or none if it would sit this cart out.
-pub fn ideal_bid(rival: Rival, shop: Shop, cart: Cart, sales: [Sale]) -> Bid? {
-  claim if result is some(made) { made.rival == rival }
+// The limit that the rival would set if money were no object, or none if it would sit this cart
+// out.
+pub fn ideal_limit(rival: Rival, shop: Shop, cart: Cart, sales: [Sale]) -> Limit? {
+  claim if result is some(limit) { limit.rival == rival }
 
   // A rival never buys just to spite the player.
   claim if shop.short_of(cart.flower) == 0 { result is none }
-  claim if result is some(made) { made.limit <= worth(shop, cart) }
+  claim if result is some(limit) { limit.price <= worth(shop, cart) }
 
-  // It bids for a flower that it's short of, unless the cart is worth little to it.
+  // It sets a limit for a flower that it's short of, unless the cart is worth little to it.
   claim if shop.short_of(cart.flower) > 0 and worth(shop, cart) >= 54 { result is not none }
 
   // It gets ahead of where it believes that the player will jump in, if the cart is worth it.
   claim if shop.short_of(cart.flower) > 0
       and belief(rival, cart.flower, sales) is some(price)
       and price + lead(rival) <= min(worth(shop, cart), opening_price - 1) {
-    result is some(made) and made.limit >= price + lead(rival)
+    result is some(limit) and limit.price >= price + lead(rival)
   }
 
-  // A bid counts as aimed just when that belief is what set its limit.
-  claim if result is some(made) {
-    made.is_aimed
-      == (belief(rival, cart.flower, sales) is some(price) and made.limit == price + lead(rival))
+  // A limit counts as aimed just when that belief is what set it.
+  claim if result is some(limit) {
+    limit.is_aimed
+      == (belief(rival, cart.flower, sales) is some(price) and limit.price == price + lead(rival))
   }
 
   if shop.short_of(cart.flower) == 0 { return none }
-  choose_bid(rival, worth(shop, cart), belief(rival, cart.flower, sales))
+  choose_limit(rival, worth(shop, cart), belief(rival, cart.flower, sales))
 }
 
 // Returns none if the rival sits this cart out.
-pub fn bid(rival: Rival, shop: Shop, cart: Cart, sales: [Sale]) -> Bid? {
-  // A rival never bids more than it can pay.
-  claim if result is some(made) { made.rival == rival and cart.cost(made.limit) <= shop.till }
+pub fn limit_for(rival: Rival, shop: Shop, cart: Cart, sales: [Sale]) -> Limit? {
+  // A rival's limit is never more than it can pay.
+  claim if result is some(limit) { limit.rival == rival and cart.cost(limit.price) <= shop.till }
 
-  // One that's out bids no more. Any other lowers its limit only if it has to, and no further, and
+  // One that's out sets none. Any other lowers its limit only if it has to, and no further, and
   // then it has nothing to gloat over.
-  claim match ideal_bid(rival, shop, cart, sales) {
+  claim match ideal_limit(rival, shop, cart, sales) {
     none => result is none
     some(_) if shop.out_in is not none => result is none
-    some(ideal) if cart.cost(ideal.limit) <= shop.till => result == ideal
+    some(ideal) if cart.cost(ideal.price) <= shop.till => result == ideal
     some(_) if cart.cost(lowest_price) > shop.till => result is none
-    some(ideal) => result is some(made)
-      and made.limit < ideal.limit
-      and cart.cost(made.limit + 1) > shop.till
-      and not made.is_aimed
+    some(ideal) => result is some(limit)
+      and limit.price < ideal.price
+      and cart.cost(limit.price + 1) > shop.till
+      and not limit.is_aimed
   }
 
   if not shop.is_in_business() { return none }
-  ideal = try ideal_bid(rival, shop, cart, sales)
+  ideal = try ideal_limit(rival, shop, cart, sales)
   highest = try cart.highest_price(shop.till)
-  if ideal.limit <= highest { ideal } else { Bid { rival, limit: Limit(highest) } }
+  if ideal.price <= highest { ideal } else { Limit { rival, price: LimitPrice(highest) } }
 }

@@ -9,9 +9,9 @@ fn shop_wanting_roses() -> Shop {
   shop
 }
 
-fn limit_after(rival: Rival, prices: [Percent]) -> Limit? {
+fn limit_after(rival: Rival, prices: [Percent]) -> LimitPrice? {
   sales = prices.map(price => Sale { cart: roses, buyer: :you, price })
-  bid(rival, shop_wanting_roses(), roses, sales)?.limit
+  limit_for(rival, shop_wanting_roses(), roses, sales)?.price
 }
 
 test "a rival steps in just ahead of the player's habit" {
@@ -22,8 +22,8 @@ test "a rival steps in just ahead of the player's habit" {
 
 test "a rival dares to wait longer once it thinks that the player will" {
   rival = each(Rival.all)
-  expect (limit_after(rival, [40]) else panic("no bid"))
-    < (limit_after(rival, []) else panic("no bid"))
+  expect (limit_after(rival, [40]) else panic("no limit"))
+    < (limit_after(rival, []) else panic("no limit"))
 }
 
 test "a rival gives up the race against a player who pays more than the cart is worth" {
@@ -60,7 +60,8 @@ test "a cart that won't complete an order is worth less, most of all if it wilts
 }
 
 test "a rival sits out a cart that it has no order for" {
-  expect bid(each(Rival.all), shop_wanting_roses(), Cart { ..roses, flower: :iris }, []) is none
+  expect limit_for(each(Rival.all), shop_wanting_roses(), Cart { ..roses, flower: :iris }, [])
+    is none
 }
 
 test "a rival doesn't race the player if its lead would take it to the opening price" {
@@ -69,16 +70,16 @@ test "a rival doesn't race the player if its lead would take it to the opening p
   expect limit_after(rival, [Percent(highest + 1)]) == limit_after(rival, [])
 }
 
-test "a rival that wouldn't bid as much as the lowest price sits the cart out" {
+test "a rival whose limit would be under the lowest price sits the cart out" {
   var shop = Shop.new()
   shop.accept(Order { bouquet: :first_date, pay: 2600, due: 3 })  // 4 daisies and 3 roses
   cart = Cart { ..roses, stems: 12 }
   expect worth(shop, cart) == 46
-  expect Rival.all.map(rival => bid(rival, shop, cart, [])?.limit) == [30, none, none]
+  expect Rival.all.map(rival => limit_for(rival, shop, cart, [])?.price) == [30, none, none]
 }
 
 test "a rival lowers its limit to what its till can pay, and then doesn't gloat" {
-  (till, limit) = each((43_20, 90), (43_19, 89), (30_00, 62), (14_40, 30), (14_39, none), (0, none))
+  (till, price) = each((43_20, 90), (43_19, 89), (30_00, 62), (14_40, 30), (14_39, none), (0, none))
 
   // Vera expects the player at 83%, so her limit would be 90%.
   lilies = Cart { flower: :lily, stems: 12, days: 2 }
@@ -86,7 +87,7 @@ test "a rival lowers its limit to what its till can pay, and then doesn't gloat"
   shop.accept(Order { bouquet: :wreath, pay: 6000, due: 2 })
   shop.accept(Order { bouquet: :wedding, pay: 8400, due: 2 })
   set_till(edit shop, till)
-  made = bid(:vera, shop, lilies, [Sale { cart: lilies, buyer: :you, price: 83 }])
-  expect made.map(offer => Int(offer.limit)) == limit
-  if made is some(offer) { expect offer.is_aimed == (limit == 90) }
+  limit = limit_for(:vera, shop, lilies, [Sale { cart: lilies, buyer: :you, price: 83 }])
+  expect limit.map(offer => Int(offer.price)) == price
+  if limit is some(offer) { expect offer.is_aimed == (price == 90) }
 }

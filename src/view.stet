@@ -34,7 +34,7 @@ pub fn show(edit app: App, store: fn([u8]) fails io.Error) {
       return
     }
 
-    if app.is_in_hall() { bid(edit app) }
+    if app.is_in_hall() { price_and_bid(edit app) }
     match app.mode {
       :playing => play(edit app)
       :paused | :reading_help | :warning => wait(edit app)
@@ -58,7 +58,7 @@ fn is_typed(letter: Char) -> Bool {
 }
 
 // These keys work during a pause too.
-fn bid(edit app: App) {
+fn price_and_bid(edit app: App) {
   if ui.is_pressed(:up) { app.move_price(5) }
   if ui.is_pressed(:down) { app.move_price(-5) }
   if ui.is_pressed(:right) { app.move_price(1) }

@@ -1,6 +1,6 @@
 import ./app { playing }
-import ./game { with_bids }
-import ./lot { Bid, Limit }
+import ./game { with_limits }
+import ./lot { Limit, LimitPrice }
 import ./market
 import ./testing/player { Player, down, left, right, up }
 
@@ -29,8 +29,8 @@ test "Space buys at the price on the screen, and only while it's falling" {
 }
 
 // The whole page as the cart rolls in, after the clock has run for a while, and once it has gone.
-fn pages(bids: List<Bid>, ticks: u8, buys: Bool) -> List<List<List<tui.Run>>> {
-  var app = playing(with_bids(bids))
+fn pages(limits: List<Limit>, ticks: u8, buys: Bool) -> List<List<List<tui.Run>>> {
+  var app = playing(with_limits(limits))
   rolling_in = page(app).runs()
   app.advance()
   for _ in 0..ticks {
@@ -43,19 +43,19 @@ fn pages(bids: List<Bid>, ticks: u8, buys: Bool) -> List<List<List<tui.Run>>> {
 }
 
 test "no text or color depends on a losing limit" (
-  offers: [(Limit, Bool); 3],
+  offers: [(LimitPrice, Bool); 3],
   ticks: u8,
   buys: Bool,
 ) {
-  bids = market.Rival.all.map(rival => Bid {
+  limits = market.Rival.all.map(rival => Limit {
     rival,
-    limit: offers[Int(rival)].0,
+    price: offers[Int(rival)].0,
     is_aimed: offers[Int(rival)].1,
   })
 
-  best = bids.sorted_by(bid => -bid.limit)[0]
-  winning: List<Bid> = if buys and 180 - Int(ticks) > best.limit { [] } else { [best] }
-  expect pages(bids, ticks, buys) == pages(winning, ticks, buys)
+  best = limits.sorted_by(limit => -limit.price)[0]
+  winning: List<Limit> = if buys and 180 - Int(ticks) > best.price { [] } else { [best] }
+  expect pages(limits, ticks, buys) == pages(winning, ticks, buys)
 }
 
 test "N lets one cart go, however often it's pressed" {

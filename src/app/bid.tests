@@ -1,5 +1,5 @@
 import random
-import ../game { is_same, with_bids }
+import ../game { is_same, with_limits }
 import ../testing/player { Player, down, left, player_before_lilies, right, up }
 
 // Monday morning of seed 179. The first cart is 8 irises, and Noor's 77% is the highest limit.
@@ -157,7 +157,7 @@ test "a bid at the opening price waits for the clock to start" {
 }
 
 test "a bid at the lowest price gets a cart that nobody else wants" {
-  var player = Player.in_game(with_bids([]))
+  var player = Player.in_game(with_limits([]))
   player.press(down.repeat(14) + "b")
   player.wait_for_sale()
   expect player.message() == "Yours! 9 tulips for $5.40."

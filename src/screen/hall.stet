@@ -152,7 +152,7 @@ fn draw_outcome(edit frame: Frame, current: Lot) {
     :sold(:you) => frame.put(1, message_row, "Yours! {goods} for {cost}.", good)
     :sold(:rival(who)) => {
       frame.put(1, message_row, "{name(:rival(who))} buys at {current.price}%.", bad)
-      if current.bids.any(bid => bid.rival == who and bid.is_aimed) {
+      if current.limits.any(limit => limit.rival == who and limit.is_aimed) {
         frame.append(" “{taunt(who)}”", plain)
       }
     }

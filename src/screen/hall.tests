@@ -1,8 +1,8 @@
 import extra/tui
 import ../advice { expected_need }
 import ../app { playing }
-import ../game { pass_idle_week, rich_game, set_till_of, with_bids, with_shop }
-import ../lot { Bid }
+import ../game { pass_idle_week, rich_game, set_till_of, with_limits, with_shop }
+import ../lot { Limit }
 import ../market { Cart, Sale }
 import ../order { Bouquet, Order }
 import ../shop { Shop }
@@ -115,9 +115,9 @@ test "a cart that nobody wants is thrown away, and an evening with no news says 
 
 test "a rival gloats only if its own guess set the winning price" {
   is_aimed = each(true, false)
-  var game = with_bids([
-    Bid { rival: :vera, limit: 90, is_aimed: not is_aimed },
-    Bid { rival: :piet, limit: 100, is_aimed },
+  var game = with_limits([
+    Limit { rival: :vera, price: 90, is_aimed: not is_aimed },
+    Limit { rival: :piet, price: 100, is_aimed },
   ])
 
   game.let_go()
@@ -134,7 +134,7 @@ test "Vera gloats when she jumps in just ahead of the player's last price" {
 }
 
 test "the cart's label and the large digits say what Space would buy, and for how much" {
-  var game = with_bids([])
+  var game = with_limits([])
   game.advance()
   for _ in 0..33 { game.tick() }
   page = hall_text(game)

@@ -34,10 +34,10 @@ test "on Monday, each rival aims at the price that Friday's report showed" {
     for _ in 0..10 {
       play_cart(edit game, none)
       :settled(ended) = game.phase else panic("the cart should have gone")
-      for bid in ended.bids.filter(made => made.is_aimed) {
-        lead = [7, 2, 4][Int(bid.rival)]
-        expect shown_belief(page, bid.rival, ended.cart.flower) == bid.limit - lead
-        aimed.add(bid.rival)
+      for limit in ended.limits.filter(limit => limit.is_aimed) {
+        lead = [7, 2, 4][Int(limit.rival)]
+        expect shown_belief(page, limit.rival, ended.cart.flower) == limit.price - lead
+        aimed.add(limit.rival)
       }
     }
   }
