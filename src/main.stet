@@ -29,21 +29,21 @@ const time_to_stop = 5s
 type Damaged {}
 
 // The view can change only what `ui.run` hands it, so the file goes along with the app.
-data Window { app: App, file: SaveFile }
+data AppAndFile { app: App, file: SaveFile }
 
 // Offers the unfinished season that's saved here, if there is one.
-fn open_season(path: Path, new_seed: Int) -> Window {
+fn open_season(path: Path, new_seed: Int) -> AppAndFile {
   var file = SaveFile.new(path)
-  contents = file.read() else return Window { app: App.new(new_seed), file }
+  contents = file.read() else return AppAndFile { app: App.new(new_seed), file }
   saved = App.from_save(Save.from_file(contents) else fail Damaged {}, new_seed)
-  Window { app: if saved.game.phase is :season_over { App.new(new_seed) } else { saved }, file }
+  AppAndFile { app: if saved.game.phase is :season_over { App.new(new_seed) } else { saved }, file }
 }
 
 // Takes over the terminal, runs the view until it ends, and then puts the terminal back.
-fn run_on_screen(edit window: Window) -> ui.Ending {
+fn run_on_screen(edit state: AppAndFile) -> ui.Ending {
   (ending, received) = terminal.full_screen(time_to_stop, screen => with ScreenIo = screen.io() {
     ui.run(
-      edit window,
+      edit state,
       ui.Options { uses_mouse: false },
       (edit draft, edit provider) => with ui.View = edit provider {
         view.show(edit draft.app, contents => draft.file.write(contents))
@@ -52,8 +52,8 @@ fn run_on_screen(edit window: Window) -> ui.Ending {
   })
 
   // The view saves before it quits, but it isn't told of a signal or of the end of the input.
-  if ending is :interrupted and not window.app.is_choosing() {
-    window.app.save(contents => window.file.write(contents))
+  if ending is :interrupted and not state.app.is_choosing() {
+    state.app.save(contents => state.file.write(contents))
   }
 
   // If a signal stopped the program, it exits by that signal once main has returned.
@@ -72,18 +72,18 @@ fn main() -> u8 {
   options = cli.read<Options>("flowers") catch e { return cli.report(e) }
   path: Path = if options.save is some(file) { file.path() } else { "flowers.save" }
   new_seed = if options.seed is some(seed) { Int(seed) } else { random_seed() }
-  var window = open_season(path, new_seed) catch e {
+  var state = open_season(path, new_seed) catch e {
     return match e {
       io.Error(problem) => io.report(1, "flowers: can't read the save: {problem}")
       Damaged(_) => io.report(1, "flowers: {path.display()} isn't a whole, undamaged save")
     }
   }
 
-  ending = run_on_screen(edit window) catch e {
+  ending = run_on_screen(edit state) catch e {
     return io.report(1, "flowers: can't use the terminal: {e}")
   }
 
-  app = window.app
+  app = state.app
   if app.save_problem is some(problem) {
     Log.line("flowers: couldn't save: {system.unquoted_line(warning.explain(problem))}")
   }
