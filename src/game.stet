@@ -2,7 +2,7 @@
 // when the clock ticks and when to move on.
 import ./accounts { Accounts, is_balanced, is_total, totals }
 import ./lot { Limit, Lot }
-import ./market { Buyer, Cart, Cents, Flower, Rival, Sale, buyers, lowest_price, opening_price }
+import ./market { Buyer, Cart, Cents, Rival, Sale, buyers, lowest_price, opening_price }
 import ./order { Day, Order }
 import ./rival
 import ./shop { Evening, Shop }
@@ -258,13 +258,6 @@ pub fn Game.lot_for_sale(self) -> read Lot? {
 // The player's orders by their numbers. A delivered one keeps its row until the auction is over.
 pub fn Game.numbered_orders(self) -> [Order] {
   if @is_auction_over() { @player.orders } else { @morning_book }
-}
-
-// How many stems the player would still have to buy this evening, were the auction to end now.
-pub fn Game.short_by_evening(self, flower: Flower) -> Int {
-  var shop = copy @player
-  if not @is_auction_over() { _ = shop.close(@today) }
-  shop.short_of(flower)
 }
 
 pub fn Game.shop(self, buyer: Buyer) -> read Shop {

@@ -1,9 +1,9 @@
 // The cart that's for sale, beside the clock.
 import extra/tui { Frame, Style }
+import ../advice { Tone, advise }
 import ../game { Game }
 import ../lot { Lot }
-import ../market { Cart, Sale, money }
-import ../trade { Trade, total_pay }
+import ../market { Cart, money }
 import ./paint { bad, bloom, faint, good, ink, plain, put_centered, stems, strong }
 
 const left = 30
@@ -37,7 +37,7 @@ pub fn draw(edit frame: Frame, current: Lot, game: Game, shift: Int) {
     put_centered(edit frame, middle, 10, warning, bad)
   }
 
-  draw_advice(edit frame, current, game)
+  draw_advice(edit frame, game)
 }
 
 // There's one bloom for each stem. They droop on their last day.
@@ -54,39 +54,19 @@ fn draw_cart(edit frame: Frame, cart: Cart, x: Int) {
   frame.put(x, 5, " O{" ".repeat(cart.stems)}O", plain)
 }
 
-// There's no time to read the order book while the price falls, so this sums it up.
-fn draw_advice(edit frame: Frame, current: Lot, game: Game) {
-  cart = current.cart
-  trade = Trade(game.player, Sale { cart, buyer: :you, price: current.price })
-  (gain_style, loss_style) = if trade.is_poor() { (strong, bad) } else { (good, strong) }
-
-  // The stems that are held may wilt tonight, unused, and leave the player short after all.
-  now = min(game.player.short_of(cart.flower), cart.stems)
-  later = min(game.short_by_evening(cart.flower), cart.stems)
-  is_for_tomorrow = cart.days > 1 and trade.finished.is_empty() and not game.is_last_day()
-  need = if is_for_tomorrow and later > now {
-    ("You'll need {later} tomorrow", strong)
-  } else if now == 0 {
-    ("You need none", faint)
-  } else if now == cart.stems {
-    ("You need all {now}", gain_style)
-  } else {
-    ("You need {now} of them", strong)
-  }
-
-  var lines: List<(Text, Style)> = [need]
-  gain = money(total_pay(trade.finished))
-  match trade.finished.size {
-    0 => {}
-    1 => lines.push(("to finish a {gain} order", gain_style))
-    count => lines.push(("to finish {count} for {gain}", gain_style))
-  }
-
-  if not trade.displaced.is_empty() {
-    lines.push(("in place of {money(total_pay(trade.displaced))}", loss_style))
-  }
+fn draw_advice(edit frame: Frame, game: Game) {
+  lines = advise(game)
 
   // Row 14 is for the hall's messages, so a third line takes the blank row above the advice.
   top = min(12, 14 - lines.size)
-  for row, (text, style) in lines { put_centered(edit frame, middle, top + row, text, style) }
+  for at, line in lines {
+    put_centered(edit frame, middle, top + at, line.text, style_of(line.tone))
+  }
+}
+
+table style_of(tone: Tone) -> Style {
+  :good_news => good
+  :neutral   => strong
+  :aside     => faint
+  :warning   => bad
 }
