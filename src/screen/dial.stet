@@ -3,14 +3,15 @@ import math { tau }
 import extra/tui { Frame, Style }
 import ../lot { Lot }
 import ../market { Percent, lowest_price, money, opening_price }
+import ./hall_layout as layout
 import ./paint { faint, plain, put_centered }
 
 // The ring is drawn in Braille, which has 2 by 4 dots in a cell, so its dots come out square.
 const columns = 26
 const rows = 13
 const radius = 26.0
-const left = 2
-const top = 1
+const left = layout.dial_left
+const top = layout.band_row
 const middle = left + columns / 2
 
 // The bit for each dot of a Braille character, by row and then by column.

@@ -1,19 +1,17 @@
 // The auction hall, from the morning's catalog to the evening's deliveries.
-import extra/tui { Frame }
+import extra/tui { Frame, Style }
 import ../app { App, Notice }
 import ../game { Game }
 import ../lot { Lot }
 import ../market { Flower, Rival, money, opening_price }
 import ../shop { Evening }
 import ./dial
+import ./hall_layout as layout
 import ./order_book
 import ./paint {
   bad, date, faint, good, ink, name, plain, put_right, put_title, signed, stems, strong,
 }
 import ./stage
-
-const catalog_left = 55
-const message_row = 14
 
 // A cart stops rolling in, and starts rolling out, this many beats into its phase.
 const beats_to_park = 10
@@ -28,14 +26,17 @@ pub fn draw(edit frame: Frame, app: App) {
   draw_absent(edit frame, game)
   order_book.draw(edit frame, game)
   draw_money(edit frame, game)
-  frame.put(0, 15, "─".repeat(paint.page_columns), faint)
-  if app.notice is some(notice) { frame.put(2, 15, " {wording(notice)} ", strong) }
+  frame.put(0, layout.divider_row, "─".repeat(paint.page_columns), faint)
+  if app.notice is some(notice) {
+    frame.put(layout.notice_left, layout.divider_row, " {wording(notice)} ", strong)
+  }
+
   draw_price(edit frame, app)
   match game.phase {
     :morning => draw_morning(edit frame, game)
     :rolling_in(current) => {
       draw_lot(edit frame, game, current, max(beats_to_park - app.beats, 0) * 2)
-      frame.put(1, message_row, "Your rivals have set their limits. Get ready…", faint)
+      put_message(edit frame, "Your rivals have set their limits. Get ready…", faint)
     }
     :bidding(current) => draw_lot(edit frame, game, current, 0)
     :settled(current) => draw_lot(edit frame, game, current, min(beats_to_leave - app.beats, 0) * 2)
@@ -44,12 +45,16 @@ pub fn draw(edit frame: Frame, app: App) {
   }
 
   if app.mode is :paused {
-    frame.put(1, message_row, "Paused.".pad_end(paint.page_columns), strong)
+    put_message(edit frame, "Paused.".pad_end(paint.page_columns), strong)
   }
 
   if app.has_bid {
-    frame.put(catalog_left + 1, message_row, "Bid left at {app.price}%", good)
+    frame.put(layout.catalog_left, layout.message_row, "Bid left at {app.price}%", good)
   }
+}
+
+fn put_message(edit frame: Frame, text: Str, style: Style) {
+  frame.put(layout.text_left, layout.message_row, text, style)
 }
 
 fn wording(notice: Notice) -> Text {
@@ -59,9 +64,8 @@ fn wording(notice: Notice) -> Text {
   }
 }
 
-// This goes on the line above the order book, clear of the longest notice.
 fn draw_price(edit frame: Frame, app: App) {
-  frame.put(45, 15, " Your price {app.price}%", strong)
+  frame.put(layout.price_left, layout.divider_row, " Your price {app.price}%", strong)
   if app.game.lot_for_sale() is some(current) {
     frame.append(": {money(current.cart.cost(app.price))} the cart", plain)
   }
@@ -69,15 +73,13 @@ fn draw_price(edit frame: Frame, app: App) {
   frame.append(" ", plain)
 }
 
-// This goes in the corner that the order book leaves free.
 fn draw_money(edit frame: Frame, game: Game) {
-  frame.put(catalog_left + 1, 21, "Your till", strong)
-  put_right(edit frame, catalog_left + 24, 21, money(game.player.till), strong)
-  frame.put(catalog_left + 1, 22, "Friday's rent", plain)
-  put_right(edit frame, catalog_left + 24, 22, money(game.rent()), plain)
+  frame.put(layout.catalog_left, layout.till_row, "Your till", strong)
+  put_right(edit frame, layout.catalog_end, layout.till_row, money(game.player.till), strong)
+  frame.put(layout.catalog_left, layout.rent_row, "Friday's rent", plain)
+  put_right(edit frame, layout.catalog_end, layout.rent_row, money(game.rent()), plain)
 }
 
-// This goes above the catalog, where no pause or warning covers it.
 fn draw_last_day(edit frame: Frame, game: Game) {
   words = if game.phase is :morning {
     "Last day: leftover stems and orders are worth nothing."
@@ -85,7 +87,7 @@ fn draw_last_day(edit frame: Frame, game: Game) {
     "Last day"
   }
 
-  put_right(edit frame, catalog_left + 24, 1, words, bad)
+  put_right(edit frame, layout.catalog_end, layout.last_day_row, words, bad)
 }
 
 fn draw_absent(edit frame: Frame, game: Game) {
@@ -97,18 +99,19 @@ fn draw_absent(edit frame: Frame, game: Game) {
     else => "All your rivals are out"
   }
 
-  frame.put(catalog_left + 1, 13, words, plain)
+  frame.put(layout.catalog_left, layout.absent_row, words, plain)
 }
 
 fn draw_morning(edit frame: Frame, game: Game) {
   dial.draw_idle(edit frame, game.weekday())
-  frame.put(32, 3, "A stem's usual price", strong)
-  for row, flower in Flower.all {
-    frame.put(34, 5 + row, "{paint.bloom(flower)} {flower.name}", ink(flower))
-    frame.put(44, 5 + row, money(flower.dollars * 100), plain)
+  frame.put(layout.usual_prices_left, layout.usual_prices_row, "A stem's usual price", strong)
+  for at, flower in Flower.all {
+    row = layout.first_flower_row + at
+    frame.put(layout.flower_left, row, "{paint.bloom(flower)} {flower.name}", ink(flower))
+    frame.put(layout.usual_price_left, row, money(flower.dollars * 100), plain)
   }
 
-  frame.put(1, message_row, "Look over today's carts and your orders, and then press Enter.", plain)
+  put_message(edit frame, "Look over today's carts and your orders, and then press Enter.", plain)
 }
 
 fn draw_lot(edit frame: Frame, game: Game, current: Lot, shift: Int) {
@@ -119,24 +122,24 @@ fn draw_lot(edit frame: Frame, game: Game, current: Lot, shift: Int) {
 
 // Today's carts, with who bought each and at what price.
 fn draw_catalog(edit frame: Frame, game: Game) {
-  frame.put(catalog_left + 1, 2, "Carts", strong)
-  frame.put(catalog_left + 10, 2, "days sold to", faint)
-  for number, cart in game.carts {
-    row = 3 + number
-    is_over = number < game.results.size
+  frame.put(layout.catalog_left, layout.catalog_row, "Carts", strong)
+  frame.put(layout.days_heading_left, layout.catalog_row, "days sold to", faint)
+  for at, cart in game.carts {
+    row = layout.first_cart_row + at
+    is_over = at < game.results.size
     label = "{"{cart.stems}".pad_start(2)} {cart.flower.plural}"
-    frame.put(catalog_left + 1, row, label, if is_over { faint } else { ink(cart.flower) })
-    frame.put(catalog_left + 12, row, "{cart.days}", if is_over { faint } else { plain })
+    frame.put(layout.catalog_left, row, label, if is_over { faint } else { ink(cart.flower) })
+    frame.put(layout.days_left, row, "{cart.days}", if is_over { faint } else { plain })
     if not is_over {
-      if number == game.results.size and game.lot_for_sale() is not none {
-        frame.put(catalog_left, row, "▸", strong)
+      if at == game.results.size and game.lot_for_sale() is not none {
+        frame.put(layout.pointer_left, row, "▸", strong)
       }
-    } else if game.results[number] is some(sale) {
+    } else if game.results[at] is some(sale) {
       style = if sale.buyer is :you { good } else { plain }
-      frame.put(catalog_left + 15, row, name(sale.buyer), style)
-      put_right(edit frame, catalog_left + 24, row, "{sale.price}%", style)
+      frame.put(layout.buyer_left, row, name(sale.buyer), style)
+      put_right(edit frame, layout.catalog_end, row, "{sale.price}%", style)
     } else {
-      frame.put(catalog_left + 15, row, "nobody", faint)
+      frame.put(layout.buyer_left, row, "nobody", faint)
     }
   }
 }
@@ -145,13 +148,11 @@ fn draw_outcome(edit frame: Frame, current: Lot) {
   goods = stems(current.cart.stems, current.cart.flower)
   cost = money(current.cart.cost(current.price))
   match current.state {
-    :falling => if current.price < opening_price {
-      frame.put(1, message_row, "Going, going…", plain)
-    }
-    :unsold => frame.put(1, message_row, "No takers. {goods} go to the compost heap.", plain)
-    :sold(:you) => frame.put(1, message_row, "Yours! {goods} for {cost}.", good)
+    :falling => if current.price < opening_price { put_message(edit frame, "Going, going…", plain) }
+    :unsold => put_message(edit frame, "No takers. {goods} go to the compost heap.", plain)
+    :sold(:you) => put_message(edit frame, "Yours! {goods} for {cost}.", good)
     :sold(:rival(who)) => {
-      frame.put(1, message_row, "{name(:rival(who))} buys at {current.price}%.", bad)
+      put_message(edit frame, "{name(:rival(who))} buys at {current.price}%.", bad)
       if current.limits.any(limit => limit.rival == who and limit.is_aimed) {
         frame.append(" “{taunt(who)}”", plain)
       }
@@ -167,7 +168,8 @@ table taunt(rival: Rival) -> Str {
 }
 
 fn draw_evening(edit frame: Frame, evening: Evening) {
-  frame.put(2, 2, "The auction is over, and you open the shop.", strong)
+  heading = "The auction is over, and you open the shop."
+  frame.put(layout.evening_left, layout.evening_row, heading, strong)
   var lines =
     evening.filled.map(order => ("Delivered  {order.bouquet.title}, for {money(order.pay)}", good))
   for order in evening.missed { lines.push(("Too late   {order.bouquet.title}", bad)) }
@@ -176,5 +178,7 @@ fn draw_evening(edit frame: Frame, evening: Evening) {
     lines.push(("A quiet afternoon. Nothing is lost, either.", plain))
   }
 
-  for row, (text, style) in lines { frame.put(2, 4 + row, text, style) }
+  for at, (text, style) in lines {
+    frame.put(layout.evening_left, layout.first_news_row + at, text, style)
+  }
 }

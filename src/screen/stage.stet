@@ -4,28 +4,39 @@ import ../advice { Tone, advise }
 import ../game { Game }
 import ../lot { Lot }
 import ../market { Cart, money }
+import ./hall_layout as layout
 import ./paint { bad, bloom, faint, good, ink, plain, put_centered, stems, strong }
 
-const left = 30
-const columns = 24
-const middle = left + columns / 2
+const middle = layout.stage_left + layout.stage_columns / 2
 
 // `shift` is how many columns the cart is to the right of where it stops.
 pub fn draw(edit frame: Frame, current: Lot, game: Game, shift: Int) {
   cart = current.cart
-  var floor = Frame.new((columns, 6))
-  draw_cart(edit floor, cart, (columns - cart.stems - 4) / 2 + shift)
-  frame.put_frame(left, 1, floor)
+  var floor = Frame.new((layout.stage_columns, layout.cart_rows))
+  draw_cart(edit floor, cart, (layout.stage_columns - cart.stems - 4) / 2 + shift)
+  frame.put_frame(layout.stage_left, layout.band_row, floor)
 
-  put_centered(edit frame, middle, 7, stems(cart.stems, cart.flower), ink(cart.flower))
+  put_centered(
+    edit frame,
+    middle,
+    layout.stems_row,
+    stems(cart.stems, cart.flower),
+    ink(cart.flower),
+  )
   (life, style) = if cart.days == 1 {
     ("wilt tonight", bad)
   } else {
     ("good for {cart.days} days", plain)
   }
 
-  put_centered(edit frame, middle, 8, life, style)
-  put_centered(edit frame, middle, 9, "{money(cart.cost(current.price))} the cart", plain)
+  put_centered(edit frame, middle, layout.life_row, life, style)
+  put_centered(
+    edit frame,
+    middle,
+    layout.cost_row,
+    "{money(cart.cost(current.price))} the cart",
+    plain,
+  )
   if game.lot_for_sale() is none { return }
 
   if not game.player.can_pay(cart, current.price) {
@@ -34,7 +45,7 @@ pub fn draw(edit frame: Frame, current: Lot, game: Game, shift: Int) {
       none => "You can't afford it"
     }
 
-    put_centered(edit frame, middle, 10, warning, bad)
+    put_centered(edit frame, middle, layout.can_pay_row, warning, bad)
   }
 
   draw_advice(edit frame, game)
@@ -57,8 +68,8 @@ fn draw_cart(edit frame: Frame, cart: Cart, x: Int) {
 fn draw_advice(edit frame: Frame, game: Game) {
   lines = advise(game)
 
-  // Row 14 is for the hall's messages, so a third line takes the blank row above the advice.
-  top = min(12, 14 - lines.size)
+  // A third line would reach the hall's message, so it takes the blank row above the advice.
+  top = min(layout.advice_row, layout.message_row - lines.size)
   for at, line in lines {
     put_centered(edit frame, middle, top + at, line.text, style_of(line.tone))
   }
