@@ -3,9 +3,9 @@ import extra/tui { Frame }
 import ../game { Game }
 import ../market { money }
 import ../standings { has_won_season, place, ranking }
-import ./paint { bad, faint, good, name, plain, put_centered, put_right, put_title, strong }
-
-const middle = paint.page_columns / 2
+import ./paint {
+  bad, faint, good, name, page_middle, plain, put_centered, put_right, put_title, strong,
+}
 
 pub fn draw(edit frame: Frame, game: Game) {
   put_title(edit frame, "The end of the season", "")
@@ -17,7 +17,7 @@ pub fn draw(edit frame: Frame, game: Game) {
     ("You lost the season.", bad)
   }
 
-  put_centered(edit frame, middle, 4, headline, style)
+  put_centered(edit frame, page_middle, 4, headline, style)
   put_right(edit frame, 40, 7, "till", faint)
   for at, buyer in ranking(game) {
     row = 8 + at
@@ -29,5 +29,5 @@ pub fn draw(edit frame: Frame, game: Game) {
     }
   }
 
-  put_centered(edit frame, middle, 14, "Weeks won: {game.weeks_won} of {game.week()}", plain)
+  put_centered(edit frame, page_middle, 14, "Weeks won: {game.weeks_won} of {game.week()}", plain)
 }

@@ -1,7 +1,7 @@
 // The page that opens the game, and explains it.
-import extra/tui { Frame, Style }
-import ../market { Flower, lowest_price, opening_price }
-import ./paint { bloom, ink, page_columns, plain, put_centered, strong }
+import extra/tui { Frame }
+import ../market { lowest_price, opening_price }
+import ./paint { plain, put_banner }
 
 const lines: List<(Text, Text)> = [
   (
@@ -27,20 +27,8 @@ const lines: List<(Text, Text)> = [
   ("", "unless that file was changed elsewhere, as by a second window."),
 ]
 
-pub fn draw_banner(edit frame: Frame) {
-  for column in 0..page_columns by 3 {
-    flower = Flower.all[column / 3 % Flower.all.size]
-    head = column / 3 % 2
-    frame.put(column + 1, head, bloom(flower), ink(flower))
-    for row in head + 1..3 { frame.put(column + 1, row, "│", Style { color: :green }) }
-  }
-
-  frame.put(0, 3, "▔".repeat(page_columns), Style { color: :green })
-  put_centered(edit frame, page_columns / 2, 4, "F L O W E R S   O N   T H E   C L O C K", strong)
-}
-
 pub fn draw(edit frame: Frame) {
-  draw_banner(edit frame)
+  put_banner(edit frame)
   for row, (heading, line) in lines {
     frame.put(2, 5 + row, heading, paint.good)
     frame.put(15, 5 + row, line, plain)
@@ -48,7 +36,7 @@ pub fn draw(edit frame: Frame) {
 }
 
 test "the whole help fits above the keys" {
-  var frame = Frame.new((page_columns, paint.page_rows - 1))
+  var frame = Frame.new((paint.page_columns, paint.page_rows - 1))
   draw(edit frame)
   expect lines.all(((heading, line)) => frame.text().contains("  {heading.pad_end(13)}{line}"))
 }

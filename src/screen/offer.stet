@@ -2,19 +2,16 @@
 import extra/tui { Frame }
 import ../game { Game }
 import ../market { money }
-import ./help { draw_banner }
-import ./paint { bad, date, plain, put_centered, strong }
-
-const middle = paint.page_columns / 2
+import ./paint { bad, date, page_middle, plain, put_banner, put_centered, strong }
 
 pub fn draw(edit frame: Frame, game: Game, is_confirming: Bool) {
-  draw_banner(edit frame)
-  put_centered(edit frame, middle, 9, "You have a season under way.", plain)
-  put_centered(edit frame, middle, 11, date(game), strong)
-  put_centered(edit frame, middle, 12, "Your till holds {money(game.player.till)}", strong)
+  put_banner(edit frame)
+  put_centered(edit frame, page_middle, 9, "You have a season under way.", plain)
+  put_centered(edit frame, page_middle, 11, date(game), strong)
+  put_centered(edit frame, page_middle, 12, "Your till holds {money(game.player.till)}", strong)
   if is_confirming {
-    put_centered(edit frame, middle, 15, "Start a new season? This one will be lost.", bad)
+    put_centered(edit frame, page_middle, 15, "Start a new season? This one will be lost.", bad)
   } else {
-    put_centered(edit frame, middle, 15, "Press Enter to carry on.", plain)
+    put_centered(edit frame, page_middle, 15, "Press Enter to carry on.", plain)
   }
 }

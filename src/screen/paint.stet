@@ -6,6 +6,7 @@ import ../market { Buyer, Cents, Flower, money }
 // Every screen is laid out on a page of this size.
 pub const page_columns = 80
 pub const page_rows = 24
+pub const page_middle = page_columns / 2
 
 pub const plain = Style {}
 pub const strong = Style { bold: true }
@@ -63,8 +64,21 @@ pub fn put_centered(edit frame: Frame, middle: Int, row: Int, text: Str, style: 
 pub fn put_title(edit frame: Frame, middle: Str, right: Str) {
   bar = Style { color: :black, background: :green }
   frame.put(0, 0, " Flowers on the Clock".pad_end(page_columns), bar)
-  put_centered(edit frame, page_columns / 2, 0, middle, bar)
+  put_centered(edit frame, page_middle, 0, middle, bar)
   put_right(edit frame, page_columns - 1, 0, right, bar)
+}
+
+// A bed of flowers and the game's name, across the top of an opening screen.
+pub fn put_banner(edit frame: Frame) {
+  for column in 0..page_columns by 3 {
+    flower = Flower.all[column / 3 % Flower.all.size]
+    head = column / 3 % 2
+    frame.put(column + 1, head, bloom(flower), ink(flower))
+    for row in head + 1..3 { frame.put(column + 1, row, "│", Style { color: :green }) }
+  }
+
+  frame.put(0, 3, "▔".repeat(page_columns), Style { color: :green })
+  put_centered(edit frame, page_middle, 4, "F L O W E R S   O N   T H E   C L O C K", strong)
 }
 
 // Lists keys and what they do, along the bottom of the page.

@@ -2,9 +2,7 @@
 import io
 import system
 import extra/tui { Frame }
-import ./paint { bad, page_columns, plain, put_centered }
-
-const middle = page_columns / 2
+import ./paint { bad, page_columns, page_middle, plain, put_centered }
 
 // The file's name, and why it couldn't be saved.
 pub fn explain(problem: io.Error) -> Text {
@@ -13,11 +11,17 @@ pub fn explain(problem: io.Error) -> Text {
 }
 
 pub fn draw(edit frame: Frame, problem: io.Error) {
-  put_centered(edit frame, middle, 9, "If you quit now, all that isn't saved will be lost.", bad)
+  put_centered(
+    edit frame,
+    page_middle,
+    9,
+    "If you quit now, all that isn't saved will be lost.",
+    bad,
+  )
 
   // The reason comes after the file's name, so a long one loses its start.
   room = page_columns - 2
   text = explain(problem)
   shown = if text.size > room { "…{text.last_bytes(room - 1)}" } else { text }
-  put_centered(edit frame, middle, 11, shown, plain)
+  put_centered(edit frame, page_middle, 11, shown, plain)
 }
