@@ -5,8 +5,8 @@ import crc
 import ./market { Percent }
 import ./moves { Move }
 
-// `beats` is how long the last phase had lasted. The defaults are for saves from before those
-// fields.
+// `beats` is how long the last phase had lasted. `price` and `has_bid` have defaults for the saves
+// that were written before the player could leave a bid.
 pub data Save {
   seed: Int,
   moves: List<Move>,
