@@ -1,6 +1,7 @@
 // Types into the built program, PROGRAM, on a terminal of its own, and checks what it draws.
 //
-// Keep this to starting, a key or two and quitting. Test whole screens with a ui.Session.
+// Each story is played in real time, in an empty folder of its own. So keep them few and short, and
+// test whole screens with the Player in src/testing/player.tests.
 import exec
 import io
 import net
@@ -8,6 +9,10 @@ import settings
 import tasks
 import extra/tui
 import /src/app { App }
+
+const up = "\x1b[A"
+const down = "\x1b[B"
+const left = "\x1b[D"
 
 // Plays the program's output on `screen`, which is a terminal emulator, until that shows `text`.
 fn wait_for(terminal: net.Conn, edit screen: tui.Pane, text: Str) {
@@ -68,49 +73,51 @@ fn long_season() -> App {
   panic("no season lasted four weeks")
 }
 
-fn main() {
-  io.with_temp_folder(folder => {
-    play(folder, [
-      ("To win", "\r"),
-      ("Week 1 of 4, Monday", "\r"),
-      ("Going", " "),
+fn save_season(folder: Path, app: App) { io.save("{folder}/flowers.save", app.to_save().to_file()) }
+
+fn buy_a_cart_and_come_back(folder: Path) {
+  play(folder, [("To win", "\r"), ("Week 1 of 4, Monday", "\r"), ("Going", " "), ("Yours!", "qq")])
+  if not io.exists("{folder}/flowers.save") { panic("it didn't save") }
+  play(folder, [("a season under way", "\r"), ("Paused.", "q")])
+}
+
+fn leave_a_bid_and_come_back_to_win_with_it(folder: Path) {
+  save_season(folder, App.new(179))
+  play(folder, [
+    ("a season under way", "\r"),
+    ("Your price 100%", down + left + "\rb"),
+    ("Bid left at 94%", "qq"),
+  ])
+  play(folder, [
+    ("a season under way", "\r"),
+    ("Bid left at 94%", "\r"),
+    ("Yours! 8 irises for $15.04.", "qq"),
+  ])
+}
+
+fn finish_a_long_season_and_start_afresh(folder: Path) {
+  save_season(folder, long_season())
+  play(folder, [("Week 4 of 4, Friday", "\r"), ("end of week 4", "c"), ("end of the season", "qq")])
+  play(folder, [("To win", "q")])
+}
+
+fn keep_what_a_second_window_bought(folder: Path) {
+  save_season(folder, App.new(179))
+  play_beside(
+    folder,
+    () => play(folder, [
+      ("a season under way", "\r"),
+      ("Your price 100%", up.repeat(16) + "\rb"),
       ("Yours!", "qq"),
-    ])
-    if not io.exists("{folder}/flowers.save") { panic("it didn't save") }
-    play(folder, [("a season under way", "\r"), ("Paused.", "q")])
+    ]),
+    [("a season under way", "\rqq"), ("the file was changed elsewhere", "q")],
+  )
+  play(folder, [("Your till holds $71.20", "q")])
+}
 
-    // Down, Left and B leave a bid, which is still there after quitting, and wins the first cart.
-    io.save("{folder}/flowers.save", App.new(179).to_save().to_file())
-    play(folder, [
-      ("a season under way", "\r"),
-      ("Your price 100%", "\x1b[B\x1b[D\rb"),
-      ("Bid left at 94%", "qq"),
-    ])
-    play(folder, [
-      ("a season under way", "\r"),
-      ("Bid left at 94%", "\r"),
-      ("Yours! 8 irises for $15.04.", "qq"),
-    ])
-
-    io.save("{folder}/flowers.save", long_season().to_save().to_file())
-    play(folder, [
-      ("Week 4 of 4, Friday", "\r"),
-      ("end of week 4", "c"),
-      ("end of the season", "qq"),
-    ])
-    play(folder, [("To win", "q")])
-
-    // A second window buys a cart, and the first then can't save over that.
-    io.save("{folder}/flowers.save", App.new(179).to_save().to_file())
-    play_beside(
-      folder,
-      () => play(folder, [
-        ("a season under way", "\r"),
-        ("Your price 100%", "\x1b[A".repeat(16) + "\rb"),
-        ("Yours!", "qq"),
-      ]),
-      [("a season under way", "\rqq"), ("the file was changed elsewhere", "q")],
-    )
-    play(folder, [("Your till holds $71.20", "q")])
-  })
+fn main() {
+  io.with_temp_folder(buy_a_cart_and_come_back)
+  io.with_temp_folder(leave_a_bid_and_come_back_to_win_with_it)
+  io.with_temp_folder(finish_a_long_season_and_start_afresh)
+  io.with_temp_folder(keep_what_a_second_window_bought)
 }
