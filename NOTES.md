@@ -34,8 +34,7 @@ These are the ones that neither SPEC.md nor README.md gives.
 - A week is five mornings of ten carts, and every flower comes up each morning. A cart has 5 to 12
   stems, which are up to two days old. Fresh daisies last 5 days, roses and lilies 4, and tulips and
   irises 3. Stems, orders and the rivals' memories carry on from Friday to Monday as over one night.
-- The clock falls from 180% of a flower's usual price to 30%. A cart that nobody buys at 30% is
-  thrown away.
+- A cart that nobody buys at the lowest price is thrown away.
 - Every shop is topped up to three orders each morning. An order pays about 170% to 220% of its
   stems' usual prices, and is due one to three days later. Missing one costs nothing but its pay.
 - A seed fixes the carts and the first orders. Later orders also depend on which are still open.

@@ -1,6 +1,7 @@
-// A plain version of the rules in NOTES.md, played beside the real game. Its stems have a last day
-// and don't age, and it shares none of the real bookkeeping, so one slip can't be in both. It does
-// use the real deal, and asks the real rivals what their limits would be with endless money.
+// A plain version of the rules in README.md and NOTES.md, played beside the real game. Its stems
+// have a last day and don't age, and it shares none of the real bookkeeping, so one slip can't be
+// in both. It does use the real deal, and asks the real rivals what their limits would be with
+// endless money.
 import random
 import ./accounts { Accounts }
 import ./app { playing }

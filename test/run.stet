@@ -5,7 +5,6 @@
 import exec
 import io
 import net
-import settings
 import tasks
 import extra/tui
 import /src/app { App }
@@ -22,14 +21,15 @@ fn wait_for(terminal: net.Conn, edit screen: tui.Pane, text: Str) {
   }
 }
 
+fn program() -> Setting { Env.get("PROGRAM") else panic("PROGRAM isn't set") }
+
 // Runs the program in `folder`. Each step waits for some text, and then types some keys.
 fn play(folder: Path, steps: [(Str, Str)]) {
-  play_beside(folder, () => {}, steps)
+  play_with("{program()}", folder, () => {}, steps)
 }
 
-// The same, but calls `meanwhile` once the first step's text is shown.
-fn play_beside<E>(folder: Path, meanwhile: fn() fails E, steps: [(Str, Str)]) {
-  program = settings.program("PROGRAM") else panic("PROGRAM isn't set")
+// The same, but runs this command, and calls `meanwhile` once the first step's text is shown.
+fn play_with<E>(command: exec.Command, folder: Path, meanwhile: fn() fails E, steps: [(Str, Str)]) {
   options = exec.Start {
     input: :terminal,
     output: :terminal,
@@ -39,7 +39,7 @@ fn play_beside<E>(folder: Path, meanwhile: fn() fails E, steps: [(Str, Str)]) {
     input_permit: exec.any_input(),
   }
 
-  :started(child) = exec.start(program, options) else panic("it didn't start")
+  :started(child) = exec.start(command, options) else panic("it didn't start")
   terminal = Exec.stream(child, :input) else panic("it has no terminal")
   var screen = tui.Pane.new(80, 24, 0)
   for number, (text, keys) in steps {
@@ -75,6 +75,21 @@ fn long_season() -> App {
 
 fn save_season(folder: Path, app: App) { io.save("{folder}/flowers.save", app.to_save().to_file()) }
 
+fn follow_the_readme_to_a_first_order(folder: Path) {
+  io.make_folders("{folder}/tmp")
+  play_with("{program()} --seed 179 --save tmp/first.save", folder, () => {}, [
+    ("To win", "\r"),
+    ("Week 1 of 4, Monday", up),
+    ("Your price 105%", "\rn"),
+    ("Noor buys at 77%.", ""),
+    ("to finish a $51.00 order", "b"),
+    ("Bid left at 105%", ""),
+    ("Yours! 9 roses for $28.35.", "2"),
+    ("Delivered The big apology, for $51.00", ""),
+    ("$122.65", "qq"),
+  ])
+}
+
 fn buy_a_cart_and_come_back(folder: Path) {
   play(folder, [("To win", "\r"), ("Week 1 of 4, Monday", "\r"), ("Going", " "), ("Yours!", "qq")])
   if not io.exists("{folder}/flowers.save") { panic("it didn't save") }
@@ -103,7 +118,8 @@ fn finish_a_long_season_and_start_afresh(folder: Path) {
 
 fn keep_what_a_second_window_bought(folder: Path) {
   save_season(folder, App.new(179))
-  play_beside(
+  play_with(
+    "{program()}",
     folder,
     () => play(folder, [
       ("a season under way", "\r"),
@@ -116,6 +132,7 @@ fn keep_what_a_second_window_bought(folder: Path) {
 }
 
 fn main() {
+  io.with_temp_folder(follow_the_readme_to_a_first_order)
   io.with_temp_folder(buy_a_cart_and_come_back)
   io.with_temp_folder(leave_a_bid_and_come_back_to_win_with_it)
   io.with_temp_folder(finish_a_long_season_and_start_afresh)
